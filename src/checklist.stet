@@ -1,0 +1,92 @@
+// The supplied tree of families, genera and species, with each species' season.
+import csv
+import unicode
+import ./season { Season }
+import ./taxon { Taxon }
+
+pub data Species { common_name: Text, season: Season }
+
+pub type Checklist {
+  pub readonly species: Map<Taxon, Species> = Map(),
+  by_name: Map<Text, Taxon> = Map(),  // The keys come from `key_of`.
+}
+
+pub data Invalid { line: Int, reason: Text }
+
+pub Invalid is Shown {
+  fn text(self) -> Text { "line {@line}: {@reason}" }
+}
+
+type Word = Text where it.words().count() == 1, "must be one word"
+
+data Row {
+  family: Word,
+  genus: Word,
+  species: Word,
+  season: Text,
+  common_name: Text = "",
+  other_names: Text = "",  // with semicolons between them
+}
+
+Row is csv.Csv
+
+// Reads species.csv, which has a row for each species.
+pub fn parse(text: Str) -> Checklist {
+  options = csv.RecordOptions { allow_missing: ["common_name", "other_names"], trim_cells: true }
+  var checklist = Checklist {}, rows = csv.named_reader(text, ',')
+  while rows.next() { checklist.add(rows.decode<Row>(options), rows.line) }
+  if checklist.species.is_empty() {
+    fail Invalid { line: rows.line, reason: "no species is listed" }
+  }
+
+  checklist
+}
+
+fn Checklist.add(edit self, row: Row, line: Int) {
+  taxon = Taxon.species(row.family, row.genus, row.species)
+  if @species.has(taxon) {
+    fail Invalid { line, reason: "{taxon.name()} is listed twice" }
+  }
+
+  flight_season = season.parse(row.season)
+    else fail Invalid { line, reason: "expected a season such as 04-15..09-30" }
+  @species[taxon] = Species { common_name: row.common_name, season: flight_season }
+
+  for group in taxon.lineage()[1..] { @add_name(group.name(), group, line) }
+  for name in "{row.common_name};{row.other_names}".split(';') {
+    if not name.is_blank() { @add_name(name.trim(), taxon, line) }
+  }
+}
+
+// This also keeps the checklist a tree, since a genus in two families would have two meanings.
+fn Checklist.add_name(edit self, name: Str, taxon: Taxon, line: Int) {
+  if @by_name.get_or_insert(key_of(name), taxon) != taxon {
+    fail Invalid { line, reason: "{name} already has another place in the tree" }
+  }
+}
+
+fn key_of(name: Str) -> Text { unicode.name_key(name).words().list().join(" ") }
+
+// Finds a taxon by any of its listed names, in any case.
+pub fn Checklist.find(self, name: Str) -> Taxon? { @by_name.get(key_of(name)) }
+
+// Finds what an identifier's name supports. A subspecies such as "Pieris napi sabellicae" supports
+// its species, and a species that isn't listed supports its genus. Only scientific names are
+// shortened, since a "Peacock Pansy" isn't a kind of Peacock.
+pub fn Checklist.find_nearest(self, name: Str) -> Taxon? {
+  if @find(name) is some(taxon) { return taxon }
+
+  words = name.words().list()
+  if words.size > 2 {
+    binomial = words[..2].join(" ")
+    if @find(binomial) is some(taxon) and key_of(taxon.name()) == key_of(binomial) { return taxon }
+  }
+
+  group = try @find(try words.first())
+  if group is :species(_, _, _) { none } else { group }
+}
+
+// Only a species has a common name. It's empty if none is listed.
+pub fn Checklist.common_name(self, taxon: Taxon) -> Text {
+  @species.get(taxon)?.common_name else ""
+}

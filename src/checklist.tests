@@ -1,0 +1,41 @@
+import ./samples { sample_checklist, species_csv }
+
+fn nearest(name: Str) -> Text { sample_checklist().find_nearest(name)?.name() else "nothing" }
+
+test nearest {
+  "Pieris rapae"           => "Pieris rapae"
+  " pieris  RAPAE "        => "Pieris rapae"
+  "small white"            => "Pieris rapae"
+  "Inachis io"             => "Aglais io"
+  "European Peacock"       => "Aglais io"
+  "Pieris"                 => "Pieris"
+  "Pieridae"               => "Pieridae"
+  "Pieris napi sabellicae" => "Pieris napi"
+  "Pieris mannii"          => "Pieris"
+  "Peacock Pansy"          => "nothing"
+  "Small White Wave"       => "nothing"
+  "Unidentified"           => "nothing"
+  ""                       => "nothing"
+}
+
+fn problem_with(row: Str) -> Text {
+  _ = parse("{species_csv}\n{row}") catch e { return "{e}" }
+  "none"
+}
+
+test problem_with {
+  "Pieridae,Pieris,brassicae,,04-01..09-30,"         => "none"
+  "Pieridae,Pieris,napi,,04-01..09-30,"              => "line 6: Pieris napi is listed twice"
+  "Lycaenidae,Pieris,mannii,,04-01..09-30,"          => "line 6: Pieris already has another place in the tree"
+  "Pieridae,Pieris,mannii,Small White,04-01..09-30," => "line 6: Small White already has another place in the tree"
+  "Pieridae,Pieris,mannii,,,"                        => "line 6: expected a season such as 04-15..09-30"
+}
+
+test "each part of a scientific name is one word" {
+  expect problem_with("Pieridae,Pieris,Pieris mannii,,04-01..09-30,").contains("must be one word")
+}
+
+test "the columns of other names can be left out, but not every species" {
+  expect parse("family,genus,species,season\nA,B,c,01-01..12-31").find("B c") is not none
+  expect parse("family,genus,species,season\n") fails Invalid { .. }
+}

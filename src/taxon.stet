@@ -1,0 +1,64 @@
+// The names in the tree of families, genera and species.
+
+// A place in the tree. Each holds its whole lineage, so two can be compared without a checklist.
+// `butterfly` is the root, which says nothing about the kind.
+pub type Taxon =
+  | butterfly
+  | family(family: Text)
+  | genus(family: Text, genus: Text)
+  | species(family: Text, genus: Text, species: Text)
+
+// From the least specific to the most.
+pub type Rank = unidentified | family | genus | species
+
+pub fn Taxon.rank(self) -> Rank {
+  match self {
+    :butterfly => :unidentified
+    :family(_) => :family
+    :genus(_, _) => :genus
+    :species(_, _, _) => :species
+  }
+}
+
+// How many levels this is below the root.
+pub fn Taxon.depth(self) -> Int { Int(@rank()) }
+
+// Returns whether `other` is this taxon or lies below it.
+pub fn Taxon.includes(self, other: Taxon) -> Bool {
+  claim result == other.lineage().has(self)
+
+  match self {
+    :butterfly => true
+    :family(family) => match other {
+      :butterfly => false
+      :family(its_family) | :genus(its_family, _) | :species(its_family, _, _) =>
+        its_family == family
+    }
+    :genus(family, genus) => match other {
+      :butterfly | :family(_) => false
+      :genus(its_family, its_genus) | :species(its_family, its_genus, _) =>
+        its_family == family and its_genus == genus
+    }
+    :species(_, _, _) => other == self
+  }
+}
+
+// Returns the taxa from the root down to this one.
+pub fn Taxon.lineage(self) -> List<Taxon> {
+  match self {
+    :butterfly => [:butterfly]
+    :family(_) => [:butterfly, self]
+    :genus(family, _) => [:butterfly, :family(family), self]
+    :species(family, genus, _) => [:butterfly, :family(family), :genus(family, genus), self]
+  }
+}
+
+// The scientific name, such as "Pieridae", "Pieris" or "Pieris rapae".
+pub fn Taxon.name(self) -> Text {
+  match self {
+    :butterfly => "Unidentified"
+    :family(family) => family
+    :genus(_, genus) => genus
+    :species(_, genus, species) => "{genus} {species}"
+  }
+}
