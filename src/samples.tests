@@ -1,5 +1,7 @@
 // Sample data that several modules' tests share.
+import time
 import ./checklist { Checklist }
+import ./photo { Photo }
 import ./taxon { Taxon }
 
 pub const species_csv = """
@@ -16,4 +18,10 @@ pub fn sample_checklist() -> Checklist {
 
 pub fn named(name: Str) -> Taxon {
   sample_checklist().find(name) else panic("the name is listed")
+}
+
+// A photograph taken this many seconds after 10:00 on 5 June 2027.
+pub fn photo_at(seconds: Int, name: Str, detail: Size = 1) -> Photo {
+  start = time.parse("2027-06-05T10:00:00Z") else panic("that's a time")
+  Photo { name, digest: "digest of {name}", taken: start + 1s * seconds, detail }
 }

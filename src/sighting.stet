@@ -1,0 +1,73 @@
+// Groups photographs into sightings, and chooses which of them to show to others.
+import time
+import ./photo { Photo }
+
+// A camera's continuous shots are at most this far apart, even if its clock has whole seconds.
+const burst_pause = 1s
+
+// The photographs of one butterfly, in the order in which they were taken.
+pub data Sighting { photos: List<Photo> } where photos.size > 0
+
+// A pause of more than `max_pause` begins a new sighting.
+pub fn group(photos: [Photo], max_pause: Duration) -> List<Sighting> {
+  // Every photograph is in exactly one sighting.
+  claim is_permutation(result.flat_map(sighting => sighting.photos), photos)
+  claim are_split_at_pauses(result, max_pause)
+
+  split_at_pauses(photos.sorted_by(photo => photo.taken), max_pause)
+}
+
+// No sighting has a long pause in it, and there's one between each sighting and the next.
+spec fn are_split_at_pauses(sightings: [Sighting], max_pause: Duration) -> Bool {
+  (every sighting in sightings {
+    every i in 1..sighting.photos.size {
+      sighting.photos[i].taken - sighting.photos[i - 1].taken <= max_pause
+    }
+  })
+    and (every i in 1..sightings.size { sightings[i].start() - sightings[i - 1].end() > max_pause })
+}
+
+fn split_at_pauses(photos: [Photo], max_pause: Duration) -> List<Sighting> {
+  claim result.flat_map(sighting => sighting.photos) == photos
+  claim are_split_at_pauses(result, max_pause)
+
+  var sightings = List<Sighting>(), first = 0
+  for at, photo in photos {
+    invariant 0 <= first <= at and (at < photos.size or first == at)
+    invariant sightings.flat_map(sighting => sighting.photos) == photos[..first]
+    invariant are_split_at_pauses(sightings, max_pause)
+    invariant every i in first + 1..min(at + 1, photos.size) {
+      photos[i].taken - photos[i - 1].taken <= max_pause
+    }
+
+    invariant if sightings.last() is some(last) and first < photos.size {
+      photos[first].taken - last.end() > max_pause
+    }
+
+    if at + 1 == photos.size or photos[at + 1].taken - photo.taken > max_pause {
+      sightings.push(Sighting { photos: photos[first..at + 1] })
+      first = at + 1
+    }
+  }
+
+  sightings
+}
+
+pub fn Sighting.start(self) -> Moment { @photos[0].taken }
+
+fn Sighting.end(self) -> Moment { @photos[@photos.size - 1].taken }
+
+pub fn Sighting.date(self) -> time.Date { time.date(@start()) }
+
+// Returns the photographs in the order in which to try them, beginning with the best. A burst's
+// pictures share an angle, so the best of every burst comes before the second best of any.
+pub fn Sighting.angles(self) -> List<Photo> {
+  var ranked = List<(Int, Photo)>()
+  for burst in split_at_pauses(@photos, burst_pause) {
+    for place, photo in burst.photos.sorted_by(photo => -photo.detail) {
+      ranked.push((place, photo))
+    }
+  }
+
+  ranked.sorted_by(((place, photo)) => (place, -photo.detail)).map(((_, photo)) => photo)
+}
