@@ -1,0 +1,104 @@
+// Combines the identifiers' votes into the most specific name that has enough support.
+import ./taxon { Taxon }
+
+// All of one identifier's say. A score of six decimal places divides exactly among six pictures.
+pub const whole_vote = 60_000_000
+
+pub const min_voters = 2
+
+pub type Share = Int where 0 <= it <= whole_vote
+
+// The percentage of the votes that a name needs. It's over half, so two rivals can't both have it.
+pub type Threshold = Int where 51 <= it <= 100
+
+pub data Guess { taxon: Taxon, share: Share }
+
+// What one identifier thinks. Whatever share it leaves unused is doubt.
+pub data Vote { guesses: List<Guess> } where guesses.sum(guess => guess.share) <= whole_vote
+
+// A guess supports its own taxon and every group above that.
+fn Vote.support(self, taxon: Taxon) -> Int {
+  claim result == support_of(self, taxon)
+
+  @guesses.sum(guess => if taxon.includes(guess.taxon) { guess.share } else { 0 })
+}
+
+spec fn support_of(vote: Vote, taxon: Taxon) -> Int {
+  vote.guesses.sum(guess => if taxon.includes(guess.taxon) { guess.share } else { 0 })
+}
+
+pub spec fn has_enough_support(taxon: Taxon, votes: [Vote], threshold: Int) -> Bool {
+  votes.size >= 2
+    and votes.sum(vote => support_of(vote, taxon)) * 100 >= threshold * whole_vote * votes.size
+}
+
+fn is_supported(taxon: Taxon, votes: [Vote], threshold: Threshold) -> Bool {
+  claim result == has_enough_support(taxon, votes, threshold)
+
+  needed = threshold * (whole_vote / 100) * votes.size
+  votes.size >= min_voters and votes.sum(vote => vote.support(taxon)) >= needed
+}
+
+// There's one vote for each identifier that answered.
+pub fn settle(votes: [Vote], threshold: Threshold) -> Taxon {
+  claim result == :butterfly or has_enough_support(result, votes, threshold)
+
+  // Any other name with enough support is a group that the result belongs to.
+  claim every other: Taxon {
+    if has_enough_support(other, votes, threshold) { other.includes(result) }
+  }
+
+  // However sure it is, one identifier can't name a butterfly by itself.
+  claim result == :butterfly or votes.count(vote => support_of(vote, result) > 0) >= 2
+
+  guessed = votes.flat_map(vote => vote.guesses).flat_map(guess => guess.taxon.lineage())
+  supported = guessed.filter(taxon => is_supported(taxon, votes, threshold))
+  best = supported.max_by(taxon => taxon.depth()) else :butterfly
+
+  prove every other: Taxon {
+    if has_enough_support(other, votes, threshold) { other.includes(best) }
+  } by {
+    support_comes_from_a_guess(other, votes, threshold)
+    rivals_share_the_votes(other, best, votes)
+  }
+
+  proof support_is_limited_by_backers(best, votes)
+
+  best
+}
+
+proof fn support_comes_from_a_guess(taxon: Taxon, votes: [Vote], threshold: Threshold) {
+  claim if has_enough_support(taxon, votes, threshold) {
+    any vote in votes {
+      any guess in vote.guesses { taxon.includes(guess.taxon) }
+    }
+  }
+}
+
+// No guess supports two taxa unless one includes the other, so they can't both have a majority.
+proof fn rivals_share_the_votes(a: Taxon, b: Taxon, votes: [Vote]) {
+  claim if not a.includes(b) and not b.includes(a) {
+    votes.sum(vote => support_of(vote, a)) + votes.sum(vote => support_of(vote, b))
+      <= whole_vote * votes.size
+  }
+
+  if votes.last() is some(last) {
+    rivals_share_the_votes(a, b, votes[..votes.size - 1])
+    rivals_share_the_guesses(a, b, last.guesses)
+  }
+}
+
+proof fn rivals_share_the_guesses(a: Taxon, b: Taxon, guesses: [Guess]) {
+  claim if not a.includes(b) and not b.includes(a) {
+    guesses.sum(guess => if a.includes(guess.taxon) { guess.share } else { 0 })
+        + guesses.sum(guess => if b.includes(guess.taxon) { guess.share } else { 0 })
+      <= guesses.sum(guess => guess.share)
+  }
+
+  if not guesses.is_empty() { rivals_share_the_guesses(a, b, guesses[..guesses.size - 1]) }
+}
+
+proof fn support_is_limited_by_backers(taxon: Taxon, votes: [Vote]) {
+  claim votes.sum(vote => support_of(vote, taxon))
+    <= whole_vote * votes.count(vote => support_of(vote, taxon) > 0)
+}
