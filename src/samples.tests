@@ -1,6 +1,7 @@
 // Sample data that several modules' tests share.
 import time
 import ./checklist { Checklist }
+import ./inquiry { Candidate, Inquiry, Reply, Round }
 import ./photo { Photo }
 import ./taxon { Taxon }
 
@@ -24,4 +25,24 @@ pub fn named(name: Str) -> Taxon {
 pub fn photo_at(seconds: Int, name: Str, detail: Size = 1) -> Photo {
   start = time.parse("2027-06-05T10:00:00Z") else panic("that's a time")
   Photo { name, digest: "digest of {name}", taken: start + 1s * seconds, detail }
+}
+
+// Reads what the identifiers said of each picture, as in "Peacock 0.6, Pieris 0.3|declined|down".
+pub fn inquiry_of(rounds: [Str]) -> Inquiry {
+  Inquiry {
+    rounds: rounds.map(round => Round {
+      photo: photo_at(0, round),
+      replies: round.split('|').map(reply => reply_of(reply)),
+    }),
+  }
+}
+
+fn reply_of(text: Str) -> Reply? {
+  if text == "down" { return none }
+  if text == "declined" { return :declined }
+
+  :candidates(text.split(',').filter(part => not part.is_blank()).map(part => {
+    (name, some(digits)) = part.cut_last(' ') else panic("a candidate has a score")
+    Candidate { name: name.trim(), score: digits.to_float() else panic("that's a number") }
+  }))
 }

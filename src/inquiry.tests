@@ -1,0 +1,48 @@
+import ./samples { inquiry_of, sample_checklist }
+
+fn settled(rounds: [Str]) -> Text {
+  consensus.settle(inquiry_of(rounds).votes(sample_checklist()), 70).name()
+}
+
+test "another angle can settle a disagreement" {
+  split = "Small White 0.9|Small White 0.9|Green-veined White 0.9"
+  expect settled([split]) == "Pieris"
+  expect settled([split, "Small White 0.9|Small White 0.9|Small White 0.9"]) == "Pieris rapae"
+}
+
+test "an identifier has the same say however many pictures it saw" {
+  alone = "Peacock 1|down"
+  expect settled(["Peacock 1|Small White 1", alone, alone, alone]) == "Unidentified"
+  expect settled([alone, alone]) == "Unidentified"
+}
+
+test "averaging loses nothing at the threshold" {
+  expect settled(List.filled(each(1..=6), "Peacock 0.7|Peacock 0.7"[..])) == "Aglais io"
+}
+
+test "scores that add up to more than 1 are scaled down" {
+  expect settled(["Small White 1, Green-veined White 1|Small White 0.8"]) == "Pieris"
+}
+
+test "an identifier that's down or declines has no vote, but one that sees nothing does" {
+  expect settled(["Peacock 0.9|Peacock 0.9|{each("down", "declined")}"]) == "Aglais io"
+  expect settled(["Peacock 0.9|Peacock 0.9|{each("", "Silver Y 0.9")}"]) == "Unidentified"
+}
+
+fn needs_more(round: Str) -> Bool {
+  inquiry_of([round]).needs_another_angle(sample_checklist(), 70)
+}
+
+test needs_more {
+  "Peacock 0.9|Peacock 0.9|Peacock 0.9"     => false
+  "Peacock 0.9|Peacock 0.9|down"            => false
+  "Peacock 0.9|Peacock 0.9|Small White 0.9" => true
+  "Peacock 0.4|Peacock 0.4|Peacock 0.4"     => true
+  "Peacock 0.9|declined|declined"           => true
+  "Peacock 0.9|down|down"                   => false
+}
+
+test "any scores make a valid vote" (opinions: List<List<Score>>) {
+  candidates = opinions.map(scores => scores.map(score => Candidate { name: "Peacock", score }))
+  expect average(candidates, sample_checklist()).guesses.sum(guess => guess.share) <= whole_vote
+}
