@@ -102,3 +102,15 @@ proof fn support_is_limited_by_backers(taxon: Taxon, votes: [Vote]) {
   claim votes.sum(vote => support_of(vote, taxon))
     <= whole_vote * votes.count(vote => support_of(vote, taxon) > 0)
 }
+
+pub proof fn a_group_has_its_members_support(
+  group: Taxon,
+  member: Taxon,
+  votes: [Vote],
+  threshold: Threshold,
+) {
+  require group.includes(member), has_enough_support(member, votes, threshold)
+  claim has_enough_support(group, votes, threshold)
+
+  prove every vote in votes { support_of(vote, member) <= support_of(vote, group) }
+}

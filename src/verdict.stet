@@ -1,0 +1,71 @@
+// Decides the name under which a sighting is counted.
+import time
+import ./checklist { Checklist }
+import ./consensus { Threshold, has_enough_support, min_voters }
+import ./inquiry { Inquiry }
+import ./taxon { Taxon }
+
+// `name` is none if the expert looked and couldn't tell.
+pub data Ruling { expert: Text, name: Taxon? }
+
+pub type Basis =
+  | confirmed(expert: Text)
+  | agreed                         // on a species that's in season
+  | out_of_season(species: Taxon)  // so it's counted under its genus
+  | unsettled                      // No species has enough support.
+  | unheard                        // Too few identifiers could be reached.
+
+pub data Verdict { name: Taxon, basis: Basis }
+
+pub fn decide(
+  inquiry: Inquiry,
+  ruling: Ruling?,
+  date: time.Date,
+  checklist: Checklist,
+  threshold: Threshold,
+) -> Verdict {
+  // A species outside its listed season is never accepted without an expert's confirmation.
+  claim if result.name is :species(_, _, _) and not is_in_season(result.name, date, checklist) {
+    ruling is some(given) and given.name == result.name
+  }
+
+  claim if ruling?.name is some(name) {
+    result.name == name
+  } else {
+    result.name == :butterfly
+      or has_enough_support(result.name, inquiry.votes(checklist), threshold)
+  }
+
+  // Only the season keeps a sighting from the most specific name that has enough support.
+  claim if ruling?.name is none {
+    every other: Taxon {
+      if has_enough_support(other, inquiry.votes(checklist), threshold) {
+        other.includes(result.name)
+          or (result.basis == :out_of_season(other)
+            and other is :species(family, genus, _)
+            and result.name == :genus(family, genus)
+            and not is_in_season(other, date, checklist))
+      }
+    }
+  }
+
+  if ruling is some(given) and given.name is some(name) {
+    return Verdict { name, basis: :confirmed(given.expert) }
+  }
+
+  votes = inquiry.votes(checklist)
+  name = consensus.settle(votes, threshold)
+  if name is :species(family, genus, _) {
+    if is_in_season(name, date, checklist) { return Verdict { name, basis: :agreed } }
+
+    proof consensus.a_group_has_its_members_support(:genus(family, genus), name, votes, threshold)
+    return Verdict { name: :genus(family, genus), basis: :out_of_season(name) }
+  }
+
+  is_unheard = votes.size < min_voters and inquiry.missing_replies() > 0
+  Verdict { name, basis: if is_unheard { :unheard } else { :unsettled } }
+}
+
+fn is_in_season(species: Taxon, date: time.Date, checklist: Checklist) -> Bool {
+  checklist.species.get(species) is some(listed) and listed.season.includes(date)
+}
