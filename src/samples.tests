@@ -46,3 +46,12 @@ fn reply_of(text: Str) -> Reply? {
     Candidate { name: name.trim(), score: digits.to_float() else panic("that's a number") }
   }))
 }
+
+// This goes 1,112 m north through the meadow, and then 700 m east through the wood.
+pub const path_csv = """
+  stretch,latitude,longitude
+  Meadow,51.000,0.000
+  Meadow,51.005,0.000
+  Wood,51.010,0.000
+  ,51.010,0.010
+  """
