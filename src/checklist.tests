@@ -25,10 +25,10 @@ fn problem_with(row: Str) -> Text {
 
 test problem_with {
   "Pieridae,Pieris,brassicae,,04-01..09-30,"         => "none"
-  "Pieridae,Pieris,napi,,04-01..09-30,"              => "line 6: Pieris napi is listed twice"
-  "Lycaenidae,Pieris,mannii,,04-01..09-30,"          => "line 6: Pieris already has another place in the tree"
-  "Pieridae,Pieris,mannii,Small White,04-01..09-30," => "line 6: Small White already has another place in the tree"
-  "Pieridae,Pieris,mannii,,,"                        => "line 6: expected a season such as 04-15..09-30"
+  "Pieridae,Pieris,napi,,04-01..09-30,"              => "line 7: Pieris napi is listed twice"
+  "Lycaenidae,Pieris,mannii,,04-01..09-30,"          => "line 7: Pieris already has another place in the tree"
+  "Pieridae,Pieris,mannii,Small White,04-01..09-30," => "line 7: Small White already has another place in the tree"
+  "Pieridae,Pieris,mannii,,,"                        => "line 7: expected a season such as 04-15..09-30"
 }
 
 test "each part of a scientific name is one word" {

@@ -1,9 +1,13 @@
 // Sample data that several modules' tests share.
 import time
+import ./census { Record }
 import ./checklist { Checklist }
 import ./inquiry { Candidate, Inquiry, Reply, Round }
 import ./photo { Photo }
+import ./route { Place }
+import ./sighting { Sighting }
 import ./taxon { Taxon }
+import ./verdict { Ruling }
 
 pub const species_csv = """
   family,genus,species,common_name,season,other_names
@@ -11,6 +15,7 @@ pub const species_csv = """
   Pieridae,Pieris,napi,Green-veined White,04-01..09-30,
   Pieridae,Anthocharis,cardamines,Orange-tip,04-01..06-15,
   Nymphalidae,Aglais,io,Peacock,01-01..12-31,Inachis io; European Peacock
+  Lycaenidae,Thecla,betulae,Brown Hairstreak,07-20..09-30,
   """
 
 pub fn sample_checklist() -> Checklist {
@@ -55,3 +60,11 @@ pub const path_csv = """
   Wood,51.010,0.000
   ,51.010,0.010
   """
+
+// A sighting with one photograph on 5 June, about which the identifiers said `round`.
+pub fn record_of(file: Str, place: Place, round: Str, ruling: Ruling? = none) -> Record {
+  sighting = Sighting { photos: [photo_at(0, file)] }
+  said = inquiry_of([round])
+  decided = verdict.decide(said, ruling, sighting.date(), sample_checklist(), 70)
+  Record { sighting, place, inquiry: said, ruling, verdict: decided }
+}

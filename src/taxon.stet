@@ -62,3 +62,8 @@ pub fn Taxon.name(self) -> Text {
     :species(_, genus, species) => "{genus} {species}"
   }
 }
+
+// Sorts each group just before its members, and the unidentified last.
+pub fn Taxon.sort_key(self) -> (Bool, List<Text>) {
+  (self == :butterfly, @lineage().map(group => group.name()))
+}

@@ -1,0 +1,84 @@
+// Counts a walk's sightings, and chooses the few to ask experts about.
+import ./inquiry { Inquiry }
+import ./route { Place }
+import ./sighting { Sighting }
+import ./taxon { Taxon }
+import ./verdict { Ruling, Verdict }
+
+// All that's known about one sighting.
+pub data Record {
+  sighting: Sighting,
+  place: Place,
+  inquiry: Inquiry,
+  ruling: Ruling?,
+  verdict: Verdict,
+}
+
+pub data Line { place: Place, name: Taxon, count: Int }
+
+// The lines follow the order of `stretches`, with any other place last, and then that of the tree.
+pub fn tally(records: [Record], stretches: [Place]) -> List<Line> {
+  // Each sighting is counted exactly once, at its own place and under its own name.
+  claim result.sum(line => line.count) == records.size
+  claim every line in result {
+    line.count == records.count(record => record.key() == (line.place, line.name))
+  }
+
+  claim every record in records {
+    result.count(line => (line.place, line.name) == record.key()) == 1
+  }
+
+  var counts = Map<(Place, Taxon), Int>()
+  for at, record in records {
+    invariant counts.values().sum() == at
+    invariant every key: (Place, Taxon) {
+      (counts.get(key) else 0) == records[..at].count(done => done.key() == key)
+    }
+
+    counts.increment(record.key())
+  }
+
+  lines = counts.entry_list()
+    .map(entry => Line { place: entry.key.0, name: entry.key.1, count: entry.value })
+  prove every record in records {
+    lines.count(line => (line.place, line.name) == record.key()) == 1
+  } by {
+    prove counts.has(record.key())
+    prove counts.entry_list().count(entry => entry.key == record.key()) == 1
+  }
+
+  lines.sorted_by(
+    line => (
+      stretches.find(line.place) else stretches.size,
+      line.place.label(),
+      line.name.sort_key(),
+    )
+  )
+}
+
+fn Record.key(self) -> (Place, Taxon) { (@place, @verdict.name) }
+
+// Whether the identifiers have had their say without settling it, and no expert has looked.
+pub fn Record.is_hard(self) -> Bool {
+  @ruling is none and @verdict.basis is :out_of_season(_) | :unsettled
+}
+
+// The lowest is asked first: a species out of season, and then the vaguest name.
+fn Record.priority(self) -> Int {
+  if @verdict.basis is :out_of_season(_) { -1 } else { @verdict.name.depth() }
+}
+
+pub fn questions(records: [Record], max_questions: Size) -> List<Record> {
+  claim result.size == min(max_questions, records.count(record => record.is_hard()))
+
+  // Nobody is asked about a sighting that has a species, or that an expert has already seen.
+  claim every asked in result {
+    records.has(asked)
+      and asked.ruling is none
+      and asked.verdict.basis is :out_of_season(_) | :unsettled
+  }
+
+  var hard = records.filter(record => record.is_hard()).sorted_by(record => record.priority())
+  hard.truncate(max_questions)
+  hard
+}
