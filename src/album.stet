@@ -1,0 +1,72 @@
+// Reads a walk's folder of photographs.
+import cores
+import io
+import ./photo { Photo }
+
+// The program's own files go in this subfolder.
+const results_folder = "results"
+
+const jpeg_extensions = ["jpg", "jpeg"]
+
+// A picture in one of these is left out, so the user has to hear of it unless it has a JPEG twin.
+const other_extensions = [
+  "arw", "avif", "cr2", "cr3", "crw", "dng", "heic", "heif", "jxl", "nef", "nrw", "orf", "pef",
+  "png", "raf", "raw", "rw2", "srw", "tif", "tiff", "webp",
+]
+
+pub data LeftOut { name: Text, reason: Text }
+
+// A picture that's in several files is here once, under the first of their names.
+pub data Album { photos: List<Photo>, left_out: List<LeftOut> }
+
+type Reading = read(Photo) | unreadable(LeftOut)
+
+pub fn read(folder: Path) -> Album {
+  names = io
+    .walk(folder, enter: below => below != results_folder and not is_hidden(below))
+    .filter(entry => entry.stat.kind != :folder and not is_hidden(entry.name))
+    .map(entry => entry.name)
+  jpegs = names.filter(name => jpeg_extensions.has(extension(name)))
+
+  var album = Album { photos: [], left_out: [] }, digests = Set<Text>()
+  for reading in cores.map(jpegs, name => read_photo(folder, name)) {
+    match reading {
+      :read(found) => if digests.add(found.digest) { album.photos.push(found) }
+      :unreadable(left_out) => album.left_out.push(left_out)
+    }
+  }
+
+  stems = Set.of(jpegs.map(name => stem(name)))
+  for name in names {
+    if other_extensions.has(extension(name)) and not stems.has(stem(name)) {
+      album.left_out.push(LeftOut { name, reason: "only JPEG files can be read" })
+    }
+  }
+
+  album
+}
+
+fn read_photo(folder: Path, name: Str) -> Reading {
+  :read(photo.read(name, read_file(folder, name))) catch e {
+    reason: Text = match e {
+      photo.Flaw(flaw) => flaw.message
+      io.Error(failure) => "{failure.reason}"
+    }
+
+    :unreadable(LeftOut { name, reason })
+  }
+}
+
+fn read_file(folder: Path, name: Str) -> List<u8> {
+  io.read(folder.inside(name) else fail io.error(folder, :invalid))
+}
+
+// These include the ._IMG_1.JPG that a Mac writes beside each file on a memory card.
+fn is_hidden(name: Str) -> Bool { file_name(name).starts_with(".") }
+
+fn extension(name: Str) -> Text { (name.cut_last('.').1 else "").lower_ascii() }
+
+// A file's name without its folder or its extension.
+fn stem(name: Str) -> Text { file_name(name).cut_last('.').0 }
+
+fn file_name(name: Str) -> Str { name.cut_last('/').1 else name }

@@ -1,0 +1,15 @@
+// The command line.
+import cli
+
+// Names and counts the butterflies in a walk's photographs.
+pub data Options {
+  setup: cli.File?,  // the folder with settings.json, species.csv and path.csv (default: setup)
+  command: Command,
+}
+
+pub type Command =
+  | count(walk: cli.File)  // count the sightings in a folder of photographs
+
+pub Options is cli.Cli { setup as "--setup FOLDER", command as "COMMAND" }
+
+pub fn Options.setup_folder(self) -> Path { @setup?.path() else "setup" }
