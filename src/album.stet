@@ -16,6 +16,10 @@ const other_extensions = [
 
 pub data LeftOut { name: Text, reason: Text }
 
+pub LeftOut is Shown {
+  fn text(self) -> Text { "{@name}: {@reason}" }
+}
+
 // A picture that's in several files is here once, under the first of their names.
 pub data Album { photos: List<Photo>, left_out: List<LeftOut> }
 
@@ -29,7 +33,7 @@ pub fn read(folder: Path) -> Album {
   jpegs = names.filter(name => jpeg_extensions.has(extension(name)))
 
   var album = Album { photos: [], left_out: [] }, digests = Set<Text>()
-  for reading in cores.map(jpegs, name => read_photo(folder, name)) {
+  for reading in cores.map(jpegs, name => try_photo(folder, name)) {
     match reading {
       :read(found) => if digests.add(found.digest) { album.photos.push(found) }
       :unreadable(left_out) => album.left_out.push(left_out)
@@ -46,19 +50,24 @@ pub fn read(folder: Path) -> Album {
   album
 }
 
-fn read_photo(folder: Path, name: Str) -> Reading {
-  :read(photo.read(name, read_file(folder, name))) catch e {
-    reason: Text = match e {
-      photo.Flaw(flaw) => flaw.message
-      io.Error(failure) => "{failure.reason}"
-    }
-
-    :unreadable(LeftOut { name, reason })
+// Returns the file's bytes, as long as it still holds the same picture.
+pub fn reread(folder: Path, expected: Photo) -> List<u8> {
+  (found, file) = read_photo(folder, expected.name)
+  if found.digest != expected.digest {
+    fail LeftOut { name: expected.name, reason: "it has changed since the run began" }
   }
+
+  file
 }
 
-fn read_file(folder: Path, name: Str) -> List<u8> {
-  io.read(folder.inside(name) else fail io.error(folder, :invalid))
+fn try_photo(folder: Path, name: Str) -> Reading {
+  :read(read_photo(folder, name).0) catch left_out { :unreadable(left_out) }
+}
+
+fn read_photo(folder: Path, name: Str) -> (Photo, List<u8>) {
+  path = folder.inside(name) else panic("the name came from the folder's listing")
+  file = io.read(path) catch e { fail LeftOut { name, reason: "{e.reason}" } }
+  (photo.read(name, file) catch flaw { fail LeftOut { name, reason: flaw.message } }, file)
 }
 
 // These include the ._IMG_1.JPG that a Mac writes beside each file on a memory card.

@@ -2,12 +2,15 @@
 //
 // Names and counts the butterflies in a folder of photographs.
 import cli
+import client
 import io
 import system
+import web { Http }
 import ./album
 import ./census { Record }
 import ./inquiry { Inquiry }
 import ./options { Options }
+import ./panel { Panel }
 import ./report
 import ./setup { Setup }
 import ./sighting { Sighting }
@@ -21,40 +24,48 @@ fn warn(message: Str) {
   io.print_error("butterflies: {system.unquoted_line(message)}")
 }
 
-fn record_of(seen: Sighting, given: Setup) -> Record {
-  inquiry = Inquiry {}
+fn record_of(seen: Sighting, inquiry: Inquiry, given: Setup) -> Record {
+  threshold = given.settings.support_percent
   Record {
     sighting: seen,
     place: given.route.place_of(seen),
     inquiry,
     ruling: none,
-    verdict: verdict.decide(
-      inquiry,
-      none,
-      seen.date(),
-      given.checklist,
-      given.settings.support_percent,
-    ),
+    verdict: verdict.decide(inquiry, none, seen.date(), given.checklist, threshold),
   }
 }
 
 fn count(folder: Path, setup_folder: Path) -> u8 {
   given = setup.load(setup_folder, folder)
   found = album.read(folder)
-  for file in found.left_out { warn("left out {file.name}: {file.reason}") }
+  for file in found.left_out { warn("left out {file}") }
 
   sightings = sighting.group(found.photos, Duration.from_seconds(given.settings.max_pause_seconds))
-  records = sightings.map(seen => record_of(seen, given))
+  findings = Panel { walk: folder, setup: given }.survey(sightings)
+  for trouble in findings.troubles { warn(trouble) }
+
+  records =
+    List.filled_by(sightings.size, i => record_of(sightings[i], findings.inquiries[i], given))
   stretches = given.route.stretches()
   io.write_stdout(report.counts_table(census.tally(records, stretches), stretches, given.checklist))
-  if found.left_out.is_empty() { finished } else { unfinished }
+
+  waiting = records.count(record => record.inquiry.missing_replies() > 0)
+  if waiting > 0 {
+    warn("replies are missing for {waiting.with_noun("sighting", "sightings")}, so run count again")
+  }
+
+  if found.left_out.is_empty() and waiting == 0 { finished } else { unfinished }
 }
 
 fn main() -> u8 {
   chosen = cli.read<Options>("butterflies") catch e { return cli.report(e) }
   :count(walk) = chosen.command
-  count(walk.path(), chosen.setup_folder()) catch e {
-    warn("{e}")
-    failed
+
+  // Each identifier's trouble is reported once at the end, and not at every call.
+  with Http = client.new_pool(quiet: true) {
+    count(walk.path(), chosen.setup_folder()) catch e {
+      warn("{e}")
+      failed
+    }
   }
 }

@@ -1,5 +1,9 @@
 // These tests run the real main on a simulated machine.
-import server/scenarios { CommandResult, run_command, write_file }
+import json
+import server/scenarios {
+  Behavior, CommandResult, FakeResponse, PeerRequest, Peers, checkpoint, peer_address, run_command,
+  set_peer, set_peer_behavior, write_file,
+}
 import ./camera { Shot }
 import ./samples { path_csv, species_csv }
 
@@ -8,9 +12,50 @@ with scenarios
 const meadow = (51.002, 0.0)
 const wood = (51.01, 0.005)
 
+// ## The fake identifiers
+
+const identifier_names = ["alpha", "beta", "gamma"]
+
+// A test's picture spells out what they see in it, as in "#7:Peacock" if they agree, or else
+// "#7:Peacock|Peacock|Small White". `asked` has an entry such as "alpha 7" for each call.
+shared type Identifiers { asked: List<Text> = [], times: List<Moment> = [] }
+
+Identifiers is Peers {
+  fn respond(edit self, request: PeerRequest) -> FakeResponse {
+    expect request.route == ["POST"] and request.header("content-type") == "image/jpeg"
+    file = request.binary_body else panic("a JPEG isn't text")
+    picture = file[..file.size - 2].cut_last('#').1?.utf8() else panic("the picture has a #")
+    (label, sights) = picture.cut(':')
+    @asked.push("{request.peer} {label}")
+    @times.push(request.at)
+
+    names = (sights else "").split('|').list()
+    name = names[(identifier_names.find(request.peer) else panic("that's a peer")) % names.size]
+    body = `{"candidates": [{"name": NAME, "score": 0.9}]}`.replace("NAME", json.quote(name))
+    FakeResponse { body, delay_ms: 1000 }
+  }
+}
+
+with Peers = Identifiers {}
+
+fn pictures_seen_by(identifier: Str) -> Text {
+  Peers.asked.filter_map(call => call.strip_prefix("{identifier} ")?.trim()).join(" ")
+}
+
+// ## Running the tool
+
+// `more` has further members, each after a comma.
+fn settings_json(more: Str = "") -> Text {
+  services = identifier_names.map(
+    name => json.object().put("name", name).put("url", peer_address(name)).finish()
+  )
+  "\{\"identifiers\": [{services.join(", ")}]{more}\}"
+}
+
 fn with_setup(scene: fn()) {
+  settings_file = settings_json()
   files: [(Str, [u8])] = [
-    ("setup/settings.json", `{}`),
+    ("setup/settings.json", settings_file),
     ("setup/species.csv", species_csv),
     ("setup/path.csv", path_csv),
   ]
@@ -19,13 +64,18 @@ fn with_setup(scene: fn()) {
 
 // Takes a photograph on 5 June, at a time such as "10:31:07".
 fn shoot(name: Str, clock: Str, place: (F64, F64)?, picture: Str) {
-  write_file("walk/{name}", Shot { taken: "2027:06:05 {clock}", place, picture }.jpeg())
+  write_file(
+    "walk/{name}",
+    Shot { taken: "2027:06:05 {clock}", place, picture: "#{picture}" }.jpeg(),
+  )
 }
 
 // The printed table, without the spaces that line it up.
 fn counts(run: CommandResult) -> Text {
   run.stdout.lines().map(line => line.words().list().join(" ")).join("; ")
 }
+
+// ## Reading a walk
 
 test "a burst is counted once, even across folders and with copies" {
   with_setup(() => {
@@ -78,8 +128,15 @@ test "without GPS, times.csv places the sightings" {
 
 test "a mistake in the setup is reported with its file" {
   (file, text, message) = each(
-    ("settings.json", `{"support_percent": 50}`, "support_percent"),
-    ("settings.json", `{"max_question": 5}`, "max_question"),
+    ("settings.json", `{"identifiers": [], "support_percent": 50}`, "support_percent"),
+    ("settings.json", `{"identifiers": []}`, "at least 2"),
+    ("settings.json", `{"identifiers": [{"name": "../a", "url": "https://a.example"}]}`, "hyphens"),
+    (
+      "settings.json",
+      `{"identifiers": [{"name": "a", "url": "https://a.example"}, {"name": "b", "url": "https://a.example"}]}`,
+      "b repeats",
+    ),
+    ("settings.json", `{"identifiers": [], "max_question": 5}`, "max_question"),
     ("species.csv", "family,genus,species,season\nA,B,c,May", "line 2: expected a season"),
     ("path.csv", "stretch,latitude,longitude\nA,north,0", "latitude"),
   )
@@ -88,5 +145,88 @@ test "a mistake in the setup is reported with its file" {
     write_file("setup/{file}", text)
     run = run_command("count walk")
     expect run.exit_code == 2 and run.stderr.contains(file) and run.stderr.contains(message)
+  })
+}
+
+// ## Asking the identifiers
+
+test "only the best picture is sent when they agree" {
+  with_setup(() => {
+    shoot("1.jpg", "10:00:00", wood, "blur:Pieris")
+    shoot("2.jpg", "10:00:01", wood, "sharpest:Peacock")
+    run = run_command("count walk")
+    expect (run.exit_code, counts(run)) == (0, "Meadow 0; Wood 1; Peacock (Aglais io) 1; Total 1")
+    expect Peers.asked.sorted() == ["alpha sharpest", "beta sharpest", "gamma sharpest"]
+  })
+}
+
+test "when they disagree, other angles are tried until one settles it" {
+  with_setup(() => {
+    shoot("1.jpg", "10:00:00", wood, "top:Small White|Small White|Green-veined White")
+    shoot("2.jpg", "10:00:01", wood, "same:Small White|Small White|Pieris napi")
+    shoot("3.jpg", "10:00:05", wood, "under:Small White")
+    expect counts(run_command("count walk")).contains("Small White (Pieris rapae) 1")
+    expect pictures_seen_by("alpha") == "top under"
+  })
+}
+
+test "after three angles the name rises to the group that they agree on" {
+  with_setup(() => {
+    for i in 0..5 {
+      shoot("{i}.jpg", "10:00:0{i}", wood, "{i}:Small White|Pieris napi|Orange-tip")
+    }
+
+    expect counts(run_command("count walk")).contains("Pieridae (family) 1")
+    expect pictures_seen_by("gamma") == "0 1 2"
+  })
+}
+
+// Each has a number for a label, and is a minute after the one before.
+fn shoot_many(count: Int, sight: Str) {
+  for i in 0..count {
+    shoot("{i}.jpg", "10:{i.zero_pad(2)}:00", wood, "{i}:{sight}")
+  }
+}
+
+test "the identifiers work at the same time, each on two pictures" {
+  with_setup(() => {
+    shoot_many(6, "Peacock")
+    expect run_command("count walk").exit_code == 0
+    expect Peers.times.chunks(6).all(wave => wave[5] - wave[0] < 500ms)
+    expect Peers.times.size == 18 and Peers.times[6] - Peers.times[0] >= 1s
+  })
+}
+
+test "a key goes to its own identifier alone" {
+  with_setup(() => {
+    shoot_many(1, "Peacock")
+    write_file("setup/keys/beta", "placeholder-key\n")
+    since = checkpoint()
+    expect run_command("count walk").exit_code == 0
+    expect since.outgoing_calls("POST").count(call => call.contains("Bearer placeholder-key")) == 1
+  })
+}
+
+test "the others name it when one identifier fails, and the user is told" {
+  (behavior, message) = each(
+    (Behavior { response: :status(401) }, "beta: it answered with status 401"),
+    (Behavior { body: "<html>" }, "beta: its reply can't be read"),
+    (Behavior { body: `{"candidates": [{"name": "Pieris", "score": 90}]}` }, "score"),
+  )
+  with_setup(() => {
+    shoot_many(1, "Peacock")
+    set_peer_behavior("beta", behavior)
+    run = run_command("count walk")
+    expect run.exit_code == 1 and counts(run).contains("Peacock (Aglais io) 1")
+    expect run.stderr.contains(message) and run.stderr.contains("missing for 1 sighting")
+  })
+}
+
+test "an identifier may decline a picture" {
+  with_setup(() => {
+    shoot_many(1, "Peacock")
+    set_peer("beta", :status(each(413, 422)))
+    run = run_command("count walk")
+    expect run.exit_code == 0 and counts(run).contains("Peacock (Aglais io) 1")
   })
 }

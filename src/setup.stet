@@ -3,14 +3,31 @@ import cli
 import io
 import json { Json }
 import settings
+import system
+import web
+import client/credential_file
 import ./checklist { Checklist }
-import ./consensus { Threshold }
+import ./consensus { Threshold, min_voters }
+import ./identifier { Identifier }
 import ./options { Options }
 import ./route { Route }
 
 pub type Positive = Size where it >= 1
 
+// It's also the name of a file, on a disk that may ignore case.
+type ServiceName = Text
+  where not it.is_empty() and it.bytes.all(byte => byte is 'a'..='z' | '0'..='9' | '-'),
+    "must have only lower-case letters, digits and hyphens"
+
+pub data Service {
+  name: ServiceName,
+  url: system.Setting,
+  at_once: Positive = 2,
+  timeout_seconds: Positive = 120,
+}
+
 pub data Settings {
+  identifiers: List<Service>,
   support_percent: Threshold = 70,
   max_pause_seconds: Size = 10,
   max_pictures: Positive = 3,
@@ -20,7 +37,12 @@ pub data Settings {
 
 Settings is Json
 
-pub data Setup { settings: Settings, checklist: Checklist, route: Route }
+pub data Setup {
+  settings: Settings,
+  identifiers: List<Identifier>,
+  checklist: Checklist,
+  route: Route,
+}
 
 // A mistake in what the user supplied, in words for them.
 pub data Mistake { message: Text }
@@ -40,7 +62,51 @@ pub fn load(folder: Path, walk_folder: Path) -> Setup {
     fail Mistake { message: "species.csv: {e}" }
   }
 
-  Setup { settings: chosen, checklist: species, route: load_route(folder, walk_folder, chosen) }
+  check_services(chosen.identifiers)
+  Setup {
+    settings: chosen,
+    identifiers: chosen.identifiers.map(service => connect(service, folder)),
+    checklist: species,
+    route: load_route(folder, walk_folder, chosen),
+  }
+}
+
+// A service that's listed twice could outvote the others by itself.
+fn check_services(services: [Service]) {
+  if services.size < min_voters {
+    fail Mistake { message: "settings.json: at least {min_voters} identifiers are needed" }
+  }
+
+  for index, service in services {
+    if services[..index].any(
+      earlier => earlier.name == service.name or earlier.url == service.url
+    ) {
+      fail Mistake { message: "settings.json: {service.name} repeats an earlier name or url" }
+    }
+  }
+}
+
+fn connect(service: Service, folder: Path) -> Identifier {
+  url = settings.parse_url(service.url)
+    else fail Mistake { message: "settings.json: the url of {service.name} isn't valid" }
+
+  key_file: Path = "{folder}/keys/{service.name}"
+  auth: web.Auth? = if io.exists(key_file) {
+    credential_file.read(key_file, url, :bearer) catch e {
+      fail Mistake { message: "keys/{service.name}: {e.operator_message()}" }
+    }
+  } else {
+    none
+  }
+
+  api = web.Client {
+    site: web.site(url),
+    auth,
+    timeout: Duration.from_seconds(service.timeout_seconds),
+    retry: web.Retry { max_attempts: 3, first_delay: 2s, max_delay: 30s },
+  }
+
+  Identifier { name: service.name, at_once: service.at_once, api }
 }
 
 fn load_route(folder: Path, walk_folder: Path, chosen: Settings) -> Route {

@@ -1,0 +1,30 @@
+// Asks one identification service about one picture.
+import json { Json }
+import web
+import ./inquiry { Candidate, Reply }
+
+// `at_once` is how many pictures it may be sent at a time.
+pub data Identifier { name: Text, at_once: Size, api: web.Client }
+
+pub data Trouble { reason: Text }
+
+data Body { candidates: List<Candidate> }
+
+Body is Json
+
+pub fn Identifier.ask(self, jpeg: [u8]) -> Reply {
+  // The call changes nothing at the service, so the client may try it again.
+  request = web.Request { method: "POST", body: :bytes("image/jpeg", jpeg), effect: :reads }
+  result = @api.send("/", request)
+  :response(response) = result else fail Trouble { reason: result.describe() }
+  if response.status is 413 | 422 { return :declined }
+  if not response.ok() {
+    fail Trouble { reason: "it answered with status {response.status}" }
+  }
+
+  body = json.decode<Body>(response.body) catch e {
+    fail Trouble { reason: "its reply can't be read: {e}" }
+  }
+
+  :candidates(body.candidates)
+}
