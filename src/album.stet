@@ -2,9 +2,7 @@
 import cores
 import io
 import ./photo { Photo }
-
-// The program's own files go in this subfolder.
-const results_folder = "results"
+import ./results
 
 const jpeg_extensions = ["jpg", "jpeg"]
 
@@ -27,7 +25,7 @@ type Reading = read(Photo) | unreadable(LeftOut)
 
 pub fn read(folder: Path) -> Album {
   names = io
-    .walk(folder, enter: below => below != results_folder and not is_hidden(below))
+    .walk(folder, enter: below => below != results.folder_name and not is_hidden(below))
     .filter(entry => entry.stat.kind != :folder and not is_hidden(entry.name))
     .map(entry => entry.name)
   jpegs = names.filter(name => jpeg_extensions.has(extension(name)))

@@ -12,6 +12,7 @@ import ./inquiry { Inquiry }
 import ./options { Options }
 import ./panel { Panel }
 import ./report
+import ./results
 import ./setup { Setup }
 import ./sighting { Sighting }
 import ./verdict
@@ -41,7 +42,8 @@ fn count(folder: Path, setup_folder: Path) -> u8 {
   for file in found.left_out { warn("left out {file}") }
 
   sightings = sighting.group(found.photos, Duration.from_seconds(given.settings.max_pause_seconds))
-  findings = Panel { walk: folder, setup: given }.survey(sightings)
+  saved = results.open(folder)
+  findings = Panel { walk: folder, setup: given, results: saved }.survey(sightings)
   for trouble in findings.troubles { warn(trouble) }
 
   records =

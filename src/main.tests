@@ -1,5 +1,6 @@
 // These tests run the real main on a simulated machine.
 import json
+import tasks
 import server/scenarios {
   Behavior, CommandResult, FakeResponse, PeerRequest, Peers, checkpoint, peer_address, run_command,
   set_peer, set_peer_behavior, write_file,
@@ -228,5 +229,59 @@ test "an identifier may decline a picture" {
     set_peer("beta", :status(each(413, 422)))
     run = run_command("count walk")
     expect run.exit_code == 0 and counts(run).contains("Peacock (Aglais io) 1")
+  })
+}
+
+// ## Running it again
+
+fn shoot_mixed_walk() {
+  shoot("1.jpg", "10:00:00", meadow, "top:Small White|Small White|Green-veined White")
+  shoot("2.jpg", "10:00:05", meadow, "under:Small White")
+  shoot("3.jpg", "10:30:00", wood, "easy:Peacock")
+}
+
+const mixed_counts =
+  "Meadow 1; Small White (Pieris rapae) 1; Wood 1; Peacock (Aglais io) 1; Total 2"
+
+test "a second run asks only for what's missing" {
+  with_setup(() => {
+    shoot_mixed_walk()
+    set_peer("gamma", :status(500))
+    expect run_command("count walk").exit_code == 1
+
+    set_peer("gamma", :ok)
+    for _ in 0..2 {
+      run = run_command("count walk")
+      expect (run.exit_code, counts(run)) == (0, mixed_counts)
+      expect Peers.asked.size == 9 and Set.of(Peers.asked).size == 9
+    }
+  })
+}
+
+test "whatever fails, the next run gives the same counts as if nothing had" {
+  with_setup(() => {
+    shoot_mixed_walk()
+    first = simulate(() => run_command("count walk"))
+    if first.exit_code == 0 { expect counts(first) == mixed_counts }
+
+    run = run_command("count walk")
+    expect (run.exit_code, counts(run)) == (0, mixed_counts)
+  })
+}
+
+test "two runs at once don't both ask" {
+  with_setup(() => {
+    shoot_mixed_walk()
+    runs = simulate(only: [], () => tasks.map_index(2, _ => run_command("count walk")))
+    expect runs.all(run => counts(run) == mixed_counts or run.stderr.contains("another run"))
+    expect Peers.asked.size == 9
+  })
+}
+
+test "a folder that isn't there isn't made" {
+  with_setup(() => {
+    for _ in 0..2 {
+      expect run_command("count wlak").stderr.contains("no such file or folder")
+    }
   })
 }

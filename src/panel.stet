@@ -5,6 +5,7 @@ import ./album
 import ./identifier { Identifier, Trouble }
 import ./inquiry { Inquiry, Reply, Round }
 import ./photo { Photo }
+import ./results { Results }
 import ./setup { Setup }
 import ./sighting { Sighting }
 
@@ -25,7 +26,7 @@ fn DeskList.note_trouble(edit self, desk: Int, take trouble: Trouble) {
 
 fn DeskList.last_trouble(self, desk: Int) -> Text? { @desks[desk].last_trouble }
 
-pub data Panel { walk: Path, setup: read Setup }
+pub data Panel { walk: Path, setup: read Setup, results: read Results }
 
 // `inquiries` follows the order of the sightings. `troubles` has a line for each identifier that
 // had any.
@@ -60,8 +61,20 @@ fn Panel.inquire(self, seen: Sighting) -> Inquiry {
   inquiry
 }
 
-// The picture is read only when its turn comes, so few are in memory at once.
 fn Panel.consult(self, desk: Int, photo: Photo) -> Reply? {
+  // An identifier isn't asked for a reply that's already saved.
+  claim before Panel.ask(_, _, _) { Results.saved_reply returned none }
+
+  name = @setup.identifiers[desk].name
+  if @results.saved_reply(photo, name) is some(saved) { return saved }
+
+  reply = try @ask(desk, photo)
+  @results.save_reply(photo, name, reply)
+  reply
+}
+
+// The picture is read only when its turn comes, so few are in memory at once.
+fn Panel.ask(self, desk: Int, photo: Photo) -> Reply? {
   semaphore.with_permit_from(
     request => Desks.handle(desk, request),
     () => {

@@ -1,0 +1,38 @@
+// The results folder inside a walk's folder, which is the only place where the program writes.
+import io
+import json
+import ./inquiry { Reply }
+import ./photo { Photo }
+import ./setup { Mistake }
+
+pub const folder_name = "results"
+
+// While this exists, no other run can work on the same walk.
+pub type Results { pub readonly folder: Path, _lock: io.Lock }
+
+pub fn open(walk: Path) -> Results {
+  folder: Path = "{walk}/{folder_name}"
+  io.make_folders("{folder}/replies")
+  lock = io.lock("{folder}/", wait: 5s) catch io.Error { reason: :busy, .. } {
+    fail Mistake { message: "another run is still working on this walk" }
+  }
+
+  Results { folder, _lock: lock }
+}
+
+// Each reply has a file of its own, so it's saved whole or not at all, as soon as it arrives.
+fn Results.reply_file(self, photo: Photo, identifier: Str) -> Path {
+  "{@folder}/replies/{identifier}-{photo.digest}.json"
+}
+
+pub fn Results.save_reply(self, photo: Photo, identifier: Str, reply: Reply) {
+  io.save(@reply_file(photo, identifier), json.encode(reply))
+}
+
+pub fn Results.saved_reply(self, photo: Photo, identifier: Str) -> Reply? {
+  file = @reply_file(photo, identifier)
+  saved = io.read(file) catch io.Error { reason: :missing, .. } { return none }
+  json.decode<Reply>(saved) catch e {
+    fail Mistake { message: "{file} is damaged, so delete it to ask again: {e}" }
+  }
+}
