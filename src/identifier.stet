@@ -6,7 +6,8 @@ import ./inquiry { Candidate, Reply }
 // `at_once` is how many pictures it may be sent at a time.
 pub data Identifier { name: Text, at_once: Size, api: web.Client }
 
-pub data Trouble { reason: Text }
+// An outage is trouble that any other picture would meet too.
+pub data Trouble { reason: Text, is_outage: Bool = false }
 
 data Body { candidates: List<Candidate> }
 
@@ -16,10 +17,11 @@ pub fn Identifier.ask(self, jpeg: [u8]) -> Reply {
   // The call changes nothing at the service, so the client may try it again.
   request = web.Request { method: "POST", body: :bytes("image/jpeg", jpeg), effect: :reads }
   result = @api.send("/", request)
-  :response(response) = result else fail Trouble { reason: result.describe() }
+  :response(response) = result else fail Trouble { reason: result.describe(), is_outage: true }
   if response.status is 413 | 422 { return :declined }
   if not response.ok() {
-    fail Trouble { reason: "it answered with status {response.status}" }
+    is_outage = response.status is 401..=404 | 429 | 502..=504
+    fail Trouble { reason: "it answered with status {response.status}", is_outage }
   }
 
   body = json.decode<Body>(response.body) catch e {

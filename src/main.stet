@@ -36,14 +36,14 @@ fn record_of(seen: Sighting, inquiry: Inquiry, given: Setup) -> Record {
   }
 }
 
-fn count(folder: Path, setup_folder: Path) -> u8 {
+fn count(folder: Path, setup_folder: Path, bedtime: Moment) -> u8 {
   given = setup.load(setup_folder, folder)
   found = album.read(folder)
   for file in found.left_out { warn("left out {file}") }
 
   sightings = sighting.group(found.photos, Duration.from_seconds(given.settings.max_pause_seconds))
   saved = results.open(folder)
-  findings = Panel { walk: folder, setup: given, results: saved }.survey(sightings)
+  findings = Panel { walk: folder, setup: given, results: saved, bedtime }.survey(sightings)
   for trouble in findings.troubles { warn(trouble) }
 
   records =
@@ -61,11 +61,11 @@ fn count(folder: Path, setup_folder: Path) -> u8 {
 
 fn main() -> u8 {
   chosen = cli.read<Options>("butterflies") catch e { return cli.report(e) }
-  :count(walk) = chosen.command
+  :count(walk, counting) = chosen.command
 
   // Each identifier's trouble is reported once at the end, and not at every call.
   with Http = client.new_pool(quiet: true) {
-    count(walk.path(), chosen.setup_folder()) catch e {
+    count(walk.path(), chosen.setup_folder(), Clock.now() + counting.within) catch e {
       warn("{e}")
       failed
     }

@@ -285,3 +285,42 @@ test "a folder that isn't there isn't made" {
     }
   })
 }
+
+// ## Bedtime
+
+test "at bedtime it counts what it has, and best pictures have gone first" {
+  with_setup(() => {
+    shoot_many(20, "Peacock")
+    shoot("0b.jpg", "10:00:05", wood, "best:Peacock|Peacock|Pieris")
+    start = Clock.now()
+    run = run_command("count walk --within 5500ms")
+    expect Clock.now() - start < 6s and run.exit_code == 1
+    expect counts(run) == "Meadow 0; Wood 20; Peacock (Aglais io) 9; Unidentified 11; Total 20"
+    expect run.stderr == "butterflies: replies are missing for 11 sightings, so run count again\n"
+    expect not Peers.asked.has("alpha 0")
+
+    expect run_command("count walk").exit_code == 0
+  })
+}
+
+test "bedtime holds when every identifier hangs" {
+  with_setup(() => {
+    shoot_many(3, "Peacock")
+    for name in identifier_names { set_peer_behavior(name, Behavior { delay: 24h }) }
+    start = Clock.now()
+    run = run_command("count walk --within 3m")
+    expect Clock.now() - start < 3m + 1s
+    expect (run.exit_code, counts(run)) == (1, "Meadow 0; Wood 3; Unidentified 3; Total 3")
+  })
+}
+
+test "an identifier that hangs is given up on, and the others finish" {
+  with_setup(() => {
+    shoot_many(40, "Peacock")
+    set_peer_behavior("beta", Behavior { delay: 24h })
+    start = Clock.now()
+    run = run_command("count walk")
+    expect Clock.now() - start < 20m and run.stderr.contains("beta: ")
+    expect run.exit_code == 1 and counts(run).contains("Peacock (Aglais io) 40")
+  })
+}

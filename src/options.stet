@@ -8,8 +8,13 @@ pub data Options {
 }
 
 pub type Command =
-  | count(walk: cli.File)  // count the sightings in a folder of photographs
+  | count(walk: cli.File, Count)  // count the sightings in a folder of photographs
 
+pub data Count {
+  within: Duration = 2h,  // stop asking the identifiers after this long, such as 90m
+}
+
+pub Count is cli.Cli { within as "--within TIME" }
 pub Options is cli.Cli { setup as "--setup FOLDER", command as "COMMAND" }
 
 pub fn Options.setup_folder(self) -> Path { @setup?.path() else "setup" }

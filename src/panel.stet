@@ -9,24 +9,34 @@ import ./results { Results }
 import ./setup { Setup }
 import ./sighting { Sighting }
 
+// After this many outages in a row, an identifier is left alone for the rest of the run. Otherwise
+// one that hangs would use up the evening, and no sighting would get to its second angle.
+const max_outages = 5
+
 // Each identifier has its own queue, so a slow one doesn't keep pictures from the others.
-type Desk { queue: Semaphore, last_trouble: Text? = none }
+type Desk { queue: Semaphore, last_trouble: Text? = none, outages: Int = 0 }
 
 type DeskList { desks: List<Desk> }
 
-shared port Desks = DeskList { handle, note_trouble, last_trouble }
+shared port Desks = DeskList { handle, note_reply, note_trouble, last_trouble, is_given_up }
 
 fn DeskList.handle(edit self, desk: Int, request: semaphore.Request) -> semaphore.Response {
   @desks[desk].queue.handle(request)
 }
 
+fn DeskList.note_reply(edit self, desk: Int) { @desks[desk].outages = 0 }
+
 fn DeskList.note_trouble(edit self, desk: Int, take trouble: Trouble) {
+  if trouble.is_outage { @desks[desk].outages += 1 }
   @desks[desk].last_trouble = trouble.reason
 }
 
 fn DeskList.last_trouble(self, desk: Int) -> Text? { @desks[desk].last_trouble }
 
-pub data Panel { walk: Path, setup: read Setup, results: read Results }
+fn DeskList.is_given_up(self, desk: Int) -> Bool { @desks[desk].outages >= max_outages }
+
+// After `bedtime`, only saved replies are used.
+pub data Panel { walk: Path, setup: read Setup, results: read Results, bedtime: Moment }
 
 // `inquiries` follows the order of the sightings. `troubles` has a line for each identifier that
 // had any.
@@ -73,16 +83,33 @@ fn Panel.consult(self, desk: Int, photo: Photo) -> Reply? {
   reply
 }
 
-// The picture is read only when its turn comes, so few are in memory at once.
+// The wait for a turn has no deadline, since a semaphore reorders callers that have one. At bedtime
+// the calls in progress are cut off, and those in the queue then leave it at once.
 fn Panel.ask(self, desk: Int, photo: Photo) -> Reply? {
   semaphore.with_permit_from(
     request => Desks.handle(desk, request),
     () => {
-      jpeg = album.reread(@walk, photo) catch e { fail Trouble { reason: "wasn't sent {e}" } }
-      @setup.identifiers[desk].ask(jpeg)
+      time_left = @bedtime - Clock.now()
+      if time_left <= 0s or Desks.is_given_up(desk) { return none }
+
+      tasks.limit_waits(time_left, () => @send(desk, photo))
     },
-  ) catch Trouble(trouble) {
-    Desks.note_trouble(desk, trouble)
-    none
+  )
+}
+
+// The picture is read only when its turn comes, so few are in memory at once.
+fn Panel.send(self, desk: Int, photo: Photo) -> Reply? {
+  jpeg = album.reread(@walk, photo) catch e {
+    return note_trouble(desk, Trouble { reason: "wasn't sent {e}" })
   }
+
+  reply = @setup.identifiers[desk].ask(jpeg) catch trouble { return note_trouble(desk, trouble) }
+  Desks.note_reply(desk)
+  reply
+}
+
+fn note_trouble(desk: Int, trouble: Trouble) -> Reply? {
+  // Being cut off at bedtime isn't the identifier's fault.
+  if not tasks.is_canceled() { Desks.note_trouble(desk, trouble) }
+  none
 }
