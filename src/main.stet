@@ -12,7 +12,7 @@ import ./inquiry { Inquiry }
 import ./options { Options }
 import ./panel { Panel }
 import ./report
-import ./results
+import ./results { Results }
 import ./setup { Setup }
 import ./sighting { Sighting }
 import ./verdict
@@ -36,6 +36,14 @@ fn record_of(seen: Sighting, inquiry: Inquiry, given: Setup) -> Record {
   }
 }
 
+fn publish(records: [Record], given: Setup, saved: Results) {
+  stretches = given.route.stretches()
+  lines = census.tally(records, stretches)
+  saved.save_report("counts.csv", report.counts_csv(lines, given.checklist))
+  saved.save_report("sightings.csv", report.sightings_csv(records, given.checklist))
+  io.write_stdout(report.counts_table(lines, stretches, given.checklist))
+}
+
 fn count(folder: Path, setup_folder: Path, bedtime: Moment) -> u8 {
   given = setup.load(setup_folder, folder)
   found = album.read(folder)
@@ -48,8 +56,7 @@ fn count(folder: Path, setup_folder: Path, bedtime: Moment) -> u8 {
 
   records =
     List.filled_by(sightings.size, i => record_of(sightings[i], findings.inquiries[i], given))
-  stretches = given.route.stretches()
-  io.write_stdout(report.counts_table(census.tally(records, stretches), stretches, given.checklist))
+  publish(records, given, saved)
 
   waiting = records.count(record => record.inquiry.missing_replies() > 0)
   if waiting > 0 {

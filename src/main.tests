@@ -2,8 +2,8 @@
 import json
 import tasks
 import server/scenarios {
-  Behavior, CommandResult, FakeResponse, PeerRequest, Peers, checkpoint, peer_address, run_command,
-  set_peer, set_peer_behavior, write_file,
+  Behavior, CommandResult, FakeResponse, PeerRequest, Peers, checkpoint, peer_address, read_file,
+  run_command, set_peer, set_peer_behavior, write_file,
 }
 import ./camera { Shot }
 import ./samples { path_csv, species_csv }
@@ -322,5 +322,35 @@ test "an identifier that hangs is given up on, and the others finish" {
     run = run_command("count walk")
     expect Clock.now() - start < 20m and run.stderr.contains("beta: ")
     expect run.exit_code == 1 and counts(run).contains("Peacock (Aglais io) 40")
+  })
+}
+
+// ## The reports
+
+fn saved(name: Str) -> Text {
+  (read_file("walk/results/{name}") else panic("{name} was saved")).trim_prefix("\u{feff}")
+}
+
+test "the counts and the sightings behind them are saved for a spreadsheet" {
+  with_setup(() => {
+    shoot_mixed_walk()
+    shoot("4.jpg", "10:31:00", wood, "early:Brown Hairstreak")
+    shoot("5.jpg", "10:32:00", wood, "vague:Small White|Pieris napi|Orange-tip")
+    shoot("6.jpg", "10:33:00", wood, "again:Inachis io")
+    expect run_command("count walk").exit_code == 0
+    expect saved("counts.csv").lines() == [
+      "stretch,name,common_name,rank,count",
+      "Meadow,Pieris rapae,Small White,species,1",
+      "Wood,Thecla,,genus,1",
+      "Wood,Aglais io,Peacock,species,2",
+      "Wood,Pieridae,,family,1",
+    ]
+    expect saved("sightings.csv").lines()[..5] == [
+      "date,time,stretch,name,common_name,basis,missing_replies,photographs",
+      "2027-06-05,10:00:00,Meadow,Pieris rapae,Small White,the identifiers agree,0,1.jpg | 2.jpg",
+      "2027-06-05,10:30:00,Wood,Aglais io,Peacock,the identifiers agree,0,3.jpg",
+      "2027-06-05,10:31:00,Wood,Thecla,,Brown Hairstreak (Thecla betulae) would be out of season,0,4.jpg",
+      "2027-06-05,10:32:00,Wood,Pieridae,,no species has enough support,0,5.jpg",
+    ]
   })
 }

@@ -36,3 +36,6 @@ pub fn Results.saved_reply(self, photo: Photo, identifier: Str) -> Reply? {
     fail Mistake { message: "{file} is damaged, so delete it to ask again: {e}" }
   }
 }
+
+// A report is made afresh by every run.
+pub fn Results.save_report(self, name: Str, contents: Str) { io.save("{@folder}/{name}", contents) }
