@@ -11,6 +11,7 @@ import ./census { Record }
 import ./inquiry { Inquiry }
 import ./options { Options }
 import ./panel { Panel }
+import ./questions
 import ./report
 import ./results { Results }
 import ./setup { Setup }
@@ -36,12 +37,23 @@ fn record_of(seen: Sighting, inquiry: Inquiry, given: Setup) -> Record {
   }
 }
 
-fn publish(records: [Record], given: Setup, saved: Results) {
+fn publish(records: [Record], folder: Path, given: Setup, saved: Results) {
   stretches = given.route.stretches()
   lines = census.tally(records, stretches)
   saved.save_report("counts.csv", report.counts_csv(lines, given.checklist))
   saved.save_report("sightings.csv", report.sightings_csv(records, given.checklist))
   io.write_stdout(report.counts_table(lines, stretches, given.checklist))
+
+  asked = census.questions(records, given.settings.max_questions)
+  questions.save(asked, folder, given, saved)
+  hard = records.count(record => record.is_hard())
+  if hard > 0 {
+    io.write_stdout("""
+
+      Questions for experts: {asked.size} of {hard.with_noun("hard sighting", "hard sightings")}, in {saved.folder}/questions.html
+
+      """)
+  }
 }
 
 fn count(folder: Path, setup_folder: Path, bedtime: Moment) -> u8 {
@@ -56,7 +68,7 @@ fn count(folder: Path, setup_folder: Path, bedtime: Moment) -> u8 {
 
   records =
     List.filled_by(sightings.size, i => record_of(sightings[i], findings.inquiries[i], given))
-  publish(records, given, saved)
+  publish(records, folder, given, saved)
 
   waiting = records.count(record => record.inquiry.missing_replies() > 0)
   if waiting > 0 {

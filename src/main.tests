@@ -1,9 +1,10 @@
 // These tests run the real main on a simulated machine.
+import codec
 import json
 import tasks
 import server/scenarios {
   Behavior, CommandResult, FakeResponse, PeerRequest, Peers, checkpoint, peer_address, read_file,
-  run_command, set_peer, set_peer_behavior, write_file,
+  read_file_bytes, run_command, set_peer, set_peer_behavior, write_file,
 }
 import ./camera { Shot }
 import ./samples { path_csv, species_csv }
@@ -73,7 +74,7 @@ fn shoot(name: Str, clock: Str, place: (F64, F64)?, picture: Str) {
 
 // The printed table, without the spaces that line it up.
 fn counts(run: CommandResult) -> Text {
-  run.stdout.lines().map(line => line.words().list().join(" ")).join("; ")
+  run.stdout.cut_text("\n\n").0.lines().map(line => line.words().list().join(" ")).join("; ")
 }
 
 // ## Reading a walk
@@ -93,6 +94,8 @@ test "a burst is counted once, even across folders and with copies" {
         (off the path)  1
           Unidentified  1
         Total           3
+
+        Questions for experts: 3 of 3 hard sightings, in walk/results/questions.html
 
         """,
     }
@@ -352,5 +355,43 @@ test "the counts and the sightings behind them are saved for a spreadsheet" {
       "2027-06-05,10:31:00,Wood,Thecla,,Brown Hairstreak (Thecla betulae) would be out of season,0,4.jpg",
       "2027-06-05,10:32:00,Wood,Pieridae,,no species has enough support,0,5.jpg",
     ]
+  })
+}
+
+// ## Experts
+
+// The file names that head the page's questions.
+fn questions_asked() -> List<Text> {
+  saved("questions.html").split_text("<h2>").list()[1..].map(rest => rest.cut('<').0)
+}
+
+fn shoot_hard_walk() {
+  write_file("setup/settings.json", settings_json(`, "max_questions": 2`))
+  shoot("easy.jpg", "10:00:00", wood, "easy:Peacock")
+  shoot("white.jpg", "10:01:00", wood, "white:Small White|Pieris napi")
+  shoot("odd.jpg", "10:02:00", wood, "odd:<b>Silver Y</b>")
+  shoot("early.jpg", "10:03:00", wood, "early:Brown Hairstreak")
+  shoot("under.jpg", "10:03:05", wood, "blur:Thecla")
+}
+
+test "experts get only the hardest few, with the pictures and what the identifiers said" {
+  with_setup(() => {
+    shoot_hard_walk()
+    run = run_command("count walk")
+    expect run.exit_code == 0 and run.stdout.contains("2 of 3 hard sightings")
+    expect questions_asked() == ["early.jpg", "odd.jpg"]
+
+    page = saved("questions.html")
+    expect page.contains("20 July to 30 September") and page.contains("beta: Brown Hairstreak 90%")
+    expect page.contains("&lt;b&gt;Silver Y") and page.count("<img") == 3
+    expect page.contains(codec.base64(read_file_bytes("walk/under.jpg") else panic("it's there")))
+  })
+}
+
+test "experts aren't asked to stand in for identifiers that are down" {
+  with_setup(() => {
+    shoot_hard_walk()
+    for name in ["alpha", "beta"] { set_peer(name, :status(503)) }
+    expect run_command("count walk").exit_code == 1 and questions_asked().is_empty()
   })
 }

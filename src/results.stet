@@ -39,3 +39,11 @@ pub fn Results.saved_reply(self, photo: Photo, identifier: Str) -> Reply? {
 
 // A report is made afresh by every run.
 pub fn Results.save_report(self, name: Str, contents: Str) { io.save("{@folder}/{name}", contents) }
+
+pub fn Results.save_report_with<E>(
+  self,
+  name: Str,
+  fill: fn(fn([u8]) fails io.Error) fails E | io.Error,
+) {
+  io.save_with("{@folder}/{name}", fill: fill)
+}
