@@ -1,4 +1,5 @@
 // butterflies count WALK
+// butterflies answer WALK PHOTO NAME --by EXPERT
 //
 // Names and counts the butterflies in a folder of photographs.
 import cli
@@ -6,17 +7,16 @@ import client
 import io
 import system
 import web { Http }
-import ./album
+import ./album { Album }
+import ./answers
 import ./census { Record }
-import ./inquiry { Inquiry }
 import ./options { Options }
 import ./panel { Panel }
 import ./questions
 import ./report
 import ./results { Results }
 import ./setup { Setup }
-import ./sighting { Sighting }
-import ./verdict
+import ./sighting
 
 const finished = 0
 const unfinished = 1  // There are counts, but something is missing from them.
@@ -26,65 +26,94 @@ fn warn(message: Str) {
   io.print_error("butterflies: {system.unquoted_line(message)}")
 }
 
-fn record_of(seen: Sighting, inquiry: Inquiry, given: Setup) -> Record {
-  threshold = given.settings.support_percent
-  Record {
-    sighting: seen,
-    place: given.route.place_of(seen),
-    inquiry,
-    ruling: none,
-    verdict: verdict.decide(inquiry, none, seen.date(), given.checklist, threshold),
-  }
-}
+type Walk { folder: Path, setup: Setup, album: Album, results: Results }
 
-fn publish(records: [Record], folder: Path, given: Setup, saved: Results) {
-  stretches = given.route.stretches()
-  lines = census.tally(records, stretches)
-  saved.save_report("counts.csv", report.counts_csv(lines, given.checklist))
-  saved.save_report("sightings.csv", report.sightings_csv(records, given.checklist))
-  io.write_stdout(report.counts_table(lines, stretches, given.checklist))
-
-  asked = census.questions(records, given.settings.max_questions)
-  questions.save(asked, folder, given, saved)
-  hard = records.count(record => record.is_hard())
-  if hard > 0 {
-    io.write_stdout("""
-
-      Questions for experts: {asked.size} of {hard.with_noun("hard sighting", "hard sightings")}, in {saved.folder}/questions.html
-
-      """)
-  }
-}
-
-fn count(folder: Path, setup_folder: Path, bedtime: Moment) -> u8 {
+fn Walk.open(folder: Path, setup_folder: Path) -> Walk {
   given = setup.load(setup_folder, folder)
   found = album.read(folder)
-  for file in found.left_out { warn("left out {file}") }
+  Walk { folder, setup: given, album: found, results: results.open(folder) }
+}
 
-  sightings = sighting.group(found.photos, Duration.from_seconds(given.settings.max_pause_seconds))
-  saved = results.open(folder)
-  findings = Panel { walk: folder, setup: given, results: saved, bedtime }.survey(sightings)
+// Returns the exit code.
+fn Walk.count(self, bedtime: Moment) -> u8 {
+  for file in @album.left_out { warn("left out {file}") }
+
+  answered = @results.saved_answers()
+  for answer in answered.all {
+    if not answer.is_about_one_of(@album.photos) {
+      warn("{answer.expert}'s answer isn't used, since {answer.file} has gone or been edited")
+    }
+  }
+
+  max_pause = Duration.from_seconds(@setup.settings.max_pause_seconds)
+  identifiers = Panel {
+    walk: @folder,
+    setup: @setup,
+    results: @results,
+    answers: answered,
+    bedtime,
+  }
+
+  findings = identifiers.survey(sighting.group(@album.photos, max_pause))
+  @publish_counts(findings.records)
+  @publish_questions(findings.records)
+
   for trouble in findings.troubles { warn(trouble) }
-
-  records =
-    List.filled_by(sightings.size, i => record_of(sightings[i], findings.inquiries[i], given))
-  publish(records, folder, given, saved)
-
-  waiting = records.count(record => record.inquiry.missing_replies() > 0)
+  waiting = findings.records.count(record => record.inquiry.missing_replies() > 0)
   if waiting > 0 {
     warn("replies are missing for {waiting.with_noun("sighting", "sightings")}, so run count again")
   }
 
-  if found.left_out.is_empty() and waiting == 0 { finished } else { unfinished }
+  if @album.left_out.is_empty() and waiting == 0 { finished } else { unfinished }
+}
+
+fn Walk.publish_counts(self, records: [Record]) {
+  stretches = @setup.route.stretches()
+  lines = census.tally(records, stretches)
+  @results.save_report("counts.csv", report.counts_csv(lines, @setup.checklist))
+  @results.save_report("sightings.csv", report.sightings_csv(records, @setup.checklist))
+  io.write_stdout(report.counts_table(lines, stretches, @setup.checklist))
+}
+
+fn Walk.publish_questions(self, records: [Record]) {
+  asked = census.questions(records, @setup.settings.max_questions)
+  questions.save(asked, @folder, @setup, @results)
+
+  hard = records.count(record => record.is_hard())
+  if hard > 0 {
+    share = "{asked.size} of {hard.with_noun("hard sighting", "hard sightings")}"
+    io.write_stdout("\nQuestions for experts: {share}, in {@results.folder}/questions.html\n")
+  }
+}
+
+fn run(chosen: Options) -> u8 {
+  match chosen.command {
+    :count(folder, counting) => {
+      bedtime = Clock.now() + counting.within
+      Walk.open(folder.path(), chosen.setup_folder()).count(bedtime)
+    }
+    :answer(folder, photo, words, answering) => {
+      walk = Walk.open(folder.path(), chosen.setup_folder())
+      walk.results.add_answer(
+        answers.parse(
+          photo,
+          words.join(" "),
+          answering.expert,
+          walk.album.photos,
+          walk.setup.checklist,
+        )
+      )
+      walk.count(bedtime: Moment.epoch())  // That's long past, so no identifier is asked.
+    }
+  }
 }
 
 fn main() -> u8 {
   chosen = cli.read<Options>("butterflies") catch e { return cli.report(e) }
-  :count(walk, counting) = chosen.command
 
   // Each identifier's trouble is reported once at the end, and not at every call.
   with Http = client.new_pool(quiet: true) {
-    count(walk.path(), chosen.setup_folder(), Clock.now() + counting.within) catch e {
+    run(chosen) catch e {
       warn("{e}")
       failed
     }

@@ -3,8 +3,9 @@ import codec
 import json
 import tasks
 import server/scenarios {
-  Behavior, CommandResult, FakeResponse, PeerRequest, Peers, checkpoint, peer_address, read_file,
-  read_file_bytes, run_command, set_peer, set_peer_behavior, write_file,
+  Behavior, CommandResult, FakeResponse, PeerRequest, Peers, check_concurrent, checkpoint,
+  remove_file, peer_address, read_file, read_file_bytes, run_command, set_peer, set_peer_behavior,
+  write_file,
 }
 import ./camera { Shot }
 import ./samples { path_csv, species_csv }
@@ -393,5 +394,96 @@ test "experts aren't asked to stand in for identifiers that are down" {
     shoot_hard_walk()
     for name in ["alpha", "beta"] { set_peer(name, :status(503)) }
     expect run_command("count walk").exit_code == 1 and questions_asked().is_empty()
+  })
+}
+
+test "an expert's confirmation accepts a species out of season, and makes room for a question" {
+  with_setup(() => {
+    shoot_hard_walk()
+    expect counts(run_command("count walk")).contains("Thecla (genus) 1")
+
+    run = run_command("answer walk under.jpg brown hairstreak --by Ann")
+    expect run.exit_code == 0 and counts(run).contains("Brown Hairstreak (Thecla betulae) 1")
+    expect counts(run).ends_with("Total 4") and saved("sightings.csv").contains("named by Ann")
+    expect questions_asked() == ["odd.jpg", "white.jpg"]
+    expect run_command("count walk") == run
+  })
+}
+
+test "a later answer corrects an earlier one, and an unsure expert confirms nothing" {
+  with_setup(() => {
+    shoot_hard_walk()
+    _ = run_command("count walk")
+    _ = run_command("answer walk early.jpg Thecla betulae --by Ann")
+    run = run_command("answer walk under.jpg unsure --by Ann")
+    expect counts(run).contains("Thecla (genus) 1") and not questions_asked().has("early.jpg")
+  })
+}
+
+test "an answer follows its picture, and not its file name" {
+  with_setup(() => {
+    shoot("a.jpg", "10:00:00", wood, "first:Brown Hairstreak")
+    _ = run_command("answer walk a.jpg Brown Hairstreak --by Ann")
+    expect Peers.asked.is_empty()
+
+    shoot("b.jpg", "10:00:00", wood, "first:Brown Hairstreak")
+    shoot("a.jpg", "11:00:00", meadow, "second:Brown Hairstreak")
+    expect counts(run_command("count walk"))
+      == "Meadow 1; Thecla (genus) 1; Wood 1; Brown Hairstreak (Thecla betulae) 1; Total 2"
+    expect pictures_seen_by("alpha") == "second"
+
+    remove_file("walk/b.jpg")
+    expect run_command("count walk").stderr.contains("Ann's answer isn't used")
+  })
+}
+
+test "an answer that makes no sense is refused, and not saved" {
+  (arguments, message) = each(
+    ("nope.jpg Peacock --by Ann", "nope.jpg isn't one of the photographs"),
+    ("odd.jpg Pieris rape --by Ann", "Pieris rape isn't in species.csv"),
+    ("odd.jpg Peacock", "--by"),
+  )
+  with_setup(() => {
+    shoot_hard_walk()
+    run = run_command("answer walk {arguments}")
+    expect run.exit_code == 2 and run.stderr.contains(message)
+    expect read_file("walk/results/answers.json") is none
+  })
+}
+
+test "answers that can't be read or applied stop the count, and aren't overwritten" {
+  with_setup(() => {
+    shoot_hard_walk()
+    _ = run_command("answer walk odd.jpg Orange-tip --by Ann")
+    write_file("setup/species.csv", species_csv.replace("cardamines", "euphenoides"))
+    expect run_command("count walk").stderr.contains("no longer in species.csv")
+
+    write_file("walk/results/answers.json", "damaged")
+    expect run_command("answer walk odd.jpg Peacock --by Bo").exit_code == 2
+    expect saved("answers.json") == "damaged"
+  })
+}
+
+test "whatever fails, no answer that was saved is lost" {
+  with_setup(() => {
+    shoot("a.jpg", "10:00:00", wood, "a")
+    shoot("b.jpg", "11:00:00", wood, "b")
+    _ = run_command("answer walk a.jpg Peacock --by Ann")
+    run = simulate(() => run_command("answer walk b.jpg Peacock --by Bo"))
+    _ = run_command("count walk --within 0s")
+    expect saved("sightings.csv").contains("named by Ann")
+    if run.exit_code == 0 { expect saved("sightings.csv").contains("named by Bo") }
+  })
+}
+
+test "two answers at once are both kept" {
+  with_setup(() => {
+    shoot("a.jpg", "10:00:00", wood, "a")
+    shoot("b.jpg", "11:00:00", wood, "b")
+    check_concurrent(
+      "answer walk a.jpg Peacock --by Ann",
+      "answer walk b.jpg Orange-tip --by Bo",
+      busy: ["another run"],
+    )
   })
 }

@@ -9,11 +9,22 @@ pub data Options {
 
 pub type Command =
   | count(walk: cli.File, Count)  // count the sightings in a folder of photographs
+  // record an expert's name, or "unsure"
+  | answer(walk: cli.File, photo: Text, name: Words, Answer)
+
+pub type Words = List<Text> where it.size > 0
 
 pub data Count {
   within: Duration = 2h,  // stop asking the identifiers after this long, such as 90m
 }
 
+pub data Answer {
+  expert: Name,  // who gave the answer
+}
+
+pub type Name = Text where not it.is_blank(), "can't be blank"
+
+pub Answer is cli.Cli { expert as "--by EXPERT" }
 pub Count is cli.Cli { within as "--within TIME" }
 pub Options is cli.Cli { setup as "--setup FOLDER", command as "COMMAND" }
 

@@ -2,12 +2,15 @@
 import semaphore { Semaphore }
 import tasks
 import ./album
+import ./answers { Answers }
+import ./census { Record }
 import ./identifier { Identifier, Trouble }
 import ./inquiry { Inquiry, Reply, Round }
 import ./photo { Photo }
 import ./results { Results }
 import ./setup { Setup }
 import ./sighting { Sighting }
+import ./verdict
 
 // After this many outages in a row, an identifier is left alone for the rest of the run. Otherwise
 // one that hangs would use up the evening, and no sighting would get to its second angle.
@@ -36,11 +39,17 @@ fn DeskList.last_trouble(self, desk: Int) -> Text? { @desks[desk].last_trouble }
 fn DeskList.is_given_up(self, desk: Int) -> Bool { @desks[desk].outages >= max_outages }
 
 // After `bedtime`, only saved replies are used.
-pub data Panel { walk: Path, setup: read Setup, results: read Results, bedtime: Moment }
+pub data Panel {
+  walk: Path,
+  setup: read Setup,
+  results: read Results,
+  answers: read Answers,
+  bedtime: Moment,
+}
 
-// `inquiries` follows the order of the sightings. `troubles` has a line for each identifier that
+// `records` follows the order of the sightings. `troubles` has a line for each identifier that
 // had any.
-pub data Findings { inquiries: List<Inquiry>, troubles: List<Text> }
+pub data Findings { records: List<Record>, troubles: List<Text> }
 
 // All the sightings join the queues at once, so each one's best picture goes before any other
 // angle.
@@ -48,14 +57,27 @@ pub fn Panel.survey(self, sightings: [Sighting]) -> Findings {
   identifiers = @setup.identifiers
   desks = identifiers.map(service => Desk { queue: Semaphore.new(service.at_once) })
   with Desks = DeskList { desks } {
-    inquiries = tasks.map(sightings, seen => @inquire(seen))
+    records = tasks.map(sightings, seen => @examine(seen))
 
     var troubles = List<Text>()
     for desk, service in identifiers {
       if Desks.last_trouble(desk) is some(reason) { troubles.push("{service.name}: {reason}") }
     }
 
-    Findings { inquiries, troubles }
+    Findings { records, troubles }
+  }
+}
+
+fn Panel.examine(self, seen: Sighting) -> Record {
+  ruling = @answers.ruling_on(seen, @setup.checklist)
+  inquiry = if ruling?.name is none { @inquire(seen) } else { Inquiry {} }
+  threshold = @setup.settings.support_percent
+  Record {
+    sighting: seen,
+    place: @setup.route.place_of(seen),
+    inquiry,
+    ruling,
+    verdict: verdict.decide(inquiry, ruling, seen.date(), @setup.checklist, threshold),
   }
 }
 

@@ -1,6 +1,7 @@
 // The results folder inside a walk's folder, which is the only place where the program writes.
 import io
 import json
+import ./answers { Answer, Answers }
 import ./inquiry { Reply }
 import ./photo { Photo }
 import ./setup { Mistake }
@@ -35,6 +36,20 @@ pub fn Results.saved_reply(self, photo: Photo, identifier: Str) -> Reply? {
   json.decode<Reply>(saved) catch e {
     fail Mistake { message: "{file} is damaged, so delete it to ask again: {e}" }
   }
+}
+
+fn Results.answers_file(self) -> Path { "{@folder}/answers.json" }
+
+pub fn Results.saved_answers(self) -> Answers {
+  file = @answers_file()
+  saved = io.read(file) catch io.Error { reason: :missing, .. } { return Answers {} }
+  json.decode<Answers>(saved) catch e { fail Mistake { message: "{file} is damaged: {e}" } }
+}
+
+pub fn Results.add_answer(self, take answer: Answer) {
+  var answers = @saved_answers()
+  answers.all.push(answer)
+  io.save(@answers_file(), json.pretty(json.encode(answers)))
 }
 
 // A report is made afresh by every run.

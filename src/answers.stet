@@ -1,0 +1,43 @@
+// The experts' answers, and the sightings that they apply to.
+import json { Json }
+import ./checklist { Checklist }
+import ./photo { Photo }
+import ./setup { Mistake }
+import ./sighting { Sighting }
+import ./verdict { Ruling }
+
+// An answer is tied to a picture's digest, so it survives renaming, and can't pass to another
+// picture that takes the same file name. `name` is none if the expert couldn't tell.
+pub data Answer { file: Text, digest: Text, expert: Text, name: Text? }
+
+// The oldest is first, and none is ever removed.
+pub data Answers { all: List<Answer> = [] }
+
+pub Answers is Json { is_saved = true }
+
+// `file` is any photograph of the sighting, and `reply` is a listed name or "unsure".
+pub fn parse(file: Str, reply: Str, expert: Str, photos: [Photo], checklist: Checklist) -> Answer {
+  photo = photos.first_where(photo => photo.name == file)
+    else fail Mistake { message: "{file} isn't one of the photographs in this walk's sightings" }
+  if reply.equals_no_case_ascii("unsure") {
+    return Answer { file, digest: photo.digest, expert, name: none }
+  }
+
+  taxon = checklist.find(reply) else fail Mistake { message: "{reply} isn't in species.csv" }
+  Answer { file, digest: photo.digest, expert, name: taxon.name() }
+}
+
+// The latest answer stands, which is how a wrong one is corrected.
+pub fn Answers.ruling_on(self, seen: Sighting, checklist: Checklist) -> Ruling? {
+  latest = try @all.last_where(answer => answer.is_about_one_of(seen.photos))
+  name = latest.name else return Ruling { expert: latest.expert, name: none }
+  taxon = checklist.find(name) else fail Mistake {
+    message: "{latest.expert} named {latest.file} as {name}, which is no longer in species.csv",
+  }
+
+  Ruling { expert: latest.expert, name: taxon }
+}
+
+pub fn Answer.is_about_one_of(self, photos: [Photo]) -> Bool {
+  photos.any(photo => photo.digest == @digest)
+}
