@@ -1,5 +1,6 @@
 // The experts' answers, and the sightings that they apply to.
 import json { Json }
+import unicode
 import ./checklist { Checklist }
 import ./photo { Photo }
 import ./setup { Mistake }
@@ -27,9 +28,18 @@ pub fn parse(file: Str, reply: Str, expert: Str, photos: [Photo], checklist: Che
   Answer { file, digest: photo.digest, expert, name: taxon.name() }
 }
 
-// The latest answer stands, which is how a wrong one is corrected.
+// The latest name stands, which is how a wrong one is corrected. An expert who is unsure takes back
+// their own earlier name, but nobody else's.
 pub fn Answers.ruling_on(self, seen: Sighting, checklist: Checklist) -> Ruling? {
-  latest = try @all.last_where(answer => answer.is_about_one_of(seen.photos))
+  var standing = List<Answer>()
+  for answer in @all {
+    if not answer.is_about_one_of(seen.photos) { continue }
+
+    standing.retain(earlier => unicode.name_key(earlier.expert) != unicode.name_key(answer.expert))
+    standing.push(answer)
+  }
+
+  latest = standing.last_where(answer => answer.name is not none) else try standing.last()
   name = latest.name else return Ruling { expert: latest.expert, name: none }
   taxon = checklist.find(name) else fail Mistake {
     message: "{latest.expert} named {latest.file} as {name}, which is no longer in species.csv",

@@ -420,6 +420,15 @@ test "a later answer corrects an earlier one, and an unsure expert confirms noth
   })
 }
 
+test "one expert's doubt doesn't undo another's name, but another name does" {
+  with_setup(() => {
+    shoot("a.jpg", "10:00:00", wood, "a")
+    _ = run_command("answer walk a.jpg Orange-tip --by Ann")
+    expect counts(run_command("answer walk a.jpg unsure --by Bo")).contains("Orange-tip")
+    expect counts(run_command("answer walk a.jpg Pieridae --by Bo")).contains("Pieridae (family) 1")
+  })
+}
+
 test "an answer follows its picture, and not its file name" {
   with_setup(() => {
     shoot("a.jpg", "10:00:00", wood, "first:Brown Hairstreak")
