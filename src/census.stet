@@ -71,7 +71,7 @@ fn Record.priority(self) -> Int {
 pub fn questions(records: [Record], max_questions: Size) -> List<Record> {
   claim result.size == min(max_questions, records.count(record => record.is_hard()))
 
-  // Nobody is asked about a sighting that has a species, or that an expert has already seen.
+  // Experts are asked only about hard sightings, and never about one that an expert has seen.
   claim every asked in result {
     records.has(asked)
       and asked.ruling is none

@@ -39,7 +39,7 @@ pub fn Season.includes(self, date: time.Date) -> Bool {
 }
 
 // The date is no further round the year from the period's start than the period's end is.
-spec fn Period.covers(self, date: time.Date) -> Bool {
+pub spec fn Period.covers(self, date: time.Date) -> Bool {
   (date.month * 100 + date.day - @first).floor_mod(1300) <= (@last - @first).floor_mod(1300)
 }
 

@@ -25,7 +25,7 @@ pub fn decide(
   threshold: Threshold,
 ) -> Verdict {
   // A species outside its listed season is never accepted without an expert's confirmation.
-  claim if result.name is :species(_, _, _) and not is_in_season(result.name, date, checklist) {
+  claim if result.name is :species(_, _, _) and not flies_on(date, result.name, checklist) {
     ruling is some(given) and given.name == result.name
   }
 
@@ -44,10 +44,13 @@ pub fn decide(
           or (result.basis == :out_of_season(other)
             and other is :species(family, genus, _)
             and result.name == :genus(family, genus)
-            and not is_in_season(other, date, checklist))
+            and not flies_on(date, other, checklist))
       }
     }
   }
+
+  // A sighting that's counted as a species is never one of the hard ones.
+  claim if result.name is :species(_, _, _) { result.basis is :agreed | :confirmed(_) }
 
   if ruling is some(given) and given.name is some(name) {
     return Verdict { name, basis: :confirmed(given.expert) }
@@ -68,4 +71,9 @@ pub fn decide(
 
 fn is_in_season(species: Taxon, date: time.Date, checklist: Checklist) -> Bool {
   checklist.species.get(species) is some(listed) and listed.season.includes(date)
+}
+
+spec fn flies_on(date: time.Date, species: Taxon, checklist: Checklist) -> Bool {
+  checklist.species.has(species)
+    and any period in checklist.species[species].season.periods { period.covers(date) }
 }
