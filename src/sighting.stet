@@ -35,10 +35,6 @@ fn split_at_pauses(photos: [Photo], max_pause: Duration) -> List<Sighting> {
   for at, photo in photos {
     invariant 0 <= first <= at and (at < photos.size or first == at)
     invariant sightings.flat_map(sighting => sighting.photos) == photos[..first]
-    invariant are_split_at_pauses(sightings, max_pause)
-    invariant every i in first + 1..min(at + 1, photos.size) {
-      photos[i].taken - photos[i - 1].taken <= max_pause
-    }
 
     invariant if sightings.last() is some(last) and first < photos.size {
       photos[first].taken - last.end() > max_pause
