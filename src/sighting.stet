@@ -12,6 +12,7 @@ pub data Sighting { photos: List<Photo> } where photos.size > 0
 pub fn group(photos: [Photo], max_pause: Duration) -> List<Sighting> {
   // Every photograph is in exactly one sighting.
   claim is_permutation(result.flat_map(sighting => sighting.photos), photos)
+  claim result.flat_map(sighting => sighting.photos).map(photo => photo.taken).is_sorted()
   claim are_split_at_pauses(result, max_pause)
 
   split_at_pauses(photos.sorted_by(photo => photo.taken), max_pause)
