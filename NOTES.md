@@ -5,6 +5,9 @@
 - **How much support is enough?** 70% by default, averaged over the identifiers that answered. It can be set, but always to more than half.
 - **What is a sighting?** Photographs with no pause of more than 10 seconds between them. Two butterflies photographed without such a pause count as one, and one that's photographed again later counts as two.
 - **Where is an out-of-season species counted until an expert answers?** Under its genus, even if the checklist has no other species in that genus.
+- **What is the best picture?** The one whose compressed image is largest, since blur compresses well. A sharp, busy background can beat a sharp butterfly.
+- **What is bedtime?** A length of time from the start of the run, and not a time on the clock. Reading the photographs and writing the reports always finish.
+- **What about a picture that has no butterfly in it?** It's a sighting like any other, and is counted as Unidentified until it's taken out of the folder.
 
 ## Rules that must always hold
 1. Each sighting is counted exactly once, however many photographs it has, and no photograph is in two sightings.
@@ -14,3 +17,22 @@
 5. Experts are asked only a few questions, and only about the hard sightings.
 6. A service that's down or slow never keeps me from having counts by bedtime, and I'm told when they're unfinished.
 7. My photographs are never changed, and an answer that was saved is never lost or asked for again.
+
+## Other rules
+- Subfolders are read, apart from `results` and hidden ones. Hidden files are ignored.
+- A JPEG that's damaged or has no time is left out and named. So is a picture in another format, unless a JPEG has the same name.
+- Copies of a picture count as one photograph, under the first file name in order.
+- Times and dates are the camera's own. A sighting's date and time are its first photograph's, and its position is the first one that was recorded.
+- Shots at most a second apart are one angle. The best picture of each angle is tried before the second best of any.
+- Another angle is also tried when the identifiers agree but aren't sure enough. It isn't when fewer than two could be reached, or when they agree on a species out of season.
+- Names match in any case. A subspecies supports its species, an unlisted species supports its genus, and any other unlisted name supports nothing.
+- An identifier's scores for a picture are scaled down if they add up to more than 1. One that returns no candidates still counts in the average, and one that declines or fails doesn't.
+- A call that may work later is tried three times. After five outages with no reply between them, that identifier is left alone for the rest of the run.
+- Replies are saved under the identifier's name, so changing its url doesn't ask again, and renaming it does.
+- A sighting is hard if it's out of season, or no species has enough support. One that too few identifiers replied about waits for the next run instead.
+- Out-of-season sightings are asked about first, then the vaguest names, then the earliest. Each answer makes room for the next question.
+- An expert's name overrides the identifiers, and the latest name stands. `unsure` closes the question, and takes back only that expert's own name.
+- An answer follows its picture through renaming. If the picture is deleted or retouched, the answer isn't used, and a warning says so.
+- An expert's name has to be in species.csv. If it's later removed from there, the count stops until that's put right.
+- Sightings off the path or with no position are counted in rows of their own, and are in the total.
+- A second run on the same walk waits five seconds for the first, and then gives up.
