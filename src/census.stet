@@ -21,12 +21,10 @@ pub fn tally(records: [Record], stretches: [Place]) -> List<Line> {
   // Each sighting is counted exactly once, at its own place and under its own name.
   claim result.sum(line => line.count) == records.size
   claim every line in result {
-    line.count == records.count(record => record.key() == (line.place, line.name))
+    line.count == records.count(record => belongs_on(line, record))
   }
 
-  claim every record in records {
-    result.count(line => (line.place, line.name) == record.key()) == 1
-  }
+  claim every record in records { result.count(line => belongs_on(line, record)) == 1 }
 
   var counts = Map<(Place, Taxon), Int>()
   for at, record in records {
@@ -40,9 +38,7 @@ pub fn tally(records: [Record], stretches: [Place]) -> List<Line> {
 
   lines = counts.entry_list()
     .map(entry => Line { place: entry.key.0, name: entry.key.1, count: entry.value })
-  prove every record in records {
-    lines.count(line => (line.place, line.name) == record.key()) == 1
-  } by {
+  prove every record in records { lines.count(line => belongs_on(line, record)) == 1 } by {
     prove counts.has(record.key())
     prove counts.entry_list().count(entry => entry.key == record.key()) == 1
   }
@@ -56,10 +52,16 @@ pub fn tally(records: [Record], stretches: [Place]) -> List<Line> {
   )
 }
 
+spec fn belongs_on(line: Line, record: Record) -> Bool {
+  line.place == record.place and line.name == record.verdict.name
+}
+
 fn Record.key(self) -> (Place, Taxon) { (@place, @verdict.name) }
 
 // Whether the identifiers have had their say without settling it, and no expert has looked.
 pub fn Record.is_hard(self) -> Bool {
+  claim result == (@ruling is none and @verdict.basis is not (:confirmed(_) | :agreed | :unheard))
+
   @ruling is none and @verdict.basis is :out_of_season(_) | :unsettled
 }
 
