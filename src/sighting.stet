@@ -34,6 +34,7 @@ fn split_at_pauses(photos: [Photo], max_pause: Duration) -> List<Sighting> {
 
   var sightings = List<Sighting>(), first = 0
   for at, photo in photos {
+    // `first` begins the sighting that is still open, and none is left open at the end.
     invariant 0 <= first <= at and (at < photos.size or first == at)
     invariant sightings.flat_map(sighting => sighting.photos) == photos[..first]
 
