@@ -47,11 +47,13 @@ fn pictures_seen_by(identifier: Str) -> Text {
 
 // ## Running the tool
 
-// `more` has further members, each after a comma.
-fn settings_json(more: Str = "") -> Text {
-  services = identifier_names.map(
-    name => json.object().put("name", name).put("url", peer_address(name)).finish()
-  )
+// `more` has further members, each after a comma, and `beta` has those of that identifier.
+fn settings_json(more: Str = "", beta: Str = "") -> Text {
+  services = identifier_names.map(name => {
+    own = if name == "beta" { beta } else { "" }
+    "\{\"name\": {json.quote(name)}, \"url\": {json.quote(peer_address(name))}{own}\}"
+  })
+
   "\{\"identifiers\": [{services.join(", ")}]{more}\}"
 }
 
@@ -494,5 +496,119 @@ test "two answers at once are both kept" {
       "answer walk b.jpg Orange-tip --by Bo",
       busy: ["another run"],
     )
+  })
+}
+
+// ## Settings
+
+// With no value, the setting is left out, which tries its default.
+fn choose(setting: Str, value: Int?) {
+  if value is some(number) {
+    write_file("setup/settings.json", settings_json(", \"{setting}\": {number}"))
+  }
+}
+
+test "support_percent decides the name, and whether another angle is tried" {
+  // Small White has 60% after one picture and 75% after two, and Pieris always has 90%.
+  (percent, name, pictures) = each(
+    (60, "Small White", "top"),
+    (61, "Small White", "top under"),
+    (75, "Small White", "top under"),
+    (76, "Pieris (genus)", "top under"),
+    (91, "Unidentified", "top under"),
+  )
+  with_setup(() => {
+    choose("support_percent", percent)
+    shoot("1.jpg", "10:00:00", wood, "top:Small White|Small White|Green-veined White")
+    shoot("2.jpg", "10:00:05", wood, "under:Small White")
+    expect counts(run_command("count walk")).contains(name)
+    expect pictures_seen_by("alpha") == pictures
+  })
+}
+
+test "max_pause_seconds decides where a sighting ends" {
+  (seconds, total): (Int?, Int) = each((0, 5), (9, 4), (none, 3), (11, 2), (30, 1))
+  with_setup(() => {
+    choose("max_pause_seconds", seconds)
+    for second in ["00", "01", "11", "22", "52"] {
+      shoot("{second}.jpg", "10:00:{second}", wood, "{second}:Peacock")
+    }
+
+    expect counts(run_command("count walk")).ends_with("Total {total}")
+  })
+}
+
+test "max_pictures limits what the identifiers and the experts are shown" {
+  (limit, pictures): (Int?, Str) = each((1, "0"), (none, "0 1 2"), (4, "0 1 2 3"), (9, "0 1 2 3 4"))
+  with_setup(() => {
+    choose("max_pictures", limit)
+    for i in 0..5 {
+      shoot("{i}.jpg", "10:00:0{i}", wood, "{i}:Small White|Pieris napi")
+    }
+
+    expect run_command("count walk").exit_code == 0
+    expect identifier_names.all(name => pictures_seen_by(name) == pictures)
+    expect saved("questions.html").count("<img") == pictures.words().count()
+  })
+}
+
+test "max_questions limits the questions" {
+  (limit, asked): (Int?, Int) = each((0, 0), (none, 5), (6, 6), (9, 7))
+  with_setup(() => {
+    choose("max_questions", limit)
+    shoot_many(7, "Pieris")
+    expect run_command("count walk").stdout.contains("{asked} of 7 hard sightings")
+    expect questions_asked().size == asked
+  })
+}
+
+test "max_meters_from_path decides what's on the path" {
+  (meters, on_path): (Int?, Int) = each((90, 0), (none, 1), (110, 2))
+  with_setup(() => {
+    choose("max_meters_from_path", meters)
+    shoot("98 m.jpg", "10:00:00", (51.0025, 0.0014), "a")
+    shoot("105 m.jpg", "11:00:00", (51.0025, 0.0015), "b")
+    expect counts(run_command("count walk")).starts_with("Meadow {on_path};")
+  })
+}
+
+test "at_once limits its own identifier alone" {
+  at_once = each(1, 4)
+  with_setup(() => {
+    write_file("setup/settings.json", settings_json(beta: ", \"at_once\": {at_once}"))
+    shoot_many(5, "Peacock")
+    expect run_command("count walk").exit_code == 0
+
+    first_wave = Peers.asked[..Peers.times.count(time => time - Peers.times[0] < 500ms)]
+    expect identifier_names.map(name => first_wave.count(call => call.starts_with(name)))
+      == [2, at_once, 2]
+  })
+}
+
+test "timeout_seconds is how long its own identifier may take" {
+  (beta, takes, is_heard) = each(
+    ("", 119s, true),
+    ("", 121s, false),
+    (`, "timeout_seconds": 5`, 6s, false),
+    (`, "timeout_seconds": 300`, 299s, true),
+  )
+  with_setup(() => {
+    write_file("setup/settings.json", settings_json(beta: beta))
+    shoot_many(1, "Peacock")
+    set_peer("alpha", :slow(60s))
+    set_peer_behavior("beta", Behavior { delay: takes - 1s })  // The fake adds a second of its own.
+    run = run_command("count walk")
+    expect run.exit_code == (if is_heard { 0 } else { 1 }) and not run.stderr.contains("alpha")
+  })
+}
+
+test "--setup names the folder of every file in the setup" {
+  with_setup(() => {
+    write_file("other/settings.json", settings_json(`, "support_percent": 60`))
+    write_file("other/species.csv", species_csv.replace("Peacock,", "Tagpfauenauge,"))
+    write_file("other/path.csv", path_csv.replace("Wood", "Wald"))
+    shoot("a.jpg", "10:00:00", wood, "a:Aglais io|Aglais io|Pieris")
+    expect counts(run_command("count walk --setup other"))
+      == "Meadow 0; Wald 1; Tagpfauenauge (Aglais io) 1; Total 1"
   })
 }
