@@ -20,7 +20,8 @@ const wood = (51.01, 0.005)
 const identifier_names = ["alpha", "beta", "gamma"]
 
 // A test's picture spells out what they see in it, as in "#7:Peacock" if they agree, or else
-// "#7:Peacock|Peacock|Small White". `asked` has an entry such as "alpha 7" for each call.
+// "#7:Peacock|Peacock|Small White". In place of a name, a number is a status to answer with, and
+// "slow" is a Peacock that takes a minute. `asked` has an entry such as "alpha 7" for each call.
 shared type Identifiers { asked: List<Text> = [], times: List<Moment> = [] }
 
 Identifiers is Peers {
@@ -34,8 +35,11 @@ Identifiers is Peers {
 
     names = (sights else "").split('|').list()
     name = names[(identifier_names.find(request.peer) else panic("that's a peer")) % names.size]
-    body = `{"candidates": [{"name": NAME, "score": 0.9}]}`.replace("NAME", json.quote(name))
-    FakeResponse { body, delay_ms: 1000 }
+    if name.to_int() is some(status) { return FakeResponse { status, delay_ms: 1000 } }
+
+    (seen, delay_ms) = if name == "slow" { ("Peacock", 60_000) } else { (name, 1000) }
+    body = `{"candidates": [{"name": NAME, "score": 0.9}]}`.replace("NAME", json.quote(seen))
+    FakeResponse { body, delay_ms }
   }
 }
 
@@ -328,6 +332,79 @@ test "an identifier that hangs is given up on, and the others finish" {
     run = run_command("count walk")
     expect Clock.now() - start < 20m and run.stderr.contains("beta: ")
     expect run.exit_code == 1 and counts(run).contains("Peacock (Aglais io) 40")
+  })
+}
+
+// ## Outages
+
+// Each letter is a sighting, and says what beta does with it. The others see a Peacock.
+fn shoot_for_beta(letters: Str) {
+  for i, letter in letters.bytes {
+    sight = match letter {
+      'r' => "Peacock"
+      'd' => "422"  // It declines, which is a reply too.
+      'o' => "401"  // an outage
+      'e' => "500"  // an error that's only about this picture
+      else => panic("that's not one of the letters")
+    }
+
+    shoot("{i}.jpg", "10:{i.zero_pad(2)}:00", wood, "{i}:Peacock|{sight}|Peacock")
+  }
+}
+
+test "an identifier is left alone after five outages with no reply between them, and no sooner" {
+  (letters, asked) = each(
+    ("ooooorr", 5),
+    ("ooooroooorooooor", 15),
+    ("oooodoooor", 10),
+    ("eeeeeer", 7),
+    ("ooooeorr", 6),
+  )
+  with_setup(() => {
+    write_file("setup/settings.json", settings_json(beta: `, "at_once": 1`))
+    shoot_for_beta(letters)
+    run = run_command("count walk")
+    expect run.exit_code == 1 and counts(run).contains("Peacock (Aglais io) {letters.size}")
+    expect pictures_seen_by("beta").words().count() == asked
+  })
+}
+
+test "a reply that was already on its way doesn't bring back an identifier that's left alone" {
+  with_setup(() => {
+    shoot("best.jpg", "09:00:00", wood, "best:Peacock|slow|Pieris")
+    shoot("next.jpg", "09:00:05", wood, "b:Peacock")
+    shoot_for_beta("ooooo")
+    expect run_command("count walk").exit_code == 1
+    expect pictures_seen_by("beta").words().list().sorted() == ["0", "1", "2", "3", "4", "best"]
+    expect saved("sightings.csv").contains("Peacock,the identifiers agree,1,best.jpg | next.jpg")
+  })
+}
+
+test "a call that may work later is tried three times, and any other once" {
+  (status, tries) = each((429, 3), (502, 3), (503, 3), (504, 3), (400, 1), (401, 1), (500, 1))
+  with_setup(() => {
+    shoot_many(1, "Peacock|{status}|Peacock")
+    expect run_command("count walk").exit_code == 1
+    expect pictures_seen_by("beta").words().count() == tries
+  })
+}
+
+test "bedtime holds however an identifier drags its feet" {
+  behavior = each(
+    Behavior { response: :status(429), headers: [("retry-after", "25")] },
+    Behavior { response: :status(503), headers: [("retry-after", "86400")] },
+    Behavior { send_duration: 24h },
+    Behavior { response: :stall },
+    Behavior { response: :drop },
+    Behavior { response: :down },
+  )
+  with_setup(() => {
+    shoot_many(3, "Peacock")
+    set_peer_behavior("beta", behavior)
+    start = Clock.now()
+    run = run_command("count walk --within 5s")
+    expect Clock.now() - start < 6s and run.stderr.contains("missing for 3 sightings")
+    expect (run.exit_code, counts(run)) == (1, "Meadow 0; Wood 3; Peacock (Aglais io) 3; Total 3")
   })
 }
 

@@ -27,7 +27,13 @@ fn DeskList.handle(edit self, desk: Int, request: semaphore.Request) -> semaphor
   @desks[desk].queue.handle(request)
 }
 
-fn DeskList.note_reply(edit self, desk: Int) { @desks[desk].outages = 0 }
+// A reply that was already on its way doesn't bring back an identifier that has been given up on.
+fn DeskList.note_reply(edit self, desk: Int) {
+  claim @is_given_up(desk) == (old self).is_given_up(desk)
+  claim @is_given_up(desk) or @desks[desk].outages == 0
+
+  if not @is_given_up(desk) { @desks[desk].outages = 0 }
+}
 
 fn DeskList.note_trouble(edit self, desk: Int, take trouble: Trouble) {
   if trouble.is_outage { @desks[desk].outages += 1 }
