@@ -28,6 +28,7 @@
 - Names match in any case. A subspecies supports its species, an unlisted species supports its genus, and any other unlisted name supports nothing.
 - An identifier's scores for a picture are scaled down if they add up to more than 1. One that returns no candidates still counts in the average, and one that declines or fails doesn't.
 - A call that may work later is tried three times. After five outages with no reply between them, that identifier is left alone for the rest of the run.
+- A picture that changes or goes during a run isn't sent, and its replies are missing. If the experts' page needs it, the counts are saved, but the run fails and that page isn't replaced.
 - Replies are saved under the identifier's name, so changing its url doesn't ask again, and renaming it does.
 - A sighting is hard if it's out of season, or no species has enough support. One that too few identifiers replied about waits for the next run instead.
 - Out-of-season sightings are asked about first, then the vaguest names, then the earliest. Each answer makes room for the next question.

@@ -50,6 +50,8 @@ pub fn read(folder: Path) -> Album {
 
 // Returns the file's bytes, as long as it still holds the same picture.
 pub fn reread(folder: Path, expected: Photo) -> List<u8> {
+  claim if succeeds { photo.read(expected.name, result).digest == expected.digest }
+
   (found, file) = read_photo(folder, expected.name)
   if found.digest != expected.digest {
     fail LeftOut { name: expected.name, reason: "it has changed since the run began" }

@@ -10,6 +10,7 @@ import web { Http }
 import ./album { Album }
 import ./answers
 import ./census { Record }
+import ./identifier { Identifier }
 import ./options { Options }
 import ./panel { Panel }
 import ./questions
@@ -17,6 +18,11 @@ import ./report
 import ./results { Results }
 import ./setup { Setup }
 import ./sighting
+
+// Every picture that's sent, and every reply that's saved, is covered by `Panel.consult`'s claims.
+claim never uses Identifier.ask except [Panel.consult]
+claim never uses Results.save_reply except [Panel.consult]
+claim never uses Http except [Identifier.ask]
 
 const finished = 0
 const unfinished = 1  // There are counts, but something is missing from them.

@@ -5,9 +5,10 @@ import tasks
 import server/scenarios {
   Behavior, CommandResult, FakeResponse, PeerRequest, Peers, check_concurrent, checkpoint,
   remove_file, peer_address, read_file, read_file_bytes, run_command, set_peer, set_peer_behavior,
-  write_file,
+  start_command, wait, write_file,
 }
 import ./camera { Shot }
+import ./photo
 import ./samples { path_csv, species_csv }
 
 with scenarios
@@ -293,6 +294,65 @@ test "a folder that isn't there isn't made" {
     for _ in 0..2 {
       expect run_command("count wlak").stderr.contains("no such file or folder")
     }
+  })
+}
+
+test "a damaged reply stops the count, and deleting it asks for that one again" {
+  with_setup(() => {
+    shoot_many(1, "Peacock")
+    _ = run_command("count walk")
+    file = reply_file("beta", "0.jpg")
+    write_file(file, "damaged")
+    run = run_command("count walk")
+    expect run.exit_code == 2 and run.stderr.contains("{file} is damaged")
+
+    remove_file(file)
+    expect run_command("count walk").exit_code == 0 and Peers.asked[3..] == ["beta 0"]
+  })
+}
+
+fn reply_file(identifier: Str, name: Str) -> Text {
+  jpeg = read_file_bytes("walk/{name}") else panic("it's there")
+  digest = photo.read(name, jpeg).digest catch _ { panic("it's a photograph") }
+  "walk/results/replies/{identifier}-{digest}.json"
+}
+
+// ## Pictures that change during a run
+
+// Starts a count, and makes the change while the first pictures are being looked at.
+fn count_during(change: fn()) -> CommandResult {
+  run = start_command("count walk")
+  wait(500ms)
+  change()
+  exit_code = run.wait_for_exit(1m) else panic("it ends")
+  CommandResult { exit_code, stdout: run.stdout(), stderr: run.stderr() }
+}
+
+test "a picture that changes while it waits its turn isn't sent in the old one's place" {
+  with_setup(() => {
+    shoot_many(3, "Peacock")
+    run = count_during(() => shoot("2.jpg", "10:02:00", wood, "new:Small White"))
+    expect run.exit_code == 1 and run.stderr.contains("2.jpg: it has changed since the run began")
+    expect counts(run) == "Meadow 0; Wood 3; Peacock (Aglais io) 2; Unidentified 1; Total 3"
+    expect Peers.asked.size == 6
+
+    // No reply was saved for the old picture, so it gets its own when it's put back.
+    shoot_many(3, "Peacock")
+    expect counts(run_command("count walk")) == "Meadow 0; Wood 3; Peacock (Aglais io) 3; Total 3"
+  })
+}
+
+test "experts aren't shown a picture that has changed or gone, and the counts are still saved" {
+  is_removed = each(false, true)
+  with_setup(() => {
+    shoot_many(1, "Pieris")
+    run = count_during(() => {
+      if is_removed { remove_file("walk/0.jpg") } else { shoot("0.jpg", "10:00:00", wood, "new") }
+    })
+
+    expect run.exit_code == 2 and run.stderr.contains("0.jpg")
+    expect saved("counts.csv").contains("Wood,Pieris,,genus,1")
+    expect read_file("walk/results/questions.html") is none
   })
 }
 

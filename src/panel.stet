@@ -100,8 +100,29 @@ fn Panel.inquire(self, seen: Sighting) -> Inquiry {
 }
 
 fn Panel.consult(self, desk: Int, photo: Photo) -> Reply? {
-  // An identifier isn't asked for a reply that's already saved.
-  claim before Panel.ask(_, _, _) { Results.saved_reply returned none }
+  // An identifier isn't asked for a reply that's already saved, and is sent that very picture.
+  claim before Identifier.ask(asked, jpeg) {
+    asked.name == @setup.identifiers[desk].name
+      and Results.saved_reply(_, photo, asked.name) returned none
+      and album.reread(_, photo) returned jpeg
+  }
+
+  // A reply is saved only as that of the identifier that gave it, about the picture that it saw.
+  claim before Results.save_reply(_, about, by, reply) {
+    about == photo
+      and any Identifier.ask(asked, _) returned given {
+        asked.name == by and identical(given, reply)
+      }
+  }
+
+  // Every reply is saved, and a saved one is always used.
+  claim if succeeds {
+    if result is some(reply) {
+      is_on_file(photo, @setup.identifiers[desk].name, reply)
+    } else {
+      Results.saved_reply returned none and not Identifier.ask returned _
+    }
+  }
 
   name = @setup.identifiers[desk].name
   if @results.saved_reply(photo, name) is some(saved) { return saved }
@@ -109,6 +130,12 @@ fn Panel.consult(self, desk: Int, photo: Photo) -> Reply? {
   reply = try @ask(desk, photo)
   @results.save_reply(photo, name, reply)
   reply
+}
+
+// The reply was found under this picture and identifier, or has been saved under them.
+spec fn is_on_file(photo: Photo, identifier: Str, reply: Reply) -> Bool {
+  Results.saved_reply(_, photo, identifier) returned some(reply)
+    or Results.save_reply(_, photo, identifier, reply) returned _
 }
 
 // The wait for a turn has no deadline, since a semaphore reorders callers that have one. At bedtime
