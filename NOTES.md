@@ -27,6 +27,7 @@
 - Another angle is also tried when the identifiers agree but aren't sure enough. It isn't when fewer than two could be reached, or when they agree on a species out of season.
 - Names match in any case. A subspecies supports its species, an unlisted species supports its genus, and any other unlisted name supports nothing.
 - An identifier's scores for a picture are scaled down if they add up to more than 1. One that returns no candidates still counts in the average, and one that declines or fails doesn't.
+- Scores are read to six decimal places, and each one's part of a vote is rounded down to a 60-millionth. So a name with exactly the needed support can fall short, if its scores were scaled down or averaged over seven or more pictures.
 - A call that may work later is tried three times. After five outages with no reply between them, that identifier is left alone for the rest of the run.
 - A picture that changes or goes during a run isn't sent, and its replies are missing. If the experts' page needs it, the counts are saved, but the run fails and that page isn't replaced.
 - Replies are saved under the identifier's name, so changing its url doesn't ask again, and renaming it does.

@@ -23,7 +23,7 @@ fn Vote.support(self, taxon: Taxon) -> Int {
   @guesses.sum(guess => if taxon.includes(guess.taxon) { guess.share } else { 0 })
 }
 
-spec fn support_of(vote: Vote, taxon: Taxon) -> Int {
+pub spec fn support_of(vote: Vote, taxon: Taxon) -> Int {
   vote.guesses.sum(guess => if taxon.includes(guess.taxon) { guess.share } else { 0 })
 }
 
@@ -98,7 +98,7 @@ proof fn rivals_share_the_guesses(a: Taxon, b: Taxon, guesses: [Guess]) {
   if not guesses.is_empty() { rivals_share_the_guesses(a, b, guesses[..guesses.size - 1]) }
 }
 
-proof fn support_is_limited_by_backers(taxon: Taxon, votes: [Vote]) {
+pub proof fn support_is_limited_by_backers(taxon: Taxon, votes: [Vote]) {
   claim votes.sum(vote => support_of(vote, taxon))
     <= whole_vote * votes.count(vote => support_of(vote, taxon) > 0)
 }

@@ -24,6 +24,24 @@ test "scores that add up to more than 1 are scaled down" {
   expect settled(["Small White 1, Green-veined White 1|Small White 0.8"]) == "Pieris"
 }
 
+test "a score that's scaled down is rounded down, so an exact tie can fall short" {
+  scaled = "Small White 0.8, Green-veined White 0.6"
+  expect settled(["{scaled}|Pieris 0.4"]) == "Unidentified"
+  expect settled(["{scaled}|Pieris 0.400001"]) == "Pieris"
+}
+
+test "a score of six decimal places is kept exactly" {
+  expect every n in 0..=million { millionths(F64(n) / 1e6) == n }
+}
+
+test "naming a species twice, or by two of its names, gives no louder voice" {
+  expect settled(["Peacock 1, Peacock 1, Inachis io 1|Peacock 0.39"]) == "Unidentified"
+}
+
+test "a name that isn't listed still counts when scores are scaled down" {
+  expect settled(["Peacock 0.9, Silver Y 0.9|Peacock 0.89"]) == "Unidentified"
+}
+
 test "an identifier that's down or declines has no vote, but one that sees nothing does" {
   expect settled(["Peacock 0.9|Peacock 0.9|{each("down", "declined")}"]) == "Aglais io"
   expect settled(["Peacock 0.9|Peacock 0.9|{each("", "Silver Y 0.9")}"]) == "Unidentified"

@@ -1,7 +1,7 @@
 // Decides the name under which a sighting is counted.
 import time
 import ./checklist { Checklist }
-import ./consensus { Threshold, has_enough_support, min_voters }
+import ./consensus { Threshold, min_voters }
 import ./inquiry { Inquiry }
 import ./taxon { Taxon }
 
@@ -32,14 +32,13 @@ pub fn decide(
   claim if ruling?.name is some(name) {
     result.name == name
   } else {
-    result.name == :butterfly
-      or has_enough_support(result.name, inquiry.votes(checklist), threshold)
+    result.name == :butterfly or inquiry.supports(result.name, checklist, threshold)
   }
 
   // Only the season keeps a sighting from the most specific name that has enough support.
   claim if ruling?.name is none {
     every other: Taxon {
-      if has_enough_support(other, inquiry.votes(checklist), threshold) {
+      if inquiry.supports(other, checklist, threshold) {
         other.includes(result.name)
           or (result.basis == :out_of_season(other)
             and other is :species(family, genus, _)
@@ -49,8 +48,21 @@ pub fn decide(
     }
   }
 
+  // One identifier can't name a butterfly by itself.
+  claim if ruling?.name is none and result.name != :butterfly {
+    inquiry.backers(result.name, checklist) >= 2
+  }
+
   // A sighting that's counted as a species is never one of the hard ones.
   claim if result.name is :species(_, _, _) { result.basis is :agreed | :confirmed(_) }
+
+  // It waits for the next run only if replies are missing, and fewer than two identifiers looked.
+  claim (result.basis == :unheard)
+    == (ruling?.name is none and inquiry.voters().size < 2 and inquiry.missing_replies() > 0)
+
+  // A sighting is put down to an expert only if that expert named it.
+  claim if result.basis is :confirmed(expert) { ruling == Ruling { expert, name: result.name } }
+  claim if result.basis is :agreed { result.name is :species(_, _, _) }
 
   if ruling is some(given) and given.name is some(name) {
     return Verdict { name, basis: :confirmed(given.expert) }
@@ -62,6 +74,7 @@ pub fn decide(
     if is_in_season(name, date, checklist) { return Verdict { name, basis: :agreed } }
 
     proof consensus.a_group_has_its_members_support(:genus(family, genus), name, votes, threshold)
+    proof consensus.support_is_limited_by_backers(:genus(family, genus), votes)
     return Verdict { name: :genus(family, genus), basis: :out_of_season(name) }
   }
 
