@@ -18,6 +18,12 @@ pub Answers is Json { is_saved = true }
 
 // `file` is any photograph of the sighting, and `reply` is a listed name or "unsure".
 pub fn parse(file: Str, reply: Str, expert: Str, photos: [Photo], checklist: Checklist) -> Answer {
+  // The answer is tied to the picture in that file.
+  claim if succeeds {
+    result.expert == expert
+      and any photo in photos { photo.name == file and photo.digest == result.digest }
+  }
+
   photo = photos.first_where(photo => photo.name == file)
     else fail Mistake { message: "{file} isn't one of the photographs in this walk's sightings" }
   if reply.equals_no_case_ascii("unsure") {
@@ -31,8 +37,33 @@ pub fn parse(file: Str, reply: Str, expert: Str, photos: [Photo], checklist: Che
 // The latest name stands, which is how a wrong one is corrected. An expert who is unsure takes back
 // their own earlier name, but nobody else's.
 pub fn Answers.ruling_on(self, seen: Sighting, checklist: Checklist) -> Ruling? {
+  // It has a ruling just if an expert has answered about one of its own pictures.
+  claim if succeeds {
+    (result is not none) == any answer in @all { answer.is_about(seen) }
+  }
+
+  // A name comes from such an answer, and not from one about another sighting.
+  claim if succeeds and result is some(ruling) and ruling.name is some(taxon) {
+    any answer in @all {
+      answer.is_about(seen)
+        and answer.expert == ruling.expert
+        and answer.name is some(name)
+        and checklist.find(name) == taxon
+    }
+  }
+
+  // If the last word on it is a name, that's the one.
+  claim if succeeds
+      and @all.last_where(answer => answer.is_about(seen)) is some(last)
+      and last.name is some(name) {
+    result is some(ruling) and ruling.name is some(taxon) and checklist.find(name) == taxon
+  }
+
   var standing = List<Answer>()
-  for answer in @all {
+  for at, answer in @all {
+    invariant every kept in standing { @all.has(kept) and kept.is_about(seen) }
+    invariant standing.last() == @all[..at].last_where(done => done.is_about(seen))
+
     if not answer.is_about_one_of(seen.photos) { continue }
 
     standing.retain(earlier => unicode.name_key(earlier.expert) != unicode.name_key(answer.expert))
@@ -50,4 +81,8 @@ pub fn Answers.ruling_on(self, seen: Sighting, checklist: Checklist) -> Ruling? 
 
 pub fn Answer.is_about_one_of(self, photos: [Photo]) -> Bool {
   photos.any(photo => photo.digest == @digest)
+}
+
+pub spec fn Answer.is_about(self, seen: Sighting) -> Bool {
+  any photo in seen.photos { photo.digest == @digest }
 }
