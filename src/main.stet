@@ -24,6 +24,16 @@ claim never uses Identifier.ask except [Panel.consult]
 claim never uses Results.save_reply except [Panel.consult]
 claim never uses Http except [Identifier.ask]
 
+// Nothing is written or removed in any other way.
+claim never uses files except [
+  files.read,
+  results.open,
+  Results.save_reply,
+  Results.add_answer,
+  Results.save_report,
+  Results.save_report_with,
+]
+
 const finished = 0
 const unfinished = 1  // There are counts, but something is missing from them.
 const failed = 2

@@ -280,12 +280,48 @@ test "whatever fails, the next run gives the same counts as if nothing had" {
   })
 }
 
+test "whatever fails, a reply that was saved isn't asked for again" {
+  with_setup(() => {
+    shoot_many(1, "Peacock")
+    _ = simulate(() => run_command("count walk"))
+    wait(1m)  // Any call that was still on its way has arrived by then.
+    unsaved = identifier_names.filter(name => read_file(reply_file(name, "0.jpg")) is none)
+    earlier = Peers.asked.size
+    expect run_command("count walk").exit_code == 0
+    expect Peers.asked[earlier..].sorted() == unsaved.map(name => "{name} 0")
+  })
+}
+
+test "replies follow an identifier's name and a picture's contents" {
+  with_setup(() => {
+    shoot_many(1, "Peacock")
+    _ = run_command("count walk")
+    remove_file("walk/0.jpg")
+    shoot("renamed.jpg", "10:00:00", wood, "0:Peacock")
+    write_file("setup/settings.json", settings_json().replace(`"beta"`, `"delta"`))
+    expect run_command("count walk").exit_code == 0 and Peers.asked[3..] == ["beta 0"]
+  })
+}
+
 test "two runs at once don't both ask" {
   with_setup(() => {
     shoot_mixed_walk()
     runs = simulate(only: [], () => tasks.map_index(2, _ => run_command("count walk")))
     expect runs.all(run => counts(run) == mixed_counts or run.stderr.contains("another run"))
     expect Peers.asked.size == 9
+  })
+}
+
+test "a second run gives up if the first goes on for more than five seconds" {
+  with_setup(() => {
+    shoot_many(1, "slow")
+    first = start_command("count walk")
+    wait(1s)
+    start = Clock.now()
+    second = run_command("answer walk 0.jpg Pieris --by Ann")
+    expect second.exit_code == 2 and second.stderr.contains("another run")
+    expect 5s <= Clock.now() - start < 6s
+    expect first.wait_for_exit(2m) == 0 and read_file("walk/results/answers.json") is none
   })
 }
 

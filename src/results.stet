@@ -47,8 +47,20 @@ pub fn Results.saved_answers(self) -> Answers {
 }
 
 pub fn Results.add_answer(self, take answer: Answer) {
+  // Every answer that was in the file is kept, and the new one is saved after them.
+  claim before Results.save_answers(_, now) {
+    last Results.saved_answers returned was and now.all == was.all + [answer]
+  }
+
+  claim if succeeds { Results.save_answers returned _ }
+  claim never uses files except [files.read, Results.save_answers]
+
   var answers = @saved_answers()
   answers.all.push(answer)
+  @save_answers(answers)
+}
+
+fn Results.save_answers(self, answers: Answers) {
   io.save(@answers_file(), json.pretty(json.encode(answers)))
 }
 
