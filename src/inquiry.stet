@@ -226,19 +226,19 @@ proof fn support_comes_from_backers(
 // Another angle is worth trying until a species has enough support. But it's no help when the
 // identifiers couldn't be reached.
 pub fn Inquiry.needs_another_angle(self, checklist: Checklist, threshold: Threshold) -> Bool {
-  claim result
-    == if @rounds.last() is some(last) {
-      last.replies.count(reply => reply is not none) >= 2 and not any name: Taxon {
-        name is :species(_, _, _) and @supports(name, checklist, threshold)
-      }
-    } else {
-      true
-    }
+  claim result == @is_open(checklist, threshold)
 
   latest = @rounds.last() else return true
   if latest.replies.count(reply => reply is not none) < min_voters { return false }
 
   consensus.settle(@votes(checklist), threshold).rank() != :species
+}
+
+pub spec fn Inquiry.is_open(self, checklist: Checklist, threshold: Int) -> Bool {
+  last = @rounds.last() else return true
+  last.replies.count(reply => reply is not none) >= 2 and not any name: Taxon {
+    name is :species(_, _, _) and @supports(name, checklist, threshold)
+  }
 }
 
 pub fn Inquiry.missing_replies(self) -> Int {

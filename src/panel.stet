@@ -88,8 +88,40 @@ fn Panel.examine(self, seen: Sighting) -> Record {
 }
 
 fn Panel.inquire(self, seen: Sighting) -> Inquiry {
+  // The sighting's own pictures are tried, in order and up to the limit.
+  claim if succeeds {
+    result.rounds.size <= @setup.settings.max_pictures
+      and result.rounds.map(round => round.photo).is_prefix_of(seen.angles())
+  }
+
+  // It stops short only when another angle is no use, and goes on only while one is.
+  claim if succeeds and result.rounds.size < min(@setup.settings.max_pictures, seen.photos.size) {
+    not result.is_open(@setup.checklist, @setup.settings.support_percent)
+  }
+
+  claim if succeeds {
+    every tried in 0..result.rounds.size {
+      Inquiry { rounds: result.rounds[..tried] }.is_open(
+        @setup.checklist, @setup.settings.support_percent,
+      )
+    }
+  }
+
+  claim if succeeds {
+    every round in result.rounds { @is_what_they_said(round) }
+  }
+
   var inquiry = Inquiry {}
-  for photo in seen.angles().first_items(@setup.settings.max_pictures) {
+  angles = seen.angles()
+  for at, photo in angles.first_items(@setup.settings.max_pictures) {
+    invariant inquiry.rounds.map(round => round.photo) == angles[..at]
+    invariant every round in inquiry.rounds { @is_what_they_said(round) }
+    invariant every tried in 0..at {
+      Inquiry { rounds: inquiry.rounds[..tried] }.is_open(
+        @setup.checklist, @setup.settings.support_percent,
+      )
+    }
+
     if not inquiry.needs_another_angle(@setup.checklist, @setup.settings.support_percent) { break }
 
     replies = tasks.map_index(@setup.identifiers.size, desk => @consult(desk, photo))
@@ -97,6 +129,12 @@ fn Panel.inquire(self, seen: Sighting) -> Inquiry {
   }
 
   inquiry
+}
+
+// The round has a place for each identifier, with that one's own reply about the round's picture.
+spec fn Panel.is_what_they_said(self, round: Round) -> Bool {
+  round.replies.size == @setup.identifiers.size
+    and every desk, reply in round.replies { Panel.consult(_, desk, round.photo) returned reply }
 }
 
 fn Panel.consult(self, desk: Int, photo: Photo) -> Reply? {

@@ -60,9 +60,19 @@ pub fn Sighting.date(self) -> time.Date { time.date(@start()) }
 // Returns the photographs in the order in which to try them, beginning with the best. A burst's
 // pictures share an angle, so the best of every burst comes before the second best of any.
 pub fn Sighting.angles(self) -> List<Photo> {
+  // They're this sighting's own, and each is there once.
+  claim is_permutation(result, @photos)
+
   var ranked = List<(Int, Photo)>()
-  for burst in split_at_pauses(@photos, burst_pause) {
-    for place, photo in burst.photos.sorted_by(photo => -photo.detail) {
+  bursts = split_at_pauses(@photos, burst_pause)
+  for at, burst in bursts {
+    invariant is_permutation(ranked.map(pair => pair.1), bursts[..at].flat_map(done => done.photos))
+
+    spec earlier = ranked.map(pair => pair.1)
+    best_first = burst.photos.sorted_by(photo => -photo.detail)
+    for place, photo in best_first {
+      invariant ranked.map(pair => pair.1) == earlier + best_first[..place]
+
       ranked.push((place, photo))
     }
   }
