@@ -1,6 +1,9 @@
 // Counts a walk's sightings, and chooses the few to ask experts about.
+import time
+import ./answers { Answers }
 import ./inquiry { Inquiry }
 import ./route { Place }
+import ./setup { Setup }
 import ./sighting { Sighting }
 import ./taxon { Taxon }
 import ./verdict { Ruling, Verdict }
@@ -12,6 +15,19 @@ pub data Record {
   inquiry: Inquiry,
   ruling: Ruling?,
   verdict: Verdict,
+}
+
+// Everything in the record was worked out from its own sighting, and with the user's settings.
+pub spec fn Record.is_sound(self, answers: Answers, given: Setup) -> Bool {
+  date = time.date(@sighting.photos[0].taken)
+  threshold = given.settings.support_percent
+  given.route.place_of(@sighting) returns _
+    and @place == given.route.place_of(@sighting)
+    and answers.ruling_on(@sighting, given.checklist) returns ruling
+    and @ruling == ruling
+    and (every round in @inquiry.rounds { @sighting.photos.has(round.photo) })
+    and verdict.decide(@inquiry, @ruling, date, given.checklist, threshold) returns _
+    and @verdict == verdict.decide(@inquiry, @ruling, date, given.checklist, threshold)
 }
 
 pub data Line { place: Place, name: Taxon, count: Int }

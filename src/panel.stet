@@ -60,6 +60,18 @@ pub data Findings { records: List<Record>, troubles: List<Text> }
 // All the sightings join the queues at once, so each one's best picture goes before any other
 // angle.
 pub fn Panel.survey(self, sightings: [Sighting]) -> Findings {
+  // There's one record for each sighting.
+  claim if succeeds { result.records.map(record => record.sighting) == sightings }
+  claim if succeeds {
+    every record in result.records { record.is_sound(@answers, @setup) }
+  }
+
+  claim if succeeds {
+    every record in result.records {
+      every round in record.inquiry.rounds { @is_what_they_said(round) }
+    }
+  }
+
   identifiers = @setup.identifiers
   desks = identifiers.map(service => Desk { queue: Semaphore.new(service.at_once) })
   with Desks = DeskList { desks } {
@@ -75,6 +87,19 @@ pub fn Panel.survey(self, sightings: [Sighting]) -> Findings {
 }
 
 fn Panel.examine(self, seen: Sighting) -> Record {
+  claim if succeeds {
+    result.sighting == seen and result.is_sound(@answers, @setup)
+  }
+
+  claim if succeeds {
+    every round in result.inquiry.rounds { @is_what_they_said(round) }
+  }
+
+  // The identifiers are asked unless an expert has named it.
+  claim if succeeds {
+    result.inquiry.rounds.is_empty() == (result.ruling?.name is not none)
+  }
+
   ruling = @answers.ruling_on(seen, @setup.checklist)
   inquiry = if ruling?.name is none { @inquire(seen) } else { Inquiry {} }
   threshold = @setup.settings.support_percent
