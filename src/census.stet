@@ -1,12 +1,13 @@
 // Counts a walk's sightings, and chooses the few to ask experts about.
 import time
 import ./answers { Answers }
+import ./checklist { Checklist }
 import ./inquiry { Inquiry }
 import ./route { Place }
 import ./setup { Setup }
 import ./sighting { Sighting }
 import ./taxon { Taxon }
-import ./verdict { Ruling, Verdict }
+import ./verdict { Ruling, Verdict, flies_on }
 
 // All that's known about one sighting.
 pub data Record {
@@ -28,6 +29,17 @@ pub spec fn Record.is_sound(self, answers: Answers, given: Setup) -> Bool {
     and (every round in @inquiry.rounds { @sighting.photos.has(round.photo) })
     and verdict.decide(@inquiry, @ruling, date, given.checklist, threshold) returns _
     and @verdict == verdict.decide(@inquiry, @ruling, date, given.checklist, threshold)
+}
+
+// A species is counted out of season only if an expert named it for one of these very pictures.
+pub spec fn Record.respects_the_season(self, answers: Answers, checklist: Checklist) -> Bool {
+  @verdict.name is not :species(_, _, _)
+    or flies_on(time.date(@sighting.photos[0].taken), @verdict.name, checklist)
+    or any answer in answers.all {
+      answer.is_about(@sighting)
+        and answer.name is some(name)
+        and (if checklist.find(name) returns named { named == @verdict.name })
+    }
 }
 
 pub data Line { place: Place, name: Taxon, count: Int }

@@ -52,6 +52,27 @@ fn Walk.open(folder: Path, setup_folder: Path) -> Walk {
 
 // Returns the exit code.
 fn Walk.count(self, bedtime: Moment) -> u8 {
+  claim before Walk.publish_counts(_, records) { @is_recorded_in(records) }
+  claim before Walk.publish_counts(_, records) {
+    any Panel.survey returned findings { identical(findings.records[..], records) }
+  }
+
+  claim before Walk.publish_questions(_, records) { Walk.publish_counts(_, records) returned _ }
+  claim if succeeds { Walk.publish_questions returned _ }
+
+  // The counts are called finished just if no picture was left out, and no reply is missing.
+  claim if succeeds {
+    any Walk.publish_counts(_, records) returned _ {
+      is_complete = @album.left_out.is_empty() and every record in records {
+        every round in record.inquiry.rounds {
+          every reply in round.replies { reply is not none }
+        }
+      }
+
+      result == if is_complete { 0 } else { 1 }
+    }
+  }
+
   for file in @album.left_out { warn("left out {file}") }
 
   answered = @results.saved_answers()
@@ -83,7 +104,28 @@ fn Walk.count(self, bedtime: Moment) -> u8 {
   if @album.left_out.is_empty() and waiting == 0 { finished } else { unfinished }
 }
 
+// Each photograph is in exactly one record, and each record is a whole sighting, soundly decided.
+spec fn Walk.is_recorded_in(self, records: [Record]) -> Bool {
+  sightings = records.map(record => record.sighting)
+  photos = sightings.flat_map(seen => seen.photos)
+  is_permutation(photos, @album.photos)
+    and photos.map(photo => photo.taken).is_sorted()
+    and sighting.are_split_at_pauses(
+      sightings,
+      Duration.from_seconds(@setup.settings.max_pause_seconds),
+    )
+    and any Results.saved_answers returned answered {
+      every record in records {
+        record.is_sound(answered, @setup) and record.respects_the_season(answered, @setup.checklist)
+      }
+    }
+}
+
 fn Walk.publish_counts(self, records: [Record]) {
+  // What's saved and printed is the tally of all the records.
+  claim before report.counts_csv(lines, _) { census.tally(records, _) returned lines }
+  claim before report.counts_table(lines, _, _) { census.tally(records, _) returned lines }
+
   stretches = @setup.route.stretches()
   lines = census.tally(records, stretches)
   @results.save_report("counts.csv", report.counts_csv(lines, @setup.checklist))
@@ -92,6 +134,10 @@ fn Walk.publish_counts(self, records: [Record]) {
 }
 
 fn Walk.publish_questions(self, records: [Record]) {
+  claim before questions.save(asked, _, _, _) {
+    census.questions(records, @setup.settings.max_questions) returned asked
+  }
+
   asked = census.questions(records, @setup.settings.max_questions)
   questions.save(asked, @folder, @setup, @results)
 

@@ -72,6 +72,10 @@ pub fn Panel.survey(self, sightings: [Sighting]) -> Findings {
     }
   }
 
+  claim if succeeds {
+    every record in result.records { record.respects_the_season(@answers, @setup.checklist) }
+  }
+
   identifiers = @setup.identifiers
   desks = identifiers.map(service => Desk { queue: Semaphore.new(service.at_once) })
   with Desks = DeskList { desks } {
@@ -95,9 +99,17 @@ fn Panel.examine(self, seen: Sighting) -> Record {
     every round in result.inquiry.rounds { @is_what_they_said(round) }
   }
 
+  claim if succeeds { result.respects_the_season(@answers, @setup.checklist) }
+
   // The identifiers are asked unless an expert has named it.
   claim if succeeds {
-    result.inquiry.rounds.is_empty() == (result.ruling?.name is not none)
+    if result.ruling?.name is none {
+      any Panel.inquire(_, about) returned inquiry {
+        about == seen and identical(inquiry, result.inquiry)
+      }
+    } else {
+      result.inquiry.rounds.is_empty()
+    }
   }
 
   ruling = @answers.ruling_on(seen, @setup.checklist)

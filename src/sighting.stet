@@ -19,7 +19,7 @@ pub fn group(photos: [Photo], max_pause: Duration) -> List<Sighting> {
 }
 
 // No sighting has a long pause in it, and there's one between each sighting and the next.
-spec fn are_split_at_pauses(sightings: [Sighting], max_pause: Duration) -> Bool {
+pub spec fn are_split_at_pauses(sightings: [Sighting], max_pause: Duration) -> Bool {
   (every sighting in sightings {
     every i in 1..sighting.photos.size {
       sighting.photos[i].taken - sighting.photos[i - 1].taken <= max_pause

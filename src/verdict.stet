@@ -86,7 +86,7 @@ fn is_in_season(species: Taxon, date: time.Date, checklist: Checklist) -> Bool {
   checklist.species.get(species) is some(listed) and listed.season.includes(date)
 }
 
-spec fn flies_on(date: time.Date, species: Taxon, checklist: Checklist) -> Bool {
+pub spec fn flies_on(date: time.Date, species: Taxon, checklist: Checklist) -> Bool {
   checklist.species.has(species)
     and any period in checklist.species[species].season.periods { period.covers(date) }
 }
