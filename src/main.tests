@@ -151,12 +151,40 @@ test "a mistake in the setup is reported with its file" {
     ("settings.json", `{"identifiers": [], "max_question": 5}`, "max_question"),
     ("species.csv", "family,genus,species,season\nA,B,c,May", "line 2: expected a season"),
     ("path.csv", "stretch,latitude,longitude\nA,north,0", "latitude"),
+    (
+      "settings.json",
+      `{"identifiers": [{"name": "a", "url": "https://a.example"}, {"name": "a", "url": "https://b.example"}]}`,
+      "a repeats",
+    ),
+    ("settings.json", `{"identifiers": [{"name": "a", "url": "https://a.example"}]}`, "at least 2"),
   )
   with_setup(() => {
     shoot("a.jpg", "10:00:00", wood, "a")
     write_file("setup/{file}", text)
     run = run_command("count walk")
     expect run.exit_code == 2 and run.stderr.contains(file) and run.stderr.contains(message)
+  })
+}
+
+test "one service can't be listed twice by spelling its url another way" {
+  (other, is_the_same) = each(
+    ("https://A.Example/id", true),
+    ("https://a.example./id", true),
+    ("https://a.example:443/id", true),
+    ("https://a.example/id/", true),
+    ("http://a.example/id", true),
+    ("https://a.example:8443/id", false),
+    ("https://a.example/id2", false),
+    ("https://a.example/id?model=2", false),
+  )
+  with_setup(() => {
+    shoot("a.jpg", "10:00:00", wood, "a")
+    listed =
+      `{"identifiers": [{"name": "a", "url": "https://a.example/id"}, {"name": "b", "url": "URL"}]}`
+    write_file("setup/settings.json", listed.replace("URL", other))
+    run = run_command("count walk --within 0s")
+    expect (run.exit_code, run.stderr.contains("b repeats"))
+      == if is_the_same { (2, true) } else { (1, false) }
   })
 }
 
