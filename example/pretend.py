@@ -67,7 +67,10 @@ def drawing(rng):
 
 
 def photograph(rng, taken, place, sights, filler=b""):
-    """`sights` has the name that each identifier will give, and goes in the file's comment."""
+    """`sights` has what each identifier will say, and goes in the file's comment.
+
+    Each is a name, a list of (name, score) pairs, or None to decline the picture.
+    """
     comment = segment(0xFE, json.dumps(sights).encode())
     metadata = segment(0xE1, exif(taken, *place))
     return b"\xff\xd8" + comment + metadata + drawing(rng) + filler + b"\xff\xd9"
@@ -79,10 +82,14 @@ class Identifier(http.server.BaseHTTPRequestHandler):
     def do_POST(self):
         jpeg = self.rfile.read(int(self.headers["content-length"]))
         sights = json.loads(jpeg[6 : 4 + int.from_bytes(jpeg[4:6], "big")])
-        name = sights[IDENTIFIERS.index(self.path[1:])]
+        sight = sights[IDENTIFIERS.index(self.path[1:])]
+        scores = [(sight, 0.9)] if isinstance(sight, str) else sight or []
         self.server.calls.append(self.path)
-        body = json.dumps({"candidates": [{"name": name, "score": 0.9}]}).encode()
-        self.send_response(200)
+        candidates = [{"name": name, "score": score} for name, score in scores]
+        body = json.dumps({"candidates": candidates}).encode()
+        self.send_response(422 if sight is None else 200)
+        if sight is None:
+            self.send_header("connection", "close")  # The client drops it after a refused upload.
         self.send_header("content-length", len(body))
         self.end_headers()
         self.wfile.write(body)

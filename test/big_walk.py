@@ -1,19 +1,24 @@
 #!/usr/bin/env python3
 """big_walk.py [PHOTOGRAPHS [KILOBYTES]]
 
-Counts a large made-up walk, and compares the result with a model of the rules in README.md.
+Counts a large made-up walk, and compares each sighting with a model of the rules in README.md and
+NOTES.md. The model's arithmetic is exact, and no setting has its default.
 """
 import collections
 import csv
+import dataclasses
 import datetime
-import fractions
+import functools
 import hashlib
+import json
 import os
 import pathlib
 import random
+import re
 import subprocess
 import sys
 import time
+from fractions import Fraction
 
 sys.dont_write_bytecode = True
 sys.path.insert(0, str(pathlib.Path(__file__).parent.parent / "example"))
@@ -21,81 +26,168 @@ import pretend
 
 PHOTOGRAPHS = int(sys.argv[1]) if len(sys.argv) > 1 else 600
 KILOBYTES = int(sys.argv[2]) if len(sys.argv) > 2 else 200
+SETTINGS = {"support_percent": 62, "max_pause_seconds": 14, "max_pictures": 4, "max_questions": 12}
 LATITUDES = {"Church Lane": 51.252, "Long Meadow": 51.258, "Beech Wood": 51.262, "(off the path)": 52}
-LINEAGES = [
-    ("Pieridae", "Pieris", "Pieris rapae"),
-    ("Pieridae", "Pieris", "Pieris napi"),
-    ("Pieridae", "Anthocharis", "Anthocharis cardamines"),
-    ("Nymphalidae", "Aglais", "Aglais io"),
-    ("Nymphalidae", "Aglais"),
-]
-OUT_OF_SEASON = "Anthocharis cardamines"  # in July
+
+# What each name supports. The first four are the butterflies that are really there.
+LINEAGES = {
+    "Pieris rapae": ("Pieridae", "Pieris", "Pieris rapae"),
+    "Pieris napi": ("Pieridae", "Pieris", "Pieris napi"),
+    "Orange-tip": ("Pieridae", "Anthocharis", "Anthocharis cardamines"),
+    "Aglais io": ("Nymphalidae", "Aglais", "Aglais io"),
+    "small white": ("Pieridae", "Pieris", "Pieris rapae"),
+    "Pieris napi sabellicae": ("Pieridae", "Pieris", "Pieris napi"),
+    "Pieris mannii": ("Pieridae", "Pieris"),
+    "Aglais": ("Nymphalidae", "Aglais"),
+    "Pieridae": ("Pieridae",),
+    "Silver Y": (),
+}
+
+# The walk goes on for days, past the end of one season and into a gap in another.
+DAYS = [datetime.date(2026, 6, 15), datetime.date(2026, 6, 16), datetime.date(2026, 7, 1)]
+LAST_DAYS = {"Anthocharis cardamines": DAYS[0], "Pieris napi": datetime.date(2026, 6, 30)}
 
 
-def expected_name(angles):
-    """Each angle has a lineage from each identifier, which it gives a score of 0.9."""
-    for count in range(1, min(len(angles), 3) + 1):
-        opinions = [lineage for angle in angles[:count] for lineage in angle]
-        enough = [
-            lineage[:depth]
-            for lineage in opinions
-            for depth in range(1, len(lineage) + 1)
-            if fractions.Fraction(9, 10) * sum(lineage[depth - 1] in other for other in opinions)
-            >= fractions.Fraction(7, 10) * len(opinions)
-        ]
-        best = max(enough, key=len, default=("Unidentified",))
-        if len(best) == 3:
-            break
-    return (best[1] if best[-1] == OUT_OF_SEASON else best[-1]), count
+# ## The model
+
+@dataclasses.dataclass
+class Sighting:
+    day: datetime.date
+    stretch: str
+    files: list  # the best first
+    angles: list  # For each file, each identifier's (name, score) pairs, or None if it declines.
+    expert_name: str | None = None
+
+    @functools.cached_property
+    def consensus(self):
+        """The lineage that the identifiers reach, and how many pictures that takes."""
+        for count in range(1, min(len(self.angles), SETTINGS["max_pictures"]) + 1):
+            best = best_lineage(self.angles[:count])
+            if len(best) == 3:
+                break
+        return best, count
+
+    def is_out_of_season(self):
+        best, _ = self.consensus
+        return len(best) == 3 and self.day > LAST_DAYS.get(best[2], datetime.date.max)
+
+    def name(self):
+        best, _ = self.consensus
+        allowed = best[:2] if self.is_out_of_season() else best
+        return self.expert_name or (allowed[-1] if allowed else "Unidentified")
+
+    def ease(self):
+        """It's 3 if nobody needs to be asked, and the lowest is asked about first."""
+        return 3 if self.expert_name else -1 if self.is_out_of_season() else len(self.consensus[0])
+
+
+def support(scores, group):
+    exact = [(LINEAGES[name], Fraction(str(score))) for name, score in scores]
+    given = sum(score for lineage, score in exact if lineage[: len(group)] == group)
+    return Fraction(given) / max(sum(score for _, score in exact), 1)
+
+
+def best_lineage(angles):
+    voters = [[scores for scores in replies if scores is not None] for replies in zip(*angles)]
+    voters = [opinions for opinions in voters if opinions]
+    groups = {lineage[:depth] for lineage in LINEAGES.values() for depth in (1, 2, 3)}
+    enough = [
+        group
+        for group in groups
+        if len(voters) >= 2
+        and mean([mean([support(scores, group) for scores in opinions]) for opinions in voters])
+        >= Fraction(SETTINGS["support_percent"], 100)
+    ]
+    return max(enough, key=len, default=())
+
+
+def mean(numbers):
+    return sum(numbers) / len(numbers)
+
+
+# ## The walk
+
+def make_reply(rng, truth):
+    """It may be declined, empty or mistaken, and its scores may add up to more than 1."""
+    if rng.random() < 0.15:
+        return rng.choice([None, None, []])
+    leader = truth if rng.random() < 0.85 else rng.choice(list(LINEAGES))
+    others = [(rng.choice(list(LINEAGES)), rng.uniform(0, 0.3)) for _ in range(rng.randrange(4))]
+    scores = [(name, round(score, 6)) for name, score in [(leader, rng.uniform(0.6, 1)), *others]]
+    return rng.sample(scores, len(scores))
 
 
 def make_walk(walk):
-    """Returns the expected counts, and the number of calls that they should take."""
-    rng, taken = random.Random(7), datetime.datetime(2026, 7, 18, 6)
+    """Returns its sightings, in time order."""
+    rng, sightings = random.Random(7), []
     filler = rng.randbytes(KILOBYTES * 1000).replace(b"\xff", b"\xff\0")
     numbers = rng.sample(range(PHOTOGRAPHS), PHOTOGRAPHS)  # The file names are in no order.
-    counts, calls = collections.Counter(), 0
+    pause, taken = SETTINGS["max_pause_seconds"], datetime.datetime.min
     while numbers:
-        stretch, truth = rng.choice(list(LATITUDES)), rng.choice(LINEAGES)
-        angles = [
-            [truth if rng.random() < 0.8 else rng.choice(LINEAGES) for _ in pretend.IDENTIFIERS]
-            for _ in range(min(rng.randint(1, 8), len(numbers)))
-        ]
+        day = DAYS[len(DAYS) * (PHOTOGRAPHS - len(numbers)) // PHOTOGRAPHS]
+        taken = max(taken, datetime.datetime.combine(day, datetime.time(6)))
+        stretch, truth = rng.choice(list(LATITUDES)), rng.choice(list(LINEAGES)[:4])
+        files = [f"{numbers.pop()}.jpg" for _ in range(min(rng.randint(1, 8), len(numbers)))]
+        angles = [[make_reply(rng, truth) for _ in pretend.IDENTIFIERS] for _ in files]
+        sightings.append(Sighting(day, stretch, files, angles))
 
         # Each is a burst of its own. They're shot in any order, and the first angle is the sharpest.
-        for rank in rng.sample(range(len(angles)), len(angles)):
-            taken += datetime.timedelta(seconds=rng.choice([2, 10]))
-            sights = [lineage[-1] for lineage in angles[rank]]
+        for rank in rng.sample(range(len(files)), len(files)):
+            taken += datetime.timedelta(seconds=rng.choice([2, pause]))
             detail = filler + bytes(1000 * (8 - rank))
-            jpeg = pretend.photograph(rng, taken, (LATITUDES[stretch], -0.31), sights, detail)
-            (walk / f"{numbers.pop()}.jpg").write_bytes(jpeg)
+            jpeg = pretend.photograph(rng, taken, (LATITUDES[stretch], -0.31), angles[rank], detail)
+            (walk / files[rank]).write_bytes(jpeg)
 
-        taken += datetime.timedelta(seconds=9)
-        name, pictures = expected_name(angles)
-        counts[stretch, name] += 1
-        calls += pictures * len(pretend.IDENTIFIERS)
-    return counts, calls
+        taken += datetime.timedelta(seconds=pause - 1)
+    return sightings
 
+
+# ## The comparison
 
 def fingerprints(walk):
     return {file: hashlib.sha256(file.read_bytes()).digest() for file in walk.glob("*.jpg")}
 
 
-walk = pathlib.Path("walk")
+def rows(name, *columns):
+    with open(walk / "results" / name, encoding="utf-8-sig") as file:
+        return [tuple(row[column] for column in columns) for row in csv.DictReader(file)]
+
+
+def run_and_compare(command, *arguments):
+    start = time.monotonic()
+    subprocess.run([os.environ["PROGRAM"], command, walk, *arguments], check=True, stdout=subprocess.DEVNULL)
+    print(f"{command}: {len(sightings)} sightings in {time.monotonic() - start:.1f} s")
+
+    listed = rows("sightings.csv", "date", "stretch", "name", "photographs")
+    for row, seen in zip(listed, sightings, strict=True):
+        assert row == (str(seen.day), seen.stretch, seen.name(), " | ".join(seen.files)), (row, seen)
+
+    counts = collections.Counter((seen.stretch, seen.name()) for seen in sightings)
+    expected = sorted((stretch, name, str(count)) for (stretch, name), count in counts.items())
+    assert sorted(rows("counts.csv", "stretch", "name", "count")) == expected, expected
+
+    hard = sorted((seen for seen in sightings if seen.ease() < 3), key=Sighting.ease)
+    asked = re.findall("<h2>(.*)</h2>", (walk / "results/questions.html").read_text())
+    assert asked == [seen.files[0] for seen in hard[: SETTINGS["max_questions"]]], asked
+
+    expected_calls = sum(seen.consensus[1] for seen in sightings) * len(pretend.IDENTIFIERS)
+    assert len(calls) == expected_calls, (len(calls), expected_calls)
+
+
+walk, settings = pathlib.Path("walk"), pathlib.Path("setup/settings.json")
 walk.mkdir()
-expected_counts, expected_calls = make_walk(walk)
+sightings = make_walk(walk)
 originals = fingerprints(walk)
+assert {seen.ease() for seen in sightings} == {-1, 0, 1, 2, 3}, "the walk has every kind of sighting"
 
-with pretend.identifiers(pathlib.Path("setup")) as calls:
-    for run in ["first", "second"]:
-        start = time.monotonic()
-        subprocess.run([os.environ["PROGRAM"], "count", walk], check=True, stdout=subprocess.DEVNULL)
-        print(f"{run} run: {expected_counts.total()} sightings in {time.monotonic() - start:.1f} s")
+with pretend.identifiers(settings.parent) as calls:
+    settings.write_text(json.dumps(json.loads(settings.read_text()) | SETTINGS))
+    run_and_compare("count")
+    run_and_compare("count")
 
-        with open(walk / "results/counts.csv", encoding="utf-8-sig") as file:
-            counts = [((row["stretch"], row["name"]), int(row["count"])) for row in csv.DictReader(file)]
-        assert sorted(counts) == sorted(expected_counts.items()), (counts, expected_counts)
-        assert len(calls) == expected_calls, (len(calls), expected_calls)
+    # An expert confirms one sighting from its worst picture, which leaves the others as they were.
+    confirmed = min(sightings, key=Sighting.ease)
+    confirmed.expert_name = confirmed.consensus[0][-1]
+    run_and_compare("answer", confirmed.files[-1], confirmed.expert_name, "--by", "Ann")
 
-assert (walk / "results/questions.html").read_text().count("<h2>") == 3
 assert fingerprints(walk) == originals
