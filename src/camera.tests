@@ -5,6 +5,7 @@ pub data Shot {
   picture: Text,
   fraction: Text = "",
   place: (F64, F64)? = none,
+  gps_status: Text = "",
   is_big_endian: Bool = false,
 }
 
@@ -36,7 +37,7 @@ fn Shot.tiff(self) -> List<u8> {
         @degrees_entry(2, north),
         text_entry(3, if east < 0.0 { "W" } else { "E" }),
         @degrees_entry(4, east),
-      ]
+      ] + if @gps_status.is_empty() { [] } else { [text_entry(9, @gps_status)] }
     } else {
       []
     },

@@ -18,6 +18,13 @@ test nearest {
   ""                       => "nothing"
 }
 
+test "each species keeps every period of its own season" {
+  listed =
+    parse("family,genus,species,season\nA,B,c,04-01..05-01; 07-01..08-01\nA,B,d,11-01..02-01")
+  expect listed.species.map((taxon, species) => "{taxon.name()}: {species.season}")
+    == ["B c: 1 April to 1 May and 1 July to 1 August", "B d: 1 November to 1 February"]
+}
+
 fn problem_with(row: Str) -> Text {
   _ = parse("{species_csv}\n{row}") catch e { return "{e}" }
   "none"

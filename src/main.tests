@@ -128,6 +128,19 @@ test "a picture that can't be used is named, and the rest are counted" {
   })
 }
 
+test "pictures in results and in hidden folders aren't counted" {
+  with_setup(() => {
+    for i, name in ["deep/results/a.jpg", "results/b.jpg", "deep/.trash/c.jpg"] {
+      shoot(name, "1{i}:00:00", wood, "{i}:Peacock")
+    }
+
+    run = run_command("count walk")
+    expect run.exit_code == 0
+      and counts(run).ends_with("Total 1")
+      and pictures_seen_by("beta") == "0"
+  })
+}
+
 test "without GPS, times.csv places the sightings" {
   with_setup(() => {
     shoot("a.jpg", "10:20:00", none, "a")
@@ -448,6 +461,17 @@ test "bedtime holds when every identifier hangs" {
   })
 }
 
+test "bedtime is two hours after the start, unless it's given" {
+  with_setup(() => {
+    write_file("setup/settings.json", settings_json(beta: `, "timeout_seconds": 86400`))
+    shoot_many(1, "Peacock")
+    set_peer_behavior("beta", Behavior { delay: 24h })
+    start = Clock.now()
+    expect run_command("count walk").exit_code == 1
+    expect 2h <= Clock.now() - start < 2h + 1s
+  })
+}
+
 test "an identifier that hangs is given up on, and the others finish" {
   with_setup(() => {
     shoot_many(40, "Peacock")
@@ -490,6 +514,26 @@ test "an identifier is left alone after five outages with no reply between them,
     run = run_command("count walk")
     expect run.exit_code == 1 and counts(run).contains("Peacock (Aglais io) {letters.size}")
     expect pictures_seen_by("beta").words().count() == asked
+  })
+}
+
+test "a status is an outage if any other picture would meet it too" {
+  (status, is_outage) = each(
+    (400, false),
+    (401, true),
+    (403, true),
+    (404, true),
+    (429, true),
+    (500, false),
+    (502, true),
+    (503, true),
+    (504, true),
+  )
+  with_setup(() => {
+    write_file("setup/settings.json", settings_json(beta: `, "at_once": 1`))
+    shoot_many(6, "Peacock|{status}|Peacock")
+    expect run_command("count walk").exit_code == 1
+    expect Peers.asked.has("beta 5") == not is_outage
   })
 }
 
@@ -589,6 +633,23 @@ test "experts get only the hardest few, with the pictures and what the identifie
     expect page.contains("20 July to 30 September") and page.contains("beta: Brown Hairstreak 90%")
     expect page.contains("&lt;b&gt;Silver Y") and page.count("<img") == 3
     expect page.contains(codec.base64(read_file_bytes("walk/under.jpg") else panic("it's there")))
+  })
+}
+
+test "experts see each identifier's own reply beside its name" {
+  with_setup(() => {
+    shoot_many(1, "Pieris|422|Pieridae")
+    shoot("b.jpg", "10:00:05", wood, "b:500|Peacock|Pieris")
+    _ = run_command("count walk")
+    said = saved("questions.html").split_text("<li>").list()[1..].map(rest => rest.cut('<').0)
+    expect said == [
+      "alpha: Pieris 90%",
+      "beta: declined the picture",
+      "gamma: Pieridae 90%",
+      "alpha: no reply",
+      "beta: Peacock 90%",
+      "gamma: Pieris 90%",
+    ]
   })
 }
 

@@ -28,6 +28,11 @@ test "a camera with no fix gives no position" {
   expect read("a.jpg", shot.jpeg()).position is none
 }
 
+test "a position that the camera marks as void isn't used" {
+  shot = Shot { ..plain_shot(), place: (51.0, 1.0), gps_status: each("A", "V") }
+  expect (read("a.jpg", shot.jpeg()).position is none) == (shot.gps_status == "V")
+}
+
 test "only the picture decides the digest and the detail" {
   original = read("a.jpg", plain_shot().jpeg())
   retagged = Shot { ..plain_shot(), place: (1.0, 1.0) }.jpeg()
