@@ -24,6 +24,13 @@ pub data Album { photos: List<Photo>, left_out: List<LeftOut> }
 type Reading = read(Photo) | unreadable(LeftOut)
 
 pub fn read(folder: Path) -> Album {
+  // A picture can't be in two sightings by being in two files.
+  claim if succeeds {
+    every i in 0..result.photos.size {
+      every j in 0..i { result.photos[j].digest != result.photos[i].digest }
+    }
+  }
+
   names = io
     .walk(folder, enter: below => below != results.folder_name and not is_hidden(below))
     .filter(entry => entry.stat.kind != :folder and not is_hidden(entry.name))
@@ -32,6 +39,8 @@ pub fn read(folder: Path) -> Album {
 
   var album = Album { photos: [], left_out: [] }, digests = Set<Text>()
   for reading in cores.map(jpegs, name => try_photo(folder, name)) {
+    invariant every kept in album.photos { digests.has(kept.digest) }
+
     match reading {
       :read(found) => if digests.add(found.digest) { album.photos.push(found) }
       :unreadable(left_out) => album.left_out.push(left_out)
