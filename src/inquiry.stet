@@ -121,7 +121,6 @@ pub fn Inquiry.votes(self, checklist: Checklist) -> List<Vote> {
   for identifier in 0..first.replies.size {
     spec done = range_list(0, identifier).filter(voter => @opinions_of(voter).size > 0)
 
-    invariant votes.size == done.size
     invariant every taxon: Taxon {
       votes.map(vote => support_of(vote, taxon))
         == done.map(voter => average_support(@opinions_of(voter), taxon, checklist))

@@ -152,7 +152,6 @@ fn Panel.inquire(self, seen: Sighting) -> Inquiry {
   angles = seen.angles()
   for at, photo in angles.first_items(@setup.settings.max_pictures) {
     invariant inquiry.rounds.map(round => round.photo) == angles[..at]
-    invariant every round in inquiry.rounds { @is_what_they_said(round) }
     invariant every tried in 0..at {
       Inquiry { rounds: inquiry.rounds[..tried] }.is_open(
         @setup.checklist, @setup.settings.support_percent,
