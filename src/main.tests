@@ -788,6 +788,16 @@ test "support_percent decides the name, and whether another angle is tried" {
   })
 }
 
+test "a name needs 70% unless that's set" {
+  (score, name) = each(("0.7", "Peacock"), ("0.699999", "Unidentified"))
+  with_setup(() => {
+    shoot_many(1, "Peacock")
+    body = `{"candidates": [{"name": "Peacock", "score": SCORE}]}`.replace("SCORE", score)
+    for identifier in identifier_names { set_peer_behavior(identifier, Behavior { body }) }
+    expect counts(run_command("count walk")).contains(name)
+  })
+}
+
 test "max_pause_seconds decides where a sighting ends" {
   (seconds, total): (Int?, Int) = each((0, 5), (9, 4), (none, 3), (11, 2), (30, 1))
   with_setup(() => {
