@@ -1,11 +1,12 @@
 // These tests run the real main on a simulated machine.
 import codec
+import file_details
 import json
 import tasks
 import server/scenarios {
   Behavior, CommandResult, FakeResponse, PeerRequest, Peers, check_concurrent, checkpoint,
-  remove_file, peer_address, read_file, read_file_bytes, run_command, set_peer, set_peer_behavior,
-  start_command, wait, write_file,
+  main_host, remove_file, peer_address, read_file, read_file_bytes, run_command, set_peer,
+  set_peer_behavior, start_command, wait, write_file,
 }
 import ./camera { Shot }
 import ./photo
@@ -125,6 +126,28 @@ test "a picture that can't be used is named, and the rest are counted" {
       "butterflies: left out c.jpg: it isn't a JPEG",
       "butterflies: left out d.heic: only JPEG files can be read",
     ]
+  })
+}
+
+test "a picture with a rarer extension is counted or named, and so is a linked folder" {
+  with_setup(() => {
+    shoot("a.jfif", "10:00:00", wood, "a:Peacock")
+    write_file("walk/b.HIF", "\0\0\0 ftypheix")
+    make_link("/card/DCIM", at: "walk/card")
+    run = run_command("count walk")
+    expect (run.exit_code, counts(run)) == (1, "Meadow 0; Wood 1; Peacock (Aglais io) 1; Total 1")
+    expect run.stderr.lines() == [
+      "butterflies: left out b.HIF: it looks like a picture, but isn't a .jpg file",
+      "butterflies: left out card: it's a link, which isn't followed",
+    ]
+  })
+}
+
+fn make_link(target: Path, at: Path) {
+  main_host().edit_disk(disk => {
+    with Fs, Disk, FileInfo, FileControl = edit disk {
+      file_details.make_symlink(target, at) catch _ { panic("the name is free") }
+    }
   })
 }
 
