@@ -143,6 +143,33 @@ test "a picture with a rarer extension is counted or named, and so is a linked f
   })
 }
 
+test "whatever a picture is called, it's counted or named, and other files are passed over" {
+  (start, is_picture): ([u8], Bool) = each(
+    ([0xff, 0xd8, 0xff, 0xe1], true),
+    ([0x89, 'P', 'N', 'G'], true),
+    ("GIF89a", true),
+    ("II*\0", true),
+    ("MM\0*", true),
+    ("IIU\0", true),
+    ("\0\0\0 ftypheic", true),
+    ("\0\0\0 ftypmif1", true),
+    ("\0\0\0 ftypmp42", false),
+    ("Sunny, with a light wind", false),
+    ("", false),
+  )
+  with_setup(() => {
+    names = ["a", "b.HIF", "c.mpo", "d.rwl", "e.JPG ", "f.jpg.part", "in.a.folder/g", "h.new"]
+    for name in names { write_file("walk/{name}", concat([start, [0; 16]])) }
+    write_file("walk/empty", "")
+    shoot("video.THM", "10:00:00", wood, "a video's thumbnail")
+
+    run = run_command("count walk")
+    expect run.exit_code == if is_picture { 1 } else { 0 }
+    expect run.stderr.lines().size == if is_picture { names.size } else { 0 }
+    expect names.all(name => run.stderr.contains("left out {name}: ") == is_picture)
+  })
+}
+
 fn make_link(target: Path, at: Path) {
   main_host().edit_disk(disk => {
     with Fs, Disk, FileInfo, FileControl = edit disk {
