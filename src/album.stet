@@ -4,13 +4,28 @@ import io
 import ./photo { Photo }
 import ./results
 
-const jpeg_extensions = ["jpg", "jpeg"]
+const jpeg_extensions = ["jpg", "jpeg", "jpe", "jfif"]
 
 // A picture in one of these is left out, so the user has to hear of it unless it has a JPEG twin.
 const other_extensions = [
   "arw", "avif", "cr2", "cr3", "crw", "dng", "heic", "heif", "jxl", "nef", "nrw", "orf", "pef",
   "png", "raf", "raw", "rw2", "srw", "tif", "tiff", "webp",
 ]
+
+// How JPEG, PNG, GIF, TIFF and most raw files begin. It finds them under any other extension.
+const signatures: [[u8]] = [
+  [0xff, 0xd8, 0xff],
+  [0x89, 'P', 'N', 'G'],
+  "GIF8",
+  "II*\0",
+  "MM\0*",
+  "IIU\0",
+]
+
+// These come after four bytes, where a video has a brand of its own.
+const heif_brands = ["ftypheic", "ftypheix", "ftypmif1"]
+
+const video_thumbnail_extension = "thm"
 
 pub data LeftOut { name: Text, reason: Text }
 
@@ -31,11 +46,10 @@ pub fn read(folder: Path) -> Album {
     }
   }
 
-  names = io
+  entries = io
     .walk(folder, enter: below => below != results.folder_name and not is_hidden(below))
     .filter(entry => entry.stat.kind != :folder and not is_hidden(entry.name))
-    .map(entry => entry.name)
-  jpegs = names.filter(name => jpeg_extensions.has(extension(name)))
+  jpegs = entries.map(entry => entry.name).filter(name => is_jpeg(name))
 
   var album = Album { photos: [], left_out: [] }, digests = Set<Text>()
   for reading in cores.map(jpegs, name => try_photo(folder, name)) {
@@ -48,13 +62,26 @@ pub fn read(folder: Path) -> Album {
   }
 
   stems = Set.of(jpegs.map(name => stem(name)))
-  for name in names {
-    if other_extensions.has(extension(name)) and not stems.has(stem(name)) {
-      album.left_out.push(LeftOut { name, reason: "only JPEG files can be read" })
+  for entry in entries {
+    if not is_jpeg(entry.name) and reason_to_mention(entry, stems) is some(reason) {
+      album.left_out.push(LeftOut { name: entry.name, reason })
     }
   }
 
   album
+}
+
+// Returns why an entry that wasn't read is left out, if it may hold a picture that no JPEG does.
+fn reason_to_mention(entry: io.WalkEntry, jpeg_stems: Set<Text>) -> Text? {
+  if entry.stat.kind == :link { return "it's a link, which isn't followed" }
+  if jpeg_stems.has(stem(entry.name)) { return none }
+  if other_extensions.has(extension(entry.name)) { return "only JPEG files can be read" }
+  if entry.stat.kind != :file or extension(entry.name) == video_thumbnail_extension { return none }
+
+  start = try (io.open(entry.path).read_exact(0, 12) catch e { return "{e.reason}" })
+  is_picture = signatures.any(signature => start.starts_with(signature))
+    or heif_brands.any(brand => start[4..].starts_with(brand))
+  if is_picture { "it looks like a picture, but isn't a .jpg file" } else { none }
 }
 
 // Returns the file's bytes, as long as it still holds the same picture.
@@ -78,6 +105,8 @@ fn read_photo(folder: Path, name: Str) -> (Photo, List<u8>) {
   file = io.read(path) catch e { fail LeftOut { name, reason: "{e.reason}" } }
   (photo.read(name, file) catch flaw { fail LeftOut { name, reason: flaw.message } }, file)
 }
+
+fn is_jpeg(name: Str) -> Bool { jpeg_extensions.has(extension(name)) }
 
 // These include the ._IMG_1.JPG that a Mac writes beside each file on a memory card.
 fn is_hidden(name: Str) -> Bool { file_name(name).starts_with(".") }
