@@ -111,6 +111,15 @@ test "a burst is counted once, even across folders and with copies" {
   })
 }
 
+test "making a copy doesn't take away a picture's position or its name" {
+  with_setup(() => {
+    shoot("IMG_1.jpg", "10:00:00", wood, "a:Pieris")
+    shoot("Emailed/IMG_1.jpg", "10:00:00", none, "a:Pieris")
+    command = each("count walk", "answer walk IMG_1.jpg Pieris --by Ann")
+    expect counts(run_command(command)) == "Meadow 0; Wood 1; Pieris (genus) 1; Total 1"
+  })
+}
+
 test "a picture that can't be used is named, and the rest are counted" {
   with_setup(() => {
     shoot("a.jpg", "10:00:00", wood, "a")
