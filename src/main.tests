@@ -120,6 +120,24 @@ test "making a copy doesn't take away a picture's position or its name" {
   })
 }
 
+test "whichever copies have a position, the first of them counts, and any can be answered" {
+  places: [(F64, F64)?] = [each(none, meadow), each(none, wood), each(none, meadow)]
+  stretch = match places.find_where(place => place is not none) {
+    none => "(no position)"
+    some(1) => "Wood"
+    some(_) => "Meadow"
+  }
+
+  with_setup(() => {
+    for i, place in places { shoot("{i}.jpg", "10:00:00", place, "a") }
+    for i in 0..places.size {
+      expect run_command("answer walk {i}.jpg Pieris --by E{i}").exit_code == 0
+      expect saved("sightings.csv").replace(`"`, "").lines()[1..]
+        == ["2027-06-05,10:00:00,{stretch},Pieris,,named by E{i},0,0.jpg"]
+    }
+  })
+}
+
 test "a picture that can't be used is named, and the rest are counted" {
   with_setup(() => {
     shoot("a.jpg", "10:00:00", wood, "a")
