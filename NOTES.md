@@ -21,7 +21,7 @@
 ## Other rules
 - Subfolders are read, apart from `results` and hidden ones. Hidden files are ignored. A link is left out and named, unless it's a JPEG that leads to a file in the walk's folder.
 - A JPEG that's damaged or has no time is left out and named. So is a picture that doesn't end in .jpg, .jpeg, .jpe or .jfif, unless a JPEG has the same name. Those are known by their extension or their first bytes. Videos and their .thm thumbnails are ignored.
-- Copies of a picture count as one photograph, under the first file name in order.
+- Copies of a picture count as one photograph, with the name and time of the first file in order, and the first position that any has. An answer may name any of the copies.
 - Times and dates are the camera's own. A sighting's date and time are its first photograph's, and its position is the first one that was recorded.
 - Shots at most a second apart are one angle. The best picture of each angle is tried before the second best of any.
 - Another angle is also tried when the identifiers agree but aren't sure enough. It isn't when fewer than two could be reached, or when they agree on a species out of season.

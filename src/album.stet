@@ -33,42 +33,65 @@ pub LeftOut is Shown {
   fn text(self) -> Text { "{@name}: {@reason}" }
 }
 
-// A picture that's in several files is here once, under the first of their names.
-pub data Album { photos: List<Photo>, left_out: List<LeftOut> }
+// `files` has every file that was read, and `photos` has each of their pictures once.
+pub data Album { files: List<Photo>, photos: List<Photo>, left_out: List<LeftOut> }
 
 type Reading = read(Photo) | unreadable(LeftOut)
 
 pub fn read(folder: Path) -> Album {
-  // A picture can't be in two sightings by being in two files.
-  claim if succeeds {
-    every i in 0..result.photos.size {
-      every j in 0..i { result.photos[j].digest != result.photos[i].digest }
-    }
-  }
+  claim if succeeds { has_each_picture_once(result.photos, result.files) }
 
   entries = io
     .walk(folder, enter: below => below != results.folder_name and not is_hidden(below))
     .filter(entry => entry.stat.kind != :folder and not is_hidden(entry.name))
   jpegs = entries.map(entry => entry.name).filter(name => is_jpeg(name))
 
-  var album = Album { photos: [], left_out: [] }, digests = Set<Text>()
+  var files = List<Photo>(), left_out = List<LeftOut>()
   for reading in cores.map(jpegs, name => try_photo(folder, name)) {
-    invariant every kept in album.photos { digests.has(kept.digest) }
-
     match reading {
-      :read(found) => if digests.add(found.digest) { album.photos.push(found) }
-      :unreadable(left_out) => album.left_out.push(left_out)
+      :read(found) => files.push(found)
+      :unreadable(file) => left_out.push(file)
     }
   }
 
   stems = Set.of(jpegs.map(name => stem(name)))
   for entry in entries {
     if not is_jpeg(entry.name) and reason_to_mention(entry, stems) is some(reason) {
-      album.left_out.push(LeftOut { name: entry.name, reason })
+      left_out.push(LeftOut { name: entry.name, reason })
     }
   }
 
-  album
+  Album { files, photos: merge_copies(files), left_out }
+}
+
+// A picture can't be in two sightings by being in two files, and neither it nor its position is
+// lost.
+spec fn has_each_picture_once(photos: [Photo], files: [Photo]) -> Bool {
+  (every i in 0..photos.size {
+    every j in 0..i { photos[j].digest != photos[i].digest }
+  })
+    and every file in files {
+      any kept in photos {
+        kept.digest == file.digest and (file.position is none or kept.position is not none)
+      }
+    }
+}
+
+// A picture has the name and time of its first file, and the first position that any of them has.
+fn merge_copies(files: [Photo]) -> List<Photo> {
+  claim has_each_picture_once(result, files)
+
+  var photos = List<Photo>()
+  for at, file in files {
+    invariant has_each_picture_once(photos, files[..at])
+
+    match photos.find_where(kept => kept.digest == file.digest) {
+      none => photos.push(file)
+      some(first) => if photos[first].position is none { photos[first].position = file.position }
+    }
+  }
+
+  photos
 }
 
 // Returns why an entry that wasn't read is left out, if it may hold a picture that no JPEG does.

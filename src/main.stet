@@ -161,7 +161,7 @@ fn run(chosen: Options) -> u8 {
           photo,
           words.join(" "),
           answering.expert,
-          walk.album.photos,
+          walk.album.files,
           walk.setup.checklist,
         )
       )
