@@ -496,17 +496,17 @@ test "a picture that changes while it waits its turn isn't sent in the old one's
   })
 }
 
-test "experts aren't shown a picture that has changed or gone, and the counts are still saved" {
+test "experts aren't shown a picture that has changed or gone, and get the rest of the page" {
   is_removed = each(false, true)
   with_setup(() => {
-    shoot_many(1, "Pieris")
+    shoot_many(2, "Pieris")
     run = count_during(() => {
       if is_removed { remove_file("walk/0.jpg") } else { shoot("0.jpg", "10:00:00", wood, "new") }
     })
 
-    expect run.exit_code == 2 and run.stderr.contains("0.jpg")
-    expect saved("counts.csv").contains("Wood,Pieris,,genus,1")
-    expect read_file("walk/results/questions.html") is none
+    expect run.exit_code == 1 and run.stderr.contains("the experts' page lacks 0.jpg")
+    expect saved("counts.csv").contains("Wood,Pieris,,genus,2")
+    expect questions_asked() == ["0.jpg", "1.jpg"] and saved("questions.html").count("<img") == 1
   })
 }
 
@@ -680,6 +680,16 @@ test "the counts and the sightings behind them are saved for a spreadsheet" {
       "2027-06-05,10:31:00,Wood,Thecla,,Brown Hairstreak (Thecla betulae) would be out of season,0,4.jpg",
       "2027-06-05,10:32:00,Wood,Pieridae,,no species has enough support,0,5.jpg",
     ]
+  })
+}
+
+test "the experts' page is saved even if nobody reads the table" {
+  with_setup(() => {
+    shoot_many(1, "Pieris")
+    run = start_command("count walk")
+    run.close_output()
+    expect run.wait_for_exit(1m) == 2
+    expect read_file("walk/results/questions.html") is not none and questions_asked() == ["0.jpg"]
   })
 }
 
