@@ -60,6 +60,9 @@ fn Walk.count(self, bedtime: Moment) -> u8 {
   claim before Walk.publish_questions(_, records) { Walk.publish_counts(_, records) returned _ }
   claim if succeeds { Walk.publish_questions returned _ }
 
+  // Nothing is printed until every report is saved, so a closed pipe can't leave an old one behind.
+  claim before io.write_stdout(_) { Walk.publish_counts returned _ and questions.save returned _ }
+
   // The counts are called finished just if no picture was left out, and no reply is missing.
   claim if succeeds {
     any Walk.publish_counts(_, records) returned _ {

@@ -20,6 +20,9 @@ const no_questions: Html = "<p>There are no questions about this walk.</p>"
 
 // The page is written a picture at a time, since each may be many megabytes.
 pub fn save(asked: [Record], walk: Path, given: Setup, saved: Results) {
+  // No picture can keep the experts from having a page.
+  claim never fails album.LeftOut
+
   saved.save_report_with("questions.html", add => {
     add(top.text())
     add((if asked.is_empty() { no_questions } else { instructions }).text())
