@@ -29,7 +29,7 @@
 - An identifier's scores for a picture are scaled down if they add up to more than 1. One that returns no candidates still counts in the average, and one that declines or fails doesn't.
 - Scores are read to six decimal places, and each one's part of a vote is rounded down to a 60-millionth. So a name with exactly the needed support can fall short, if its scores were scaled down or averaged over seven or more pictures.
 - A call that may work later is tried three times. After five outages with no reply between them, that identifier is left alone for the rest of the run.
-- A picture that changes or goes during a run isn't sent, and its replies are missing. If the experts' page needs it, the counts are saved, but the run fails and that page isn't replaced.
+- A picture that changes or goes during a run isn't sent, and its replies are missing. If the experts' page needs it, the page is saved without it, and the picture is named.
 - Two identifiers can't share a name or a url. Urls count as the same if they differ only in the scheme, a standard port, the host's case or final dot, or a final slash. One service under two host names isn't noticed.
 - Replies are saved under the identifier's name, so changing its url doesn't ask again, and renaming it does.
 - A sighting is hard if it's out of season, or no species has enough support. One that too few identifiers replied about waits for the next run instead.

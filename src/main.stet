@@ -66,7 +66,9 @@ fn Walk.count(self, bedtime: Moment) -> u8 {
   // The counts are called finished just if no picture was left out, and no reply is missing.
   claim if succeeds {
     any Walk.publish_counts(_, records) returned _ {
-      is_complete = @album.left_out.is_empty() and every record in records {
+      has_every_picture = @album.left_out.is_empty()
+        and any Walk.publish_questions returned page { page.left_out.is_empty() }
+      is_complete = has_every_picture and every record in records {
         every round in record.inquiry.rounds {
           every reply in round.replies { reply is not none }
         }
@@ -95,16 +97,25 @@ fn Walk.count(self, bedtime: Moment) -> u8 {
   }
 
   findings = identifiers.survey(sighting.group(@album.photos, max_pause))
-  @publish_counts(findings.records)
-  @publish_questions(findings.records)
+  counts = @publish_counts(findings.records)
+  page = @publish_questions(findings.records)
 
+  io.write_stdout(counts)
+  hard = findings.records.count(record => record.is_hard())
+  if hard > 0 {
+    share = "{page.questions} of {hard.with_noun("hard sighting", "hard sightings")}"
+    io.write_stdout("\nQuestions for experts: {share}, in {@results.folder}/questions.html\n")
+  }
+
+  for file in page.left_out { warn("the experts' page lacks {file}") }
   for trouble in findings.troubles { warn(trouble) }
   waiting = findings.records.count(record => record.inquiry.missing_replies() > 0)
   if waiting > 0 {
     warn("replies are missing for {waiting.with_noun("sighting", "sightings")}, so run count again")
   }
 
-  if @album.left_out.is_empty() and waiting == 0 { finished } else { unfinished }
+  is_finished = @album.left_out.is_empty() and page.left_out.is_empty() and waiting == 0
+  if is_finished { finished } else { unfinished }
 }
 
 // Each photograph is in exactly one record, and each record is a whole sighting, soundly decided.
@@ -124,7 +135,8 @@ spec fn Walk.is_recorded_in(self, records: [Record]) -> Bool {
     }
 }
 
-fn Walk.publish_counts(self, records: [Record]) {
+// Returns the table to print.
+fn Walk.publish_counts(self, records: [Record]) -> Text {
   // What's saved and printed is the tally of all the records.
   claim before report.counts_csv(lines, _) { census.tally(records, _) returned lines }
   claim before report.counts_table(lines, _, _) { census.tally(records, _) returned lines }
@@ -133,22 +145,16 @@ fn Walk.publish_counts(self, records: [Record]) {
   lines = census.tally(records, stretches)
   @results.save_report("counts.csv", report.counts_csv(lines, @setup.checklist))
   @results.save_report("sightings.csv", report.sightings_csv(records, @setup.checklist))
-  io.write_stdout(report.counts_table(lines, stretches, @setup.checklist))
+  report.counts_table(lines, stretches, @setup.checklist)
 }
 
-fn Walk.publish_questions(self, records: [Record]) {
+fn Walk.publish_questions(self, records: [Record]) -> questions.Page {
   claim before questions.save(asked, _, _, _) {
     census.questions(records, @setup.settings.max_questions) returned asked
   }
 
   asked = census.questions(records, @setup.settings.max_questions)
   questions.save(asked, @folder, @setup, @results)
-
-  hard = records.count(record => record.is_hard())
-  if hard > 0 {
-    share = "{asked.size} of {hard.with_noun("hard sighting", "hard sightings")}"
-    io.write_stdout("\nQuestions for experts: {share}, in {@results.folder}/questions.html\n")
-  }
 }
 
 fn run(chosen: Options) -> u8 {

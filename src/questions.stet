@@ -1,7 +1,8 @@
 // The page for volunteer experts. Its pictures are inside it, so it can be sent as one file.
 import codec
+import io
 import markup
-import ./album
+import ./album { LeftOut }
 import ./census { Record }
 import ./inquiry { Inquiry, Reply }
 import ./photo { Photo }
@@ -16,23 +17,34 @@ const instructions: Html = """
   of: a species, a genus or a family. If you can't tell, reply "unsure".</p>
   """
 
+const no_picture: Html = "<p>A picture is missing here, since it was changed or removed.</p>"
 const no_questions: Html = "<p>There are no questions about this walk.</p>"
 
-// The page is written a picture at a time, since each may be many megabytes.
-pub fn save(asked: [Record], walk: Path, given: Setup, saved: Results) {
-  // No picture can keep the experts from having a page.
-  claim never fails album.LeftOut
+// `left_out` has the pictures that have changed or gone since the run began.
+pub data Page { questions: Size, left_out: List<LeftOut> }
 
+// The page is written a picture at a time, since each may be many megabytes. Only saving it can
+// fail, so no picture can keep the experts from having one.
+pub fn save(asked: [Record], walk: Path, given: Setup, saved: Results) -> Page fails io.Error {
+  var left_out = List<LeftOut>()
   saved.save_report_with("questions.html", add => {
     add(top.text())
     add((if asked.is_empty() { no_questions } else { instructions }).text())
     for record in asked {
       add(question(record, given).text())
       for photo in record.sighting.angles().first_items(given.settings.max_pictures) {
-        add(figure(photo, album.reread(walk, photo), record.inquiry, given).text())
+        jpeg = album.reread(walk, photo) catch file {
+          left_out.push(file)
+          add(no_picture.text())
+          continue
+        }
+
+        add(figure(photo, jpeg, record.inquiry, given).text())
       }
     }
   })
+
+  Page { questions: asked.size, left_out }
 }
 
 fn question(record: Record, given: Setup) -> Html {
