@@ -5,8 +5,8 @@ import json
 import tasks
 import server/scenarios {
   Behavior, CommandResult, FakeResponse, PeerRequest, Peers, check_concurrent, checkpoint,
-  main_host, remove_file, peer_address, read_file, read_file_bytes, run_command, set_peer,
-  set_peer_behavior, start_command, wait, write_file,
+  main_host, move_clock, remove_file, peer_address, read_file, read_file_bytes, run_command,
+  set_peer, set_peer_behavior, start_command, wait, write_file,
 }
 import ./camera { Shot }
 import ./photo
@@ -535,6 +535,16 @@ test "bedtime holds when every identifier hangs" {
     run = run_command("count walk --within 3m")
     expect Clock.now() - start < 3m + 1s
     expect (run.exit_code, counts(run)) == (1, "Meadow 0; Wood 3; Unidentified 3; Total 3")
+  })
+}
+
+test "setting the clock back doesn't put bedtime off" {
+  with_setup(() => {
+    shoot_many(30, "Peacock")
+    run = start_command("count walk --within 5s")
+    wait(500ms)
+    move_clock(-1h)
+    expect run.wait_for_exit(5s) == 1
   })
 }
 
