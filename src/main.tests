@@ -548,6 +548,22 @@ test "setting the clock back doesn't put bedtime off" {
   })
 }
 
+// A jump forward is what the program sees when the computer has been asleep.
+test "however the clock jumps, the run ends when either it or the time that's passed says so" {
+  (jump_at, jump) = (each(500ms, 3500ms), each(-24h, -2s, 2s, 24h))
+  with_setup(() => {
+    shoot_many(20, "Peacock")
+    start = Clock.monotonic()
+    run = start_command("count walk --within 6s")
+    wait(jump_at)
+    move_clock(jump)
+    expect run.wait_for_exit(1m) == 1
+
+    due = min(6s, max(6s - jump, jump_at))
+    expect due <= Clock.monotonic() - start < due + 1s
+  })
+}
+
 test "bedtime is two hours after the start, unless it's given" {
   with_setup(() => {
     write_file("setup/settings.json", settings_json(beta: `, "timeout_seconds": 86400`))
