@@ -6,7 +6,7 @@
 - **What is a sighting?** Photographs with no pause of more than 10 seconds between them. Two butterflies photographed without such a pause count as one, and one that's photographed again later counts as two.
 - **Where is an out-of-season species counted until an expert answers?** Under its genus, even if the checklist has no other species in that genus.
 - **What is the best picture?** The one whose compressed image is largest, since blur compresses well. A sharp, busy background can beat a sharp butterfly.
-- **What is bedtime?** A length of time from the start of the run, and not a time on the clock. Reading the photographs and writing the reports always finish.
+- **What is bedtime?** A length of time from the start of the run, and not a time on the clock. Time that the computer spends asleep counts, and setting its clock back adds none. Reading the photographs and writing the reports always finish.
 - **What about a picture that has no butterfly in it?** It's a sighting like any other, and is counted as Unidentified until it's taken out of the folder.
 
 ## Rules that must always hold

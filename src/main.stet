@@ -9,6 +9,7 @@ import system
 import web { Http }
 import ./album { Album }
 import ./answers
+import ./bedtime { Bedtime }
 import ./census { Record }
 import ./identifier { Identifier }
 import ./options { Options }
@@ -51,7 +52,7 @@ fn Walk.open(folder: Path, setup_folder: Path) -> Walk {
 }
 
 // Returns the exit code.
-fn Walk.count(self, bedtime: Moment) -> u8 {
+fn Walk.count(self, bedtime: Bedtime) -> u8 {
   claim before Walk.publish_counts(_, records) { @is_recorded_in(records) }
   claim before Walk.publish_counts(_, records) {
     any Panel.survey returned findings { identical(findings.records[..], records) }
@@ -160,7 +161,7 @@ fn Walk.publish_questions(self, records: [Record]) -> questions.Page {
 fn run(chosen: Options) -> u8 {
   match chosen.command {
     :count(folder, counting) => {
-      bedtime = Clock.now() + counting.within
+      bedtime = Bedtime.after(counting.within)
       Walk.open(folder.path(), chosen.setup_folder()).count(bedtime)
     }
     :answer(folder, photo, words, answering) => {
@@ -174,7 +175,7 @@ fn run(chosen: Options) -> u8 {
           walk.setup.checklist,
         )
       )
-      walk.count(bedtime: Moment.epoch())  // That's long past, so no identifier is asked.
+      walk.count(Bedtime.after(0s))  // No identifier is asked.
     }
   }
 }

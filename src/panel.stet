@@ -3,6 +3,7 @@ import semaphore { Semaphore }
 import tasks
 import ./album
 import ./answers { Answers }
+import ./bedtime { Bedtime }
 import ./census { Record }
 import ./identifier { Identifier, Trouble }
 import ./inquiry { Inquiry, Reply, Round }
@@ -50,7 +51,7 @@ pub data Panel {
   setup: read Setup,
   results: read Results,
   answers: read Answers,
-  bedtime: Moment,
+  bedtime: Bedtime,
 }
 
 // `records` follows the order of the sightings. `troubles` has a line for each identifier that
@@ -218,7 +219,7 @@ fn Panel.ask(self, desk: Int, photo: Photo) -> Reply? {
   semaphore.with_permit_from(
     request => Desks.handle(desk, request),
     () => {
-      time_left = @bedtime - Clock.now()
+      time_left = @bedtime.time_left()
       if time_left <= 0s or Desks.is_given_up(desk) { return none }
 
       tasks.limit_waits(time_left, () => @send(desk, photo))
