@@ -11,6 +11,8 @@ test nearest {
   "Pieris"                 => "Pieris"
   "Pieridae"               => "Pieridae"
   "Pieris napi sabellicae" => "Pieris napi"
+  "Inachis io geisha"      => "Aglais io"
+  "Pieris rapae or napi"   => "Pieris"
   "Pieris mannii"          => "Pieris"
   "Peacock Pansy"          => "nothing"
   "Small White Wave"       => "nothing"
