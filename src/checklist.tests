@@ -20,6 +20,23 @@ test nearest {
   ""                       => "nothing"
 }
 
+test "what follows any scientific name either narrows the species or leaves only its genus" {
+  (binomial, genus, species) = each(
+    ("Pieris rapae", "Pieris", "rapae"),
+    ("aglais  IO", "Aglais", "io"),
+    ("Inachis io", "Aglais", "io"),
+  )
+  for more in ["", "geisha", "ssp. xanthus", "f. orientalis", "L.", "(Linnaeus, 1758)"] {
+    expect nearest("{binomial} {more}") == "{genus} {species}"
+  }
+
+  doubts = [
+    "or napi", "OR Pieris napi", "/ napi", "/napi", "x napi", "× napi", "?", "(?)", "agg.", "agg",
+    "(agg.)", "complex", "species group", "s.l.", "sensu lato",
+  ]
+  for doubt in doubts { expect nearest("{binomial} {doubt}") == genus }
+}
+
 test "each species keeps every period of its own season" {
   listed =
     parse("family,genus,species,season\nA,B,c,04-01..05-01; 07-01..08-01\nA,B,d,11-01..02-01")
