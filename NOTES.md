@@ -25,7 +25,7 @@
 - Times and dates are the camera's own. A sighting's date and time are its first photograph's, and its position is the first one that was recorded.
 - Shots at most a second apart are one angle. The best picture of each angle is tried before the second best of any.
 - Another angle is also tried when the identifiers agree but aren't sure enough. It isn't when fewer than two could be reached, or when they agree on a species out of season.
-- Names match in any case. A subspecies supports its species, an unlisted species supports its genus, and any other unlisted name supports nothing.
+- Names match in any case. A subspecies supports its species. An unlisted species supports its genus, and so does a doubtful one, such as "Pieris rapae or napi" or "Pieris napi agg.". Any other unlisted name supports nothing.
 - An identifier's scores for a picture are scaled down if they add up to more than 1. One that returns no candidates still counts in the average, and one that declines or fails doesn't.
 - Scores are read to six decimal places, and each one's part of a vote is rounded down to a 60-millionth. So a name with exactly the needed support can fall short, if its scores were scaled down or averaged over seven or more pictures.
 - A call that may work later is tried three times. After five outages with no reply between them, that identifier is left alone for the rest of the run.

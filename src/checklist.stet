@@ -76,14 +76,27 @@ pub fn Checklist.find(self, name: Str) -> Taxon? { @by_name.get(key_of(name)) }
 pub fn Checklist.find_nearest(self, name: Str) -> Taxon? {
   if @find(name) is some(taxon) { return taxon }
 
+  // A species keeps its second word when it moves to another genus, which marks an older name too
+  // as scientific.
   words = name.words().list()
-  if words.size > 2 {
-    binomial = words[..2].join(" ")
-    if @find(binomial) is some(taxon) and key_of(taxon.name()) == key_of(binomial) { return taxon }
+  if words.size > 2
+      and @find(words[..2].join(" ")) is some(:species(family, genus, species))
+      and key_of(words[1]) == key_of(species) {
+    is_doubtful = words[2..].any(word => shows_doubt(word))
+    return if is_doubtful { :genus(family, genus) } else { :species(family, genus, species) }
   }
 
   group = try @find(try words.first())
   if group is :species(_, _, _) { none } else { group }
+}
+
+const words_of_doubt = ["or", "x", "×", "agg", "complex", "group", "s.l", "lato"]
+
+const punctuation = ascii_set("().")
+
+// Whether a word after a species' name says that it may be another, as in "Pieris rapae or napi".
+fn shows_doubt(word: Str) -> Bool {
+  word.has('/') or word.has('?') or words_of_doubt.has(word.trim_chars(punctuation).lower_ascii())
 }
 
 // Only a species has a common name. It's empty if none is listed.
