@@ -50,6 +50,12 @@ test "a picture goes on past escapes, restart markers, tables and later scans" {
   expect read("a.jpg", longer).detail == read("a.jpg", file).detail + more.size
 }
 
+test "a restart marker may have padding before it" {
+  file = plain_shot().jpeg()
+  padded = concat([file[..file.size - 2], [0xff, 0xff, 0xd0, 7, 0xff, 0xd9]])
+  expect read("a.jpg", padded).detail == read("a.jpg", file).detail + 4
+}
+
 test "a file that's cut short anywhere is refused" {
   file = plain_shot().jpeg()
   expect read("a.jpg", "GIF89a") fails Flaw.not_jpeg
