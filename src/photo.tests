@@ -56,6 +56,26 @@ test "a restart marker may have padding before it" {
   expect read("a.jpg", padded).detail == read("a.jpg", file).detail + 4
 }
 
+type Piece = restart(u8) | another_scan | table_and_scan
+
+type Padding = Size where it <= 3
+
+test "a picture is read whole, whatever its markers and padding" (pieces: List<(Padding, Piece)>) {
+  more = pieces.flat_map(((count, piece)) => {
+    marked: List<u8> = match piece {
+      :restart(number) => [0xff, 0xd0 + number % 8]
+      :another_scan => [0xff, 0xda, 0, 2]
+      :table_and_scan => [0xff, 0xc4, 0, 4, 0xff, 0xd9, 0xff, 0xda, 0, 2]
+    }
+
+    concat([List.filled(count, u8(0xff)), marked, [7, 0xff, 0]])
+  })
+
+  file = plain_shot().jpeg()
+  longer = concat([file[..file.size - 2], more, [0xff, 0xff, 0xd9]])
+  expect read("a.jpg", longer).detail == read("a.jpg", file).detail + more.size + 1
+}
+
 test "a file that's cut short anywhere is refused" {
   file = plain_shot().jpeg()
   expect read("a.jpg", "GIF89a") fails Flaw.not_jpeg
