@@ -73,13 +73,14 @@ fn split_jpeg(file: [u8]) -> Parts {
   Parts { exif, picture: file[(first_scan else fail Flaw.damaged)..at] }
 }
 
-// A scan has no length. It runs up to the first 0xff that isn't an escape or a restart marker.
+// A scan has no length. It ends at the first 0xff that isn't an escape, a restart marker or
+// padding.
 fn end_of_scan(file: [u8], start: Int) -> Int {
   var at = start
   loop {
     at += file[at..].find(0xff) else fail Flaw.damaged
     next = file.get(at + 1) else fail Flaw.damaged
-    if next is not (0 | 0xd0..=0xd7) { return at }
-    at += 2
+    if next is not (0 | 0xd0..=0xd7 | 0xff) { return at }
+    at += 1
   }
 }
