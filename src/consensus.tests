@@ -30,3 +30,13 @@ test settled {
 }
 
 expect settle([], 51) == :butterfly
+
+test "votes that score a whole large checklist are settled quickly" {
+  species = 10_000
+  guesses = List.filled_by(species, number => Guess {
+    taxon: :species("Pieridae", "Pieris", "{number}"),
+    share: whole_vote / species,
+  })
+
+  expect settle(List.filled(6, Vote { guesses }), 70).name() == "Pieris"
+}
