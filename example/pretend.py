@@ -99,9 +99,9 @@ class Identifier(http.server.BaseHTTPRequestHandler):
 
 
 @contextlib.contextmanager
-def identifiers(setup):
+def identifiers(setup, handler=Identifier):
     """Runs the identifiers, and makes a setup folder for them. Yields the list of their calls."""
-    with http.server.ThreadingHTTPServer(("127.0.0.1", 0), Identifier) as server:
+    with http.server.ThreadingHTTPServer(("127.0.0.1", 0), handler) as server:
         server.calls = []
         shutil.copytree(pathlib.Path(__file__).parent / "setup", setup, dirs_exist_ok=True)
         settings = json.loads((setup / "settings.json").read_text())
