@@ -17,12 +17,6 @@ pub data Guess { taxon: Taxon, share: Share }
 pub data Vote { guesses: List<Guess> } where guesses.sum(guess => guess.share) <= whole_vote
 
 // A guess supports its own taxon and every group above that.
-fn Vote.support(self, taxon: Taxon) -> Int {
-  claim result == support_of(self, taxon)
-
-  @guesses.sum(guess => if taxon.includes(guess.taxon) { guess.share } else { 0 })
-}
-
 pub spec fn support_of(vote: Vote, taxon: Taxon) -> Int {
   vote.guesses.sum(guess => if taxon.includes(guess.taxon) { guess.share } else { 0 })
 }
@@ -32,11 +26,56 @@ pub spec fn has_enough_support(taxon: Taxon, votes: [Vote], threshold: Int) -> B
     and votes.sum(vote => support_of(vote, taxon)) * 100 >= threshold * whole_vote * votes.size
 }
 
-fn is_supported(taxon: Taxon, votes: [Vote], threshold: Threshold) -> Bool {
-  claim result == has_enough_support(taxon, votes, threshold)
+// Adds up every taxon's support in one pass, since an identifier may score the whole checklist.
+fn total_support(votes: [Vote]) -> Map<Taxon, Int> {
+  claim every taxon: Taxon {
+    (result.get(taxon) else 0) == votes.sum(vote => support_of(vote, taxon))
+  }
 
-  needed = threshold * (whole_vote / 100) * votes.size
-  votes.size >= min_voters and votes.sum(vote => vote.support(taxon)) >= needed
+  var totals = Map<Taxon, Int>()
+  for at, vote in votes {
+    invariant every taxon: Taxon {
+      (totals.get(taxon) else 0) == votes[..at].sum(done => support_of(done, taxon))
+    }
+
+    add_vote(edit totals, vote)
+  }
+
+  totals
+}
+
+fn add_vote(edit totals: Map<Taxon, Int>, vote: Vote) {
+  claim every taxon: Taxon {
+    (totals.get(taxon) else 0) == ((old totals).get(taxon) else 0) + support_of(vote, taxon)
+  }
+
+  for at, guess in vote.guesses {
+    invariant every taxon: Taxon {
+      (totals.get(taxon) else 0)
+        == ((old totals).get(taxon) else 0)
+          + vote.guesses[..at].sum(done => if taxon.includes(done.taxon) { done.share } else { 0 })
+    }
+
+    add_guess(edit totals, guess)
+  }
+}
+
+fn add_guess(edit totals: Map<Taxon, Int>, guess: Guess) {
+  claim every taxon: Taxon {
+    (totals.get(taxon) else 0)
+      == ((old totals).get(taxon) else 0)
+        + (if taxon.includes(guess.taxon) { guess.share } else { 0 })
+  }
+
+  for depth, group in guess.taxon.lineage() {
+    invariant every taxon: Taxon {
+      (totals.get(taxon) else 0)
+        == ((old totals).get(taxon) else 0)
+          + (if taxon.includes(guess.taxon) and taxon.depth() < depth { guess.share } else { 0 })
+    }
+
+    totals.get_or_insert(group, 0) += guess.share
+  }
 }
 
 // There's one vote for each identifier that answered.
@@ -51,28 +90,24 @@ pub fn settle(votes: [Vote], threshold: Threshold) -> Taxon {
   // However sure it is, one identifier can't name a butterfly by itself.
   claim result == :butterfly or votes.count(vote => support_of(vote, result) > 0) >= 2
 
-  guessed = votes.flat_map(vote => vote.guesses).flat_map(guess => guess.taxon.lineage())
-  supported = guessed.filter(taxon => is_supported(taxon, votes, threshold))
+  if votes.size < min_voters { return :butterfly }
+
+  needed = threshold * (whole_vote / 100) * votes.size
+  totals = total_support(votes)
+  supported = totals.keys().filter(taxon => totals[taxon] >= needed)
   best = supported.max_by(taxon => taxon.depth()) else :butterfly
 
   prove every other: Taxon {
     if has_enough_support(other, votes, threshold) { other.includes(best) }
   } by {
-    support_comes_from_a_guess(other, votes, threshold)
+    prove totals.has(other)
+    prove supported.has(other)
     rivals_share_the_votes(other, best, votes)
   }
 
   proof support_is_limited_by_backers(best, votes)
 
   best
-}
-
-proof fn support_comes_from_a_guess(taxon: Taxon, votes: [Vote], threshold: Threshold) {
-  claim if has_enough_support(taxon, votes, threshold) {
-    any vote in votes {
-      any guess in vote.guesses { taxon.includes(guess.taxon) }
-    }
-  }
 }
 
 // No guess supports two taxa unless one includes the other, so they can't both have a majority.
