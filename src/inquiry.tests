@@ -24,9 +24,10 @@ test "scores that add up to more than 1 are scaled down" {
   expect settled(["Small White 1, Green-veined White 1|Small White 0.8"]) == "Pieris"
 }
 
-test "a score that's scaled down is rounded down, so an exact tie can fall short" {
+test "exactly enough support is enough, even if scores were scaled down" {
   scaled = "Small White 0.8, Green-veined White 0.6"
-  expect settled(["{scaled}|Pieris 0.4"]) == "Unidentified"
+  expect settled(["{scaled}|Pieris 0.399999"]) == "Unidentified"
+  expect settled(["{scaled}|Pieris 0.4"]) == "Pieris"
   expect settled(["{scaled}|Pieris 0.400001"]) == "Pieris"
 }
 
