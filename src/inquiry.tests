@@ -31,6 +31,42 @@ test "exactly enough support is enough, even if scores were scaled down" {
   expect settled(["{scaled}|Pieris 0.400001"]) == "Pieris"
 }
 
+type Fifths = Int where 0 <= it <= 5
+
+data Scores { rapae: Fifths, napi: Fifths, unlisted: Fifths }
+
+type Pictures = Size where 1 <= it <= 7
+
+// Every total of three scores divides this, as does that total times any number of pictures.
+const denominator = 360_360 * 420
+
+test "a name is given at just the thresholds that its exact support reaches" (
+  voters: [(Scores, Scores, Pictures); 2],
+) {
+  var rounds = List.filled(7, List<Text>()), support = 0
+  for voter in voters {
+    (first, later, pictures) = voter
+    for at in 0..rounds.size {
+      if at >= pictures {
+        rounds[at].push("declined")
+        continue
+      }
+
+      Scores { rapae, napi, unlisted } = if at == 0 { first } else { later }
+      support += (rapae + napi) * (denominator / max(rapae + napi + unlisted, 5) / pictures)
+      scores = [("Small White", rapae), ("Pieris napi", napi), ("Silver Y", unlisted)]
+      rounds[at].push(scores.map(((name, fifths)) => "{name} {F64(fifths) / 5.0}").join(","))
+    }
+  }
+
+  lines = rounds.map(replies => replies.join("|"))
+  votes = inquiry_of(lines.map(line => line[..])).votes(sample_checklist())
+  for threshold in 51..=100 {
+    is_named = consensus.settle(votes, threshold) != :butterfly
+    expect is_named == (support * 100 >= threshold * denominator * voters.size)
+  }
+}
+
 test "a score of six decimal places is kept exactly" {
   expect every n in 0..=million { millionths(F64(n) / 1e6) == n }
 }
