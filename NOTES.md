@@ -27,7 +27,7 @@
 - Another angle is also tried when the identifiers agree but aren't sure enough. It isn't when fewer than two could be reached, or when they agree on a species out of season.
 - Names match in any case. A subspecies supports its species. An unlisted species supports its genus, and so does a doubtful one, such as "Pieris rapae or napi" or "Pieris napi agg.". Any other unlisted name supports nothing.
 - An identifier's scores for a picture are scaled down if they add up to more than 1. One that returns no candidates still counts in the average, and one that declines or fails doesn't.
-- Scores are read to six decimal places, and each one's part of a vote is rounded down to a 60-millionth. So a name with exactly the needed support can fall short, if its scores were scaled down or averaged over seven or more pictures.
+- Scores are read to six decimal places. Exactly the needed support is enough, and so may be up to a billionth less, which allows for rounding.
 - A call that may work later is tried three times. After five outages with no reply between them, that identifier is left alone for the rest of the run.
 - A picture that changes or goes during a run isn't sent, and its replies are missing. If the experts' page needs it, the page is saved without it, and the picture is named.
 - Two identifiers can't share a name or a url. Urls count as the same if they differ only in the scheme, a standard port, the host's case or final dot, or a final slash. One service under two host names isn't noticed.

@@ -1,8 +1,12 @@
 // Combines the identifiers' votes into the most specific name that has enough support.
 import ./taxon { Taxon }
 
-// All of one identifier's say. A score of six decimal places divides exactly among six pictures.
-pub const whole_vote = 60_000_000
+// All of one identifier's say.
+pub const whole_vote = 1_000_000_000_000_000
+
+// Shares are rounded down, so each vote is allowed a billionth for that, or else a name with just
+// enough support could fall short. It covers a vote of a million guesses.
+const rounding_allowance = 1_000_000
 
 pub const min_voters = 2
 
@@ -22,8 +26,12 @@ pub spec fn support_of(vote: Vote, taxon: Taxon) -> Int {
 }
 
 pub spec fn has_enough_support(taxon: Taxon, votes: [Vote], threshold: Int) -> Bool {
-  votes.size >= 2
-    and votes.sum(vote => support_of(vote, taxon)) * 100 >= threshold * whole_vote * votes.size
+  votes.size >= 2 and reaches(votes.sum(vote => support_of(vote, taxon)), votes.size, threshold)
+}
+
+// The average is `threshold` percent or more, to within a billionth of a vote.
+pub spec fn reaches(support: Int, voters: Int, threshold: Int) -> Bool {
+  (support + voters * (whole_vote / 1_000_000_000)) * 100 >= threshold * whole_vote * voters
 }
 
 // Adds up every taxon's support in one pass, since an identifier may score the whole checklist.
@@ -92,7 +100,7 @@ pub fn settle(votes: [Vote], threshold: Threshold) -> Taxon {
 
   if votes.size < min_voters { return :butterfly }
 
-  needed = threshold * (whole_vote / 100) * votes.size
+  needed = (threshold * (whole_vote / 100) - rounding_allowance) * votes.size
   totals = total_support(votes)
   supported = totals.keys().filter(taxon => totals[taxon] >= needed)
   best = supported.max_by(taxon => taxon.depth()) else :butterfly

@@ -32,8 +32,11 @@ const million = 1_000_000
 // At least two identifiers looked, and their average support reaches the threshold.
 pub spec fn Inquiry.supports(self, taxon: Taxon, checklist: Checklist, threshold: Int) -> Bool {
   @voters().size >= 2
-    and @voters().sum(voter => average_support(@opinions_of(voter), taxon, checklist)) * 100
-      >= threshold * whole_vote * @voters().size
+    and consensus.reaches(
+      @voters().sum(voter => average_support(@opinions_of(voter), taxon, checklist)),
+      @voters().size,
+      threshold,
+    )
 }
 
 // The identifiers that looked at a picture, each once.
@@ -72,7 +75,7 @@ spec fn support_in(
   })
 }
 
-// Rounding never adds support, and takes less than one 60-millionth of a vote from a candidate.
+// Rounding never adds support, and takes less than one part in `whole_vote` from a candidate.
 spec fn part_of_vote(score: Int, scale: Int, pictures: Int) -> Int {
   claim if score >= 0 and scale > 0 and pictures > 0 {
     result * scale * pictures <= score * whole_vote < (result + 1) * scale * pictures
@@ -181,7 +184,7 @@ fn guesses_from(opinion: [Candidate], pictures: Int, checklist: Checklist) -> Li
     }
 
     taxon = checklist.find_nearest(candidate.name) else continue
-    share = millionths(candidate.score) * whole_vote / total / pictures
+    share = Int(i128(millionths(candidate.score)) * whole_vote / total / pictures)
     guesses.push(Guess { taxon, share })
   }
 
