@@ -24,6 +24,15 @@ pub fn parse(file: Str, reply: Str, expert: Str, photos: [Photo], checklist: Che
       and any photo in photos { photo.name == file and photo.digest == result.digest }
   }
 
+  // It has the name that the expert gave, and an expert who is unsure confirms nothing.
+  claim if succeeds {
+    if reply.equals_no_case_ascii("unsure") {
+      result.name is none
+    } else {
+      checklist.find(reply) is some(given) and result.name == given.name()
+    }
+  }
+
   photo = photos.first_where(photo => photo.name == file)
     else fail Mistake { message: "{file} isn't one of the photographs in this walk's sightings" }
   if reply.equals_no_case_ascii("unsure") {

@@ -141,6 +141,9 @@ fn Walk.publish_counts(self, records: [Record]) -> Text {
   // What's saved and printed is the tally of all the records.
   claim before report.counts_csv(lines, _) { census.tally(records, _) returned lines }
   claim before report.counts_table(lines, _, _) { census.tally(records, _) returned lines }
+  claim if succeeds {
+    any report.counts_csv returned sheet { Results.save_report(_, "counts.csv", sheet) returned _ }
+  }
 
   stretches = @setup.route.stretches()
   lines = census.tally(records, stretches)
