@@ -8,6 +8,11 @@
 - **What is the best picture?** The one whose compressed image is largest, since blur compresses well. A sharp, busy background can beat a sharp butterfly.
 - **What is bedtime?** A length of time from the start of the run, and not a time on the clock. Time that the computer spends asleep counts, and setting its clock back adds none. Reading the photographs and writing the reports always finish.
 - **What about a picture that has no butterfly in it?** It's a sighting like any other, and is counted as Unidentified until it's taken out of the folder.
+- **Should a question wait until the other angles have been tried?** It doesn't. If bedtime or an outage comes after the first picture, a disagreement goes on the experts' page, though the next run might settle it. Waiting would spare the experts, but could leave no questions that night.
+- **Should a picture that always fails be passed over?** Every run asks in the same order. So five pictures in a row that always time out or get a status such as 403 look like an outage each time, and that identifier never sees the later ones until they're taken out. The alternative is to save failures, and try those pictures last.
+- **May two host names be one service?** That can't be seen from the urls, so it would have two votes, and could name a butterfly alone. Comparing addresses would also refuse different services that share a host.
+- **How does the page reach the experts?** It has the original pictures, GPS included, so five questions with 6 MB pictures make up to 120 MB, which is too much for e-mail. Shrinking them would lose detail.
+- **Is a JPEG of the same name in another folder the same picture?** It's taken to be, so that raw files can have their own folder. But then a phone's IMG_1.HEIC isn't mentioned if a camera made an IMG_1.JPG. The alternative is to match only within a folder.
 
 ## Rules that must always hold
 1. Each sighting is counted exactly once, however many photographs it has, and no photograph is in two sightings.
@@ -25,12 +30,13 @@
 - Times and dates are the camera's own. A sighting's date and time are its first photograph's, and its position is the first one that was recorded.
 - Shots at most a second apart are one angle. The best picture of each angle is tried before the second best of any.
 - Another angle is also tried when the identifiers agree but aren't sure enough. It isn't when fewer than two could be reached, or when they agree on a species out of season.
+- Other columns in species.csv are ignored, including a misspelled `other_names`.
 - Names match in any case. A subspecies supports its species. An unlisted species supports its genus, and so does a doubtful one, such as "Pieris rapae or napi" or "Pieris napi agg.". Any other unlisted name supports nothing.
 - An identifier's scores for a picture are scaled down if they add up to more than 1. One that returns no candidates still counts in the average, and one that declines or fails doesn't.
 - Scores are read to six decimal places. Exactly the needed support is enough, and so may be up to a billionth less, which allows for rounding.
 - A call that may work later is tried three times. After five outages with no reply between them, that identifier is left alone for the rest of the run.
 - A picture that changes or goes during a run isn't sent, and its replies are missing. If the experts' page needs it, the page is saved without it, and the picture is named.
-- Two identifiers can't share a name or a url. Urls count as the same if they differ only in the scheme, a standard port, the host's case or final dot, or a final slash. One service under two host names isn't noticed.
+- Two identifiers can't share a name or a url. Urls count as the same if they differ only in the scheme, a standard port, the host's case or final dot, or a final slash.
 - Replies are saved under the identifier's name, so changing its url doesn't ask again, and renaming it does.
 - A sighting is hard if it's out of season, or no species has enough support. One that too few identifiers replied about waits for the next run instead.
 - Out-of-season sightings are asked about first, then the vaguest names, then the earliest. Each answer makes room for the next question.
