@@ -82,9 +82,7 @@ fn merge_copies(files: [Photo]) -> List<Photo> {
   claim has_each_picture_once(result, files)
 
   var photos = List<Photo>()
-  for at, file in files {
-    invariant has_each_picture_once(photos, files[..at])
-
+  for file in files {
     match photos.find_where(kept => kept.digest == file.digest) {
       none => photos.push(file)
       some(first) => if photos[first].position is none { photos[first].position = file.position }

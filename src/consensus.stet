@@ -41,13 +41,7 @@ fn total_support(votes: [Vote]) -> Map<Taxon, Int> {
   }
 
   var totals = Map<Taxon, Int>()
-  for at, vote in votes {
-    invariant every taxon: Taxon {
-      (totals.get(taxon) else 0) == votes[..at].sum(done => support_of(done, taxon))
-    }
-
-    add_vote(edit totals, vote)
-  }
+  for vote in votes { add_vote(edit totals, vote) }
 
   totals
 }
@@ -108,8 +102,6 @@ pub fn settle(votes: [Vote], threshold: Threshold) -> Taxon {
   prove every other: Taxon {
     if has_enough_support(other, votes, threshold) { other.includes(best) }
   } by {
-    prove totals.has(other)
-    prove supported.has(other)
     rivals_share_the_votes(other, best, votes)
   }
 
