@@ -23,8 +23,23 @@ const identifier_names = ["alpha", "beta", "gamma"]
 
 // A test's picture spells out what they see in it, as in "#7:Peacock" if they agree, or else
 // "#7:Peacock|Peacock|Small White". In place of a name, a number is a status to answer with, and
-// "slow" is a Peacock that takes a minute. `asked` has an entry such as "alpha 7" for each call.
-shared type Identifiers { asked: List<Text> = [], times: List<Moment> = [] }
+// "slow" is a Peacock that takes a minute, "hang" takes a day, and "torn" can't choose between two
+// whites. `asked` has an entry such as "alpha 7" for each call, and `faults` has what such a call
+// gets instead of its picture's own answer.
+shared type Identifiers {
+  asked: List<Text> = [],
+  times: List<Moment> = [],
+  faults: Map<Text, Text> = Map(),
+}
+
+fn Identifiers.break_on(edit self, identifier: Str, label: Str, fault: Str) {
+  @faults["{identifier} {label}"] = fault
+}
+
+fn Identifiers.mend(edit self) { @faults = Map() }
+
+const torn_reply =
+  `{"candidates": [{"name": "Pieris rapae", "score": 0.4}, {"name": "Pieris napi", "score": 0.5}]}`
 
 Identifiers is Peers {
   fn respond(edit self, request: PeerRequest) -> FakeResponse {
@@ -36,8 +51,11 @@ Identifiers is Peers {
     @times.push(request.at)
 
     names = (sights else "").split('|').list()
-    name = names[(identifier_names.find(request.peer) else panic("that's a peer")) % names.size]
+    own = names[(identifier_names.find(request.peer) else panic("that's a peer")) % names.size]
+    name: Text = @faults.get("{request.peer} {label}") else own
     if name.to_int() is some(status) { return FakeResponse { status, delay_ms: 1000 } }
+    if name == "hang" { return FakeResponse { delay_ms: 86_400_000 } }
+    if name == "torn" { return FakeResponse { body: torn_reply, delay_ms: 1000 } }
 
     (seen, delay_ms) = if name == "slow" { ("Peacock", 60_000) } else { (name, 1000) }
     body = `{"candidates": [{"name": NAME, "score": 0.9}]}`.replace("NAME", json.quote(seen))
@@ -54,8 +72,8 @@ fn pictures_seen_by(identifier: Str) -> Text {
 // ## Running the tool
 
 // `more` has further members, each after a comma, and `beta` has those of that identifier.
-fn settings_json(more: Str = "", beta: Str = "") -> Text {
-  services = identifier_names.map(name => {
+fn settings_json(more: Str = "", beta: Str = "", identifiers: Size = 3) -> Text {
+  services = identifier_names[..identifiers].map(name => {
     own = if name == "beta" { beta } else { "" }
     "\{\"name\": {json.quote(name)}, \"url\": {json.quote(peer_address(name))}{own}\}"
   })
@@ -676,6 +694,84 @@ test "bedtime holds however an identifier drags its feet" {
     run = run_command("count walk --within 5s")
     expect Clock.now() - start < 6s and run.stderr.contains("missing for 3 sightings")
     expect (run.exit_code, counts(run)) == (1, "Meadow 0; Wood 3; Peacock (Aglais io) 3; Total 3")
+  })
+}
+
+// ## Pictures that fail
+
+// Alpha and beta get only as far as Pieris on a split picture, and a clear one then settles it.
+const split = "Pieris rapae|torn"
+const clear = "Pieris rapae"
+
+fn use_two_identifiers(more: Str = "") {
+  write_file("setup/settings.json", settings_json(more, identifiers: 2))
+}
+
+// A picture's label and file name, such as "07b" for the second angle of sighting 7.
+fn label_of(number: Int, angle: Int) -> Text { "{number.zero_pad(2)}{"abc"[angle..angle + 1]}" }
+
+// The first angle is the best, and the sightings are a minute apart.
+fn shoot_angles(number: Int, sights: [Str]) {
+  for angle, sight in sights {
+    label = label_of(number, angle)
+    detail = " ".repeat(100 - 10 * angle - sight.size)
+    shoot("{label}.jpg", "10:{number.zero_pad(2)}:0{3 * angle}", wood, "{detail}#{label}:{sight}")
+  }
+}
+
+fn break_everywhere(label: Str, fault: Str) {
+  for name in identifier_names { Peers.break_on(name, label, fault) }
+}
+
+// Returns the run, and its calls.
+fn count_again(options: Str = "") -> (CommandResult, List<Text>) {
+  earlier = Peers.asked.size
+  run = run_command("count walk {options}")
+  (run, Peers.asked[earlier..])
+}
+
+// The labels of the pictures that standard error names for this identifier.
+fn pictures_blamed(run: CommandResult, identifier: Str) -> List<Text> {
+  run.stderr.lines()
+    .filter(line => line.starts_with("butterflies: {identifier}: "))
+    .flat_map(line => line.words().filter_map(word => word.trim_suffix(",").strip_suffix(".jpg")))
+}
+
+const twelve_named = "Meadow 0; Wood 18; Small White (Pieris rapae) 12; Unidentified 6; Total 18"
+
+test "the second run gets past six pictures that always fail, and the third asks for just those" {
+  fault = each("403", "hang")
+  with_setup(() => {
+    use_two_identifiers()
+    for i in 0..18 { shoot_angles(i, [clear]) }
+    six = List.filled_by(6, i => label_of(i, 0))
+    for label in six { break_everywhere(label, fault) }
+    expect not run_command("count walk").stderr.contains(".jpg")
+
+    second = run_command("count walk")
+    expect (second.exit_code, counts(second)) == (1, twelve_named) and questions_asked().is_empty()
+    for name in ["alpha", "beta"] { expect pictures_blamed(second, name) == six[..5] }
+
+    Peers.mend()
+    (third, calls) = count_again()
+    expect (third.exit_code, counts(third), third.stderr)
+      == (0, "Meadow 0; Wood 18; Small White (Pieris rapae) 18; Total 18", "")
+    expect calls.sorted() == six.map(label => "alpha {label}") + six.map(label => "beta {label}")
+  })
+}
+
+test "pictures that always fail don't stop other sightings' second angles" {
+  fault = each("403", "hang")
+  with_setup(() => {
+    use_two_identifiers()
+    for i in 0..6 {
+      shoot_angles(i, [clear])
+      break_everywhere(label_of(i, 0), fault)
+    }
+
+    for i in 6..18 { shoot_angles(i, [split, clear]) }
+    _ = run_command("count walk")
+    expect counts(run_command("count walk")) == twelve_named
   })
 }
 
