@@ -775,6 +775,120 @@ test "pictures that always fail don't stop other sightings' second angles" {
   })
 }
 
+table Fault | answer: Str? {
+  sound     | none
+  forbidden | "403"
+  error     | "500"
+  hanging   | "hang"
+}
+
+type GroupSize = Size where 1 <= it <= 7
+
+// Sightings in a row that are alike. `faults` says what each angle always meets at each identifier.
+data Group { size: GroupSize, is_torn: Bool, faults: [[Fault; 3]; 2] }
+
+// At 55%, a picture on which all are torn takes a clear one as well, from any two identifiers.
+fn Group.can_be_named(self) -> Bool {
+  @faults[..if @is_torn { 2 } else { 1 }].all(angle => angle.count(fault => fault == :sound) >= 2)
+}
+
+// Returns each sighting's group.
+fn shoot_groups(groups: [Group]) -> List<Group> {
+  sightings = groups.flat_map(group => List.filled(group.size, group))
+  for number, group in sightings {
+    shoot_angles(number, if group.is_torn { ["torn", clear] } else { [clear] })
+  }
+
+  sightings
+}
+
+fn set_faults(sightings: [Group], is_down: [Bool]) {
+  Peers.mend()
+  for number, group in sightings {
+    for angle, faults in group.faults {
+      for desk, name in identifier_names {
+        fault = if is_down[desk] { "401" } else { faults[desk].answer else continue }
+        Peers.break_on(name, label_of(number, angle), fault)
+      }
+    }
+  }
+}
+
+// What the test has seen of earlier runs. The keys are calls, such as "alpha 07b".
+type History { failed_runs: Map<Text, Int> = Map(), answered: Set<Text> = Set() }
+
+fn History.runs_failed(self, call: Str) -> Int { @failed_runs.get(call) else 0 }
+
+// Runs count once, and checks what it sends to each identifier and says about it.
+fn History.count(edit self, sightings: [Group], is_down: [Bool]) -> CommandResult {
+  set_faults(sightings, is_down)
+  (run, all_calls) = count_again()
+  for desk, name in identifier_names {
+    calls = Set.of(all_calls.filter(call => call.starts_with(name))).keys()
+    failed = calls.filter(call => Peers.faults.has(call))
+    expect not calls.any(call => @answered.has(call))
+    if is_down[desk] { expect calls.size <= 12 }
+
+    // Best pictures are due from the start, so none is passed over for one that has failed more.
+    best = List.filled_by(sightings.size, number => "{name} {label_of(number, 0)}")
+    runs = calls.filter(call => best.has(call)).map(call => @runs_failed(call))
+    expect runs.is_sorted()
+    for call in best.filter(call => not calls.has(call) and not @answered.has(call)) {
+      is_new = @runs_failed(call) == 0
+      expect failed.count(other => (@runs_failed(other) == 0) == is_new) >= 5
+      expect is_new or runs.all(other => other <= @runs_failed(call))
+    }
+
+    again = failed.filter(call => @runs_failed(call) > 0)
+    blamed = pictures_blamed(run, name).map(label => "{name} {label}")
+    expect Set.of(blamed).size == min(again.size, 5) and blamed.all(call => again.has(call))
+
+    for call in calls {
+      if failed.has(call) { @failed_runs.increment(call) } else { @answered.add(call) }
+    }
+  }
+
+  if @failed_runs.any((call, _) => call.ends_with("a") and not @answered.has(call)) {
+    expect run.exit_code == 1
+  }
+
+  run
+}
+
+test "whichever pictures always fail, and whoever was down, running count again names the rest" (
+  groups: [Group; 3],
+  outages: [[Bool; 3]; 2],
+) {
+  set_time_limit(120s)
+  with_setup(() => {
+    choose("support_percent", 55)
+    sightings = shoot_groups(groups)
+    var history = History {}
+    for is_down in outages { _ = history.count(sightings, is_down) }
+
+    // A run tries at least five of 42 pictures, and none has to fail more than three times.
+    var runs = 0
+    loop {
+      run = history.count(sightings, [false; 3])
+      expect counts(run).ends_with("Total {sightings.size}")
+      rows = saved("sightings.csv").lines()[1..]
+      if every number, group in sightings {
+        not group.can_be_named() or rows[number].contains("Small White")
+      } {
+        break
+      }
+
+      runs += 1
+      expect runs < 30
+    }
+
+    Peers.mend()
+    last = run_command("count walk")
+    expect last.exit_code == 0
+      and counts(last).contains("Small White (Pieris rapae) {sightings.size};")
+  })
+}
+
 // ## The reports
 
 fn saved(name: Str) -> Text {
