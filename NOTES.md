@@ -9,7 +9,6 @@
 - **What is bedtime?** A length of time from the start of the run, and not a time on the clock. Time that the computer spends asleep counts, and setting its clock back adds none. Reading the photographs and writing the reports always finish.
 - **What about a picture that has no butterfly in it?** It's a sighting like any other, and is counted as Unidentified until it's taken out of the folder.
 - **Should a question wait until the other angles have been tried?** It doesn't. If bedtime or an outage comes after the first picture, a disagreement goes on the experts' page, though the next run might settle it. Waiting would spare the experts, but could leave no questions that night.
-- **Should a picture that always fails be passed over?** Every run asks in the same order. So five pictures in a row that always time out or get a status such as 403 look like an outage each time, and that identifier never sees the later ones until they're taken out. The alternative is to save failures, and try those pictures last.
 - **May two host names be one service?** That can't be seen from the urls, so it would have two votes, and could name a butterfly alone. Comparing addresses would also refuse different services that share a host.
 - **How does the page reach the experts?** It has the original pictures, GPS included, so five questions with 6 MB pictures make up to 120 MB, which is too much for e-mail. Shrinking them would lose detail.
 - **Is a JPEG of the same name in another folder the same picture?** It's taken to be, so that raw files can have their own folder. But then a phone's IMG_1.HEIC isn't mentioned if a camera made an IMG_1.JPG. The alternative is to match only within a folder.
@@ -22,6 +21,8 @@
 5. Experts are asked only a few questions, and only about the hard sightings.
 6. A service that's down or slow never keeps me from having counts by bedtime, and I'm told when they're unfinished.
 7. My photographs are never changed, and an answer that was saved is never lost or asked for again.
+8. Pictures that always fail don't keep the other sightings from being named, if I go on running count.
+9. A failure is never a vote, and never makes the counts look finished.
 
 ## Other rules
 - Subfolders are read, apart from `results` and hidden ones. Hidden files are ignored. A link is left out and named, unless it's a JPEG that leads to a file in the walk's folder.
@@ -34,10 +35,13 @@
 - Names match in any case. A subspecies supports its species. An unlisted species supports its genus, and so does a doubtful one, such as "Pieris rapae or napi" or "Pieris napi agg.". Any other unlisted name supports nothing.
 - An identifier's scores for a picture are scaled down if they add up to more than 1. One that returns no candidates still counts in the average, and one that declines or fails doesn't.
 - Scores are read to six decimal places. Exactly the needed support is enough, and so may be up to a billionth less, which allows for rounding.
-- A call that may work later is tried three times. After five outages with no reply between them, that identifier is left alone for the rest of the run.
+- A call that may work later is tried three times. After five outages with no reply between them, that identifier is left alone for the rest of the run. Pictures that failed there in an earlier run have five of their own, which stop only those pictures. So one that's down is sent at most twelve at the default `at_once`.
+- Status 400 or 500, or a reply that can't be read, is a failure but not an outage. A connection that can't be made is an outage but not a failure, since the picture was never sent.
+- Each identifier's queue goes by the fewest failed runs, then best pictures before other angles, then the walk's order.
+- If the saved replies already call for another angle, it doesn't wait for an earlier picture that has failed wherever its reply is missing.
 - A picture that changes or goes during a run isn't sent, and its replies are missing. If the experts' page needs it, the page is saved without it, and the picture is named.
 - Two identifiers can't share a name or a url. Urls count as the same if they differ only in the scheme, a standard port, the host's case or final dot, or a final slash.
-- Replies are saved under the identifier's name, so changing its url doesn't ask again, and renaming it does.
+- Replies and failures are saved under the identifier's name, so changing its url doesn't ask again, and renaming it does.
 - A sighting is hard if it's out of season, or no species has enough support. One that too few identifiers replied about waits for the next run instead.
 - Out-of-season sightings are asked about first, then the vaguest names, then the earliest. Each answer makes room for the next question.
 - An expert's name overrides the identifiers, and the latest name stands. `unsure` closes the question, and takes back only that expert's own name.

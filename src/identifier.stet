@@ -7,7 +7,7 @@ import ./inquiry { Candidate, Reply }
 pub data Identifier { name: Text, at_once: Size, api: web.Client }
 
 // An outage is trouble that any other picture would meet too.
-pub data Trouble { reason: Text, is_outage: Bool = false }
+pub data Trouble { reason: Text, is_outage: Bool = false, was_sent: Bool = true }
 
 data Body { candidates: List<Candidate> }
 
@@ -17,7 +17,12 @@ pub fn Identifier.ask(self, jpeg: [u8]) -> Reply {
   // The call changes nothing at the service, so the client may try it again.
   request = web.Request { method: "POST", body: :bytes("image/jpeg", jpeg), effect: :reads }
   result = @api.send("/", request)
-  :response(response) = result else fail Trouble { reason: result.describe(), is_outage: true }
+  :response(response) = result else fail Trouble {
+    reason: result.describe(),
+    is_outage: true,
+    was_sent: result is not (:not_sent(_) | :invalid(_)),
+  }
+
   if response.status is 413 | 422 { return :declined }
   if not response.ok() {
     is_outage = response.status is 401..=404 | 429 | 502..=504

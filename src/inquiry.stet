@@ -20,7 +20,12 @@ pub type Reply =
 pub Reply is Json { is_saved = true }
 
 // One picture, and what each identifier said of it. A reply is none if it couldn't be had.
-pub data Round { photo: Photo, replies: List<Reply?> }
+// Beside each missing reply, `failed_runs` has how many runs the picture has failed in there.
+pub data Round { photo: Photo, replies: List<Reply?>, failed_runs: List<Size> }
+  where failed_runs.size == replies.size
+
+// One picture for the identifier at `desk`. `angle` is 0 for a sighting's best picture.
+pub data Call { desk: Int, photo: Photo, angle: Int }
 
 // Every round has the identifiers in the same order.
 pub data Inquiry { rounds: List<Round> = [] }
@@ -241,6 +246,25 @@ pub spec fn Inquiry.is_open(self, checklist: Checklist, threshold: Int) -> Bool 
   last.replies.count(reply => reply is not none) >= 2 and not any name: Taxon {
     name is :species(_, _, _) and @supports(name, checklist, threshold)
   }
+}
+
+// The missing replies to ask for first. A later angle's wait for an earlier one's, which may settle
+// it, unless that picture has already failed wherever its reply is missing.
+pub fn Inquiry.calls_due(self) -> List<Call> {
+  var calls = List<Call>()
+  for angle, round in @rounds {
+    var has_new_call = false
+    for desk, reply in round.replies {
+      if reply is not none { continue }
+
+      calls.push(Call { desk, photo: round.photo, angle })
+      if round.failed_runs[desk] == 0 { has_new_call = true }
+    }
+
+    if has_new_call { break }
+  }
+
+  calls
 }
 
 pub fn Inquiry.missing_replies(self) -> Int {

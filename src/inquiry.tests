@@ -97,6 +97,20 @@ test needs_more {
   "Peacock 0.9|down|down"                   => false
 }
 
+// Each call is its angle, and then its identifier.
+fn due(rounds: Str) -> Text {
+  calls = inquiry_of(rounds.split(';').list()).calls_due()
+  calls.map(call => "{call.angle}{call.desk}").join(" ")
+}
+
+test due {
+  "declined|declined|declined"                    => ""
+  "down|declined|down 1"                          => "00 02"
+  "declined|declined|declined;down|down 1|down"   => "10 11 12"
+  "declined|declined|down;down|down 1|down"       => "02"
+  "declined|declined|down 1;down|down 1|declined" => "02 10 11"
+}
+
 test "any scores make a valid vote" (opinions: List<List<Score>>) {
   candidates = opinions.map(scores => scores.map(score => Candidate { name: "Peacock", score }))
   expect average(candidates, sample_checklist()).guesses.sum(guess => guess.share) <= whole_vote

@@ -20,9 +20,11 @@ import ./results { Results }
 import ./setup { Setup }
 import ./sighting
 
-// Every picture that's sent, and every reply that's saved, is covered by `Panel.consult`'s claims.
+// Every picture that's sent, and every reply or failure that's saved, is covered by
+// `Panel.consult`'s claims.
 claim never uses Identifier.ask except [Panel.consult]
 claim never uses Results.save_reply except [Panel.consult]
+claim never uses Results.save_failed_runs except [Panel.consult]
 claim never uses Http except [Identifier.ask]
 
 // Nothing is written or removed in any other way.
@@ -30,6 +32,7 @@ claim never uses files except [
   files.read,
   results.open,
   Results.save_reply,
+  Results.save_failed_runs,
   Results.add_answer,
   Results.save_report,
   Results.save_report_with,

@@ -1,49 +1,17 @@
 // Shows every sighting to all the identifiers, many at a time.
-import semaphore { Semaphore }
 import tasks
 import ./album
 import ./answers { Answers }
 import ./bedtime { Bedtime }
 import ./census { Record }
+import ./desks { DeskList, Desks }
 import ./identifier { Identifier, Trouble }
-import ./inquiry { Inquiry, Reply, Round }
+import ./inquiry { Call, Inquiry, Reply, Round }
 import ./photo { Photo }
 import ./results { Results }
 import ./setup { Setup }
 import ./sighting { Sighting }
 import ./verdict
-
-// After this many outages in a row, an identifier is left alone for the rest of the run. Otherwise
-// one that hangs would use up the evening, and no sighting would get to its second angle.
-const max_outages = 5
-
-// Each identifier has its own queue, so a slow one doesn't keep pictures from the others.
-type Desk { queue: Semaphore, last_trouble: Text? = none, outages: Int = 0 }
-
-type DeskList { desks: List<Desk> }
-
-shared port Desks = DeskList { handle, note_reply, note_trouble, last_trouble, is_given_up }
-
-fn DeskList.handle(edit self, desk: Int, request: semaphore.Request) -> semaphore.Response {
-  @desks[desk].queue.handle(request)
-}
-
-// A reply that was already on its way doesn't bring back an identifier that has been given up on.
-fn DeskList.note_reply(edit self, desk: Int) {
-  claim @is_given_up(desk) == (old self).is_given_up(desk)
-  claim @is_given_up(desk) or @desks[desk].outages == 0
-
-  if not @is_given_up(desk) { @desks[desk].outages = 0 }
-}
-
-fn DeskList.note_trouble(edit self, desk: Int, take trouble: Trouble) {
-  if trouble.is_outage { @desks[desk].outages += 1 }
-  @desks[desk].last_trouble = trouble.reason
-}
-
-fn DeskList.last_trouble(self, desk: Int) -> Text? { @desks[desk].last_trouble }
-
-fn DeskList.is_given_up(self, desk: Int) -> Bool { @desks[desk].outages >= max_outages }
 
 // After `bedtime`, only saved replies are used.
 pub data Panel {
@@ -54,12 +22,12 @@ pub data Panel {
   bedtime: Bedtime,
 }
 
-// `records` follows the order of the sightings. `troubles` has a line for each identifier that
+// `records` follows the order of the sightings. `troubles` has lines for each identifier that
 // had any.
 pub data Findings { records: List<Record>, troubles: List<Text> }
 
-// All the sightings join the queues at once, so each one's best picture goes before any other
-// angle.
+// The saved replies are looked through first, to find every call that's due. Those all join the
+// queues before any is sent.
 pub fn Panel.survey(self, sightings: [Sighting]) -> Findings {
   // There's one record for each sighting.
   claim if succeeds { result.records.map(record => record.sighting) == sightings }
@@ -77,18 +45,35 @@ pub fn Panel.survey(self, sightings: [Sighting]) -> Findings {
     every record in result.records { record.respects_the_season(@answers, @setup.checklist) }
   }
 
-  identifiers = @setup.identifiers
-  desks = identifiers.map(service => Desk { queue: Semaphore.new(service.at_once) })
-  with Desks = DeskList { desks } {
-    records = tasks.map(sightings, seen => @examine(seen))
+  with Desks = DeskList.new(@setup.identifiers) {
+    without_asking = Panel { ..self, bedtime: Bedtime.after(0s) }
+    so_far = tasks.map(sightings, seen => without_asking.examine(seen))
+    for record in so_far {
+      for call in record.inquiry.calls_due() { Desks.await_call(call) }
+    }
+
+    records = tasks.map(so_far, record => @follow_up(record))
 
     var troubles = List<Text>()
-    for desk, service in identifiers {
-      if Desks.last_trouble(desk) is some(reason) { troubles.push("{service.name}: {reason}") }
+    for desk, service in @setup.identifiers {
+      for trouble in Desks.troubles(desk) { troubles.push("{service.name}: {trouble}") }
     }
 
     Findings { records, troubles }
   }
+}
+
+// Makes the calls that were due from the start, and then any that their replies lead to.
+fn Panel.follow_up(self, so_far: Record) -> Record {
+  calls = so_far.inquiry.calls_due()
+  if calls.is_empty() { return so_far }
+
+  tasks.each_index(calls.size, at => {
+    _ = @consult(calls[at])
+    Desks.leave(calls[at])  // in case it never joined the queue
+  })
+
+  @examine(so_far.sighting)
 }
 
 fn Panel.examine(self, seen: Sighting) -> Record {
@@ -161,8 +146,17 @@ fn Panel.inquire(self, seen: Sighting) -> Inquiry {
 
     if not inquiry.needs_another_angle(@setup.checklist, @setup.settings.support_percent) { break }
 
-    replies = tasks.map_index(@setup.identifiers.size, desk => @consult(desk, photo))
-    inquiry.rounds.push(Round { photo, replies })
+    desks = @setup.identifiers.size
+    replies = tasks.map_index(desks, desk => @consult(Call { desk, photo, angle: at }))
+    failed_runs = List.filled_by(desks, desk => {
+      if replies[desk] is none {
+        @results.failed_runs(photo, @setup.identifiers[desk].name)
+      } else {
+        0
+      }
+    })
+
+    inquiry.rounds.push(Round { photo, replies, failed_runs })
   }
 
   inquiry
@@ -170,21 +164,24 @@ fn Panel.inquire(self, seen: Sighting) -> Inquiry {
 
 // The round has a place for each identifier, with that one's own reply about the round's picture.
 spec fn Panel.is_what_they_said(self, round: Round) -> Bool {
-  round.replies.size == @setup.identifiers.size
-    and every desk, reply in round.replies { Panel.consult(_, desk, round.photo) returned reply }
+  round.replies.size == @setup.identifiers.size and every desk, reply in round.replies {
+    any Panel.consult(_, call) returned given {
+      call.desk == desk and call.photo == round.photo and identical(given, reply)
+    }
+  }
 }
 
-fn Panel.consult(self, desk: Int, photo: Photo) -> Reply? {
+fn Panel.consult(self, call: Call) -> Reply? {
   // An identifier isn't asked for a reply that's already saved, and is sent that very picture.
   claim before Identifier.ask(asked, jpeg) {
-    asked.name == @setup.identifiers[desk].name
-      and Results.saved_reply(_, photo, asked.name) returned none
-      and album.reread(_, photo) returned jpeg
+    asked.name == @setup.identifiers[call.desk].name
+      and Results.saved_reply(_, call.photo, asked.name) returned none
+      and album.reread(_, call.photo) returned jpeg
   }
 
   // A reply is saved only as that of the identifier that gave it, about the picture that it saw.
   claim before Results.save_reply(_, about, by, reply) {
-    about == photo
+    about == call.photo
       and any Identifier.ask(asked, _) returned given {
         asked.name == by and identical(given, reply)
       }
@@ -193,18 +190,39 @@ fn Panel.consult(self, desk: Int, photo: Photo) -> Reply? {
   // Every reply is saved, and a saved one is always used.
   claim if succeeds {
     if result is some(reply) {
-      is_on_file(photo, @setup.identifiers[desk].name, reply)
+      is_on_file(call.photo, @setup.identifiers[call.desk].name, reply)
     } else {
       Results.saved_reply returned none and not Identifier.ask returned _
     }
   }
 
-  name = @setup.identifiers[desk].name
-  if @results.saved_reply(photo, name) is some(saved) { return saved }
+  // A failure is saved only for a picture that this identifier was sent and gave no reply about,
+  // and it adds one to the earlier runs.
+  claim before Results.save_failed_runs(_, about, by, runs) {
+    about == call.photo
+      and (any Identifier.ask(asked, _) failed trouble { asked.name == by and trouble.was_sent })
+      and any Results.failed_runs(_, read_about, read_by) returned earlier {
+        read_about == about and read_by == by and runs == earlier + 1
+      }
+  }
 
-  reply = try @ask(desk, photo)
-  @results.save_reply(photo, name, reply)
-  reply
+  name = @setup.identifiers[call.desk].name
+  if @results.saved_reply(call.photo, name) is some(saved) { return saved }
+  if @bedtime.time_left() <= 0s { return none }
+
+  failed_runs = @results.failed_runs(call.photo, name)
+  match @ask(call, failed_runs) {
+    :replied(reply) => {
+      @results.save_reply(call.photo, name, reply)
+      reply
+    }
+    :failed => {
+      @results.save_failed_runs(call.photo, name, failed_runs + 1)
+      if failed_runs > 0 { Desks.note_failed_again(call) }
+      none
+    }
+    :untried => none
+  }
 }
 
 // The reply was found under this picture and identifier, or has been saved under them.
@@ -213,33 +231,42 @@ spec fn is_on_file(photo: Photo, identifier: Str, reply: Reply) -> Bool {
     or Results.save_reply(_, photo, identifier, reply) returned _
 }
 
-// The wait for a turn has no deadline, since a semaphore reorders callers that have one. At bedtime
-// the calls in progress are cut off, and those in the queue then leave it at once.
-fn Panel.ask(self, desk: Int, photo: Photo) -> Reply? {
-  semaphore.with_permit_from(
-    request => Desks.handle(desk, request),
-    () => {
-      time_left = @bedtime.time_left()
-      if time_left <= 0s or Desks.is_given_up(desk) { return none }
+// A picture is untried if it never went, or was cut off at bedtime.
+type Outcome = replied(Reply) | failed | untried
 
-      tasks.limit_waits(time_left, () => @send(desk, photo))
-    },
-  )
+// At bedtime the calls in progress are cut off, and those in the queue then leave it at once.
+fn Panel.ask(self, call: Call, failed_runs: Size) -> Outcome {
+  bell = Desks.join(call, failed_runs) else return :untried
+  has_turn = bell.wait_until(() => Desks.is_serving(call))
+  time_left = @bedtime.time_left()
+  outcome = if has_turn and time_left > 0s and not Desks.is_given_up(call.desk, failed_runs) {
+    tasks.limit_waits(time_left, () => @send(call, failed_runs))
+  } else {
+    Outcome.untried
+  }
+
+  Desks.leave(call)
+  outcome
 }
 
 // The picture is read only when its turn comes, so few are in memory at once.
-fn Panel.send(self, desk: Int, photo: Photo) -> Reply? {
-  jpeg = album.reread(@walk, photo) catch e {
-    return note_trouble(desk, Trouble { reason: "wasn't sent {e}" })
+fn Panel.send(self, call: Call, failed_runs: Size) -> Outcome {
+  jpeg = album.reread(@walk, call.photo) catch e {
+    return note_trouble(call, failed_runs, Trouble { reason: "wasn't sent {e}", was_sent: false })
   }
 
-  reply = @setup.identifiers[desk].ask(jpeg) catch trouble { return note_trouble(desk, trouble) }
-  Desks.note_reply(desk)
-  reply
+  reply = @setup.identifiers[call.desk].ask(jpeg) catch trouble {
+    return note_trouble(call, failed_runs, trouble)
+  }
+
+  Desks.note_reply(call.desk)
+  :replied(reply)
 }
 
-fn note_trouble(desk: Int, trouble: Trouble) -> Reply? {
-  // Being cut off at bedtime isn't the identifier's fault.
-  if not tasks.is_canceled() { Desks.note_trouble(desk, trouble) }
-  none
+fn note_trouble(call: Call, failed_runs: Size, trouble: Trouble) -> Outcome {
+  // Being cut off at bedtime isn't the identifier's fault, or the picture's.
+  if tasks.is_canceled() { return :untried }
+
+  Desks.note_trouble(call.desk, failed_runs, trouble)
+  if trouble.was_sent { :failed } else { :untried }
 }

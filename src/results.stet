@@ -1,6 +1,6 @@
 // The results folder inside a walk's folder, which is the only place where the program writes.
 import io
-import json
+import json { Json }
 import ./answers { Answer, Answers }
 import ./inquiry { Reply }
 import ./photo { Photo }
@@ -14,6 +14,7 @@ pub type Results { pub readonly folder: Path, _lock: io.Lock }
 pub fn open(walk: Path) -> Results {
   folder: Path = "{walk}/{folder_name}"
   io.make_folders("{folder}/replies")
+  io.make_folders("{folder}/failures")
   lock = io.lock("{folder}/", wait: 5s) catch io.Error { reason: :busy, .. } {
     fail Mistake { message: "another run is still working on this walk" }
   }
@@ -35,6 +36,27 @@ pub fn Results.saved_reply(self, photo: Photo, identifier: Str) -> Reply? {
   saved = io.read(file) catch io.Error { reason: :missing, .. } { return none }
   json.decode<Reply>(saved) catch e {
     fail Mistake { message: "{file} is damaged, so delete it to ask again: {e}" }
+  }
+}
+
+// How many runs one picture has failed in at one identifier.
+data Failures { runs: Size }
+
+Failures is Json { is_saved = true }
+
+fn Results.failures_file(self, photo: Photo, identifier: Str) -> Path {
+  "{@folder}/failures/{identifier}-{photo.digest}.json"
+}
+
+pub fn Results.save_failed_runs(self, photo: Photo, identifier: Str, runs: Size) {
+  io.save(@failures_file(photo, identifier), json.encode(Failures { runs }))
+}
+
+pub fn Results.failed_runs(self, photo: Photo, identifier: Str) -> Size {
+  file = @failures_file(photo, identifier)
+  saved = io.read(file) catch io.Error { reason: :missing, .. } { return 0 }
+  json.decode<Failures>(saved).runs catch e {
+    fail Mistake { message: "{file} is damaged, so delete it: {e}" }
   }
 }
 

@@ -33,17 +33,24 @@ pub fn photo_at(seconds: Int, name: Str, detail: Size = 1) -> Photo {
 }
 
 // Reads what the identifiers said of each picture, as in "Peacock 0.6, Pieris 0.3|declined|down".
+// "down 2" is a missing reply about a picture that has failed there in two runs.
 pub fn inquiry_of(rounds: [Str]) -> Inquiry {
   Inquiry {
     rounds: rounds.map(round => Round {
       photo: photo_at(0, round),
       replies: round.split('|').map(reply => reply_of(reply)),
+      failed_runs: round.split('|').map(reply => failed_runs_of(reply)),
     }),
   }
 }
 
+fn failed_runs_of(text: Str) -> Size {
+  digits = text.strip_prefix("down ") else return 0
+  digits.to_int() else panic("that's a number")
+}
+
 fn reply_of(text: Str) -> Reply? {
-  if text == "down" { return none }
+  if text.starts_with("down") { return none }
   if text == "declined" { return :declined }
 
   :candidates(text.split(',').filter(part => not part.is_blank()).map(part => {

@@ -1,0 +1,140 @@
+// Each identifier has a desk with its own queue, so a slow one doesn't keep pictures from the
+// others.
+import tasks { Notify }
+import ./identifier { Identifier, Trouble }
+import ./inquiry { Call }
+import ./photo { Photo }
+
+// After this many outages in a row, an identifier is left alone for the rest of the run. Otherwise
+// one that hangs would use up the evening, and no sighting would get to its second angle.
+const max_outages = 5
+
+const max_pictures_named = 5
+
+// Pictures that failed in an earlier run may well be the trouble themselves. So their outages are
+// counted apart from the others', and each kind is given up on by itself.
+type Outages { of_new: Size = 0, of_failed: Size = 0 }
+
+fn Outages.rule_out(self, failed_runs: Size) -> Bool {
+  (if failed_runs == 0 { @of_new } else { @of_failed }) >= max_outages
+}
+
+fn Outages.add(edit self, failed_runs: Size) {
+  // A picture that fails again never stops those that haven't failed from being sent.
+  claim failed_runs == 0 or @of_new == old @of_new
+
+  if failed_runs == 0 { @of_new += 1 } else { @of_failed += 1 }
+}
+
+// A reply that was already on its way doesn't bring back an identifier that has been given up on.
+fn Outages.note_reply(edit self) {
+  claim every failed_runs: Size { @rule_out(failed_runs) == (old self).rule_out(failed_runs) }
+  claim (@rule_out(0) or @of_new == 0) and (@rule_out(1) or @of_failed == 0)
+
+  if @of_new < max_outages { @of_new = 0 }
+  if @of_failed < max_outages { @of_failed = 0 }
+}
+
+type Waiter { call: Call, failed_runs: Size, bell: Notify }
+
+// Those that have failed least go first, and among them the best pictures, in the walk's order.
+fn goes_before(a: Waiter, b: Waiter) -> Bool {
+  (a.failed_runs, a.call.angle, a.call.photo.taken)
+    < (b.failed_runs, b.call.angle, b.call.photo.taken)
+}
+
+// The sets hold pictures' digests.
+type Desk {
+  at_once: Size,
+  // Nothing is sent until these have come, so the order covers them all.
+  expected: Set<Text> = Set(),  // Nothing is sent until these have joined the queue.
+  joined: Set<Text> = Set(),
+  queue: Heap<Waiter> = Heap(),
+  serving: Set<Text> = Set(),
+  outages: Outages = Outages {},
+  last_trouble: Text? = none,
+  failed_again: List<Photo> = [],
+}
+
+fn Desk.call_next(edit self) {
+  while @expected.is_empty() and @serving.size < @at_once {
+    next = @queue.pop(goes_before) else break
+    @serving.add(next.call.photo.digest)
+    next.bell.wake_all()
+  }
+}
+
+pub type DeskList { desks: List<Desk> }
+
+pub shared port Desks = DeskList {
+  await_call,
+  join,
+  is_serving,
+  leave,
+  is_given_up,
+  note_reply,
+  note_trouble,
+  note_failed_again,
+  troubles,
+}
+
+pub fn DeskList.new(identifiers: [Identifier]) -> DeskList {
+  DeskList { desks: identifiers.map(service => Desk { at_once: service.at_once }) }
+}
+
+// The desk stays shut until this call has joined its queue or left.
+fn DeskList.await_call(edit self, call: Call) { @desks[call.desk].expected.add(call.photo.digest) }
+
+// Returns what to wait on, or none if the picture has already had its turn in this run.
+fn DeskList.join(edit self, call: Call, failed_runs: Size) -> Notify? {
+  edit desk = @desks[call.desk]
+  if not desk.joined.add(call.photo.digest) { return none }
+
+  bell = Notify.new()
+  desk.queue.push(Waiter { call, failed_runs, bell }, goes_before)
+  desk.expected.swap_remove(call.photo.digest)
+  desk.call_next()
+  bell
+}
+
+fn DeskList.is_serving(self, call: Call) -> Bool {
+  @desks[call.desk].serving.has(call.photo.digest)
+}
+
+// The call has had its turn, or doesn't need one.
+fn DeskList.leave(edit self, call: Call) {
+  edit desk = @desks[call.desk]
+  desk.expected.swap_remove(call.photo.digest)
+  desk.serving.swap_remove(call.photo.digest)
+  desk.call_next()
+}
+
+fn DeskList.is_given_up(self, desk: Int, failed_runs: Size) -> Bool {
+  @desks[desk].outages.rule_out(failed_runs)
+}
+
+fn DeskList.note_reply(edit self, desk: Int) { @desks[desk].outages.note_reply() }
+
+fn DeskList.note_trouble(edit self, desk: Int, failed_runs: Size, take trouble: Trouble) {
+  if trouble.is_outage { @desks[desk].outages.add(failed_runs) }
+  @desks[desk].last_trouble = trouble.reason
+}
+
+fn DeskList.note_failed_again(edit self, call: Call) {
+  @desks[call.desk].failed_again.push(call.photo)
+}
+
+// Returns what to tell the user about this identifier.
+fn DeskList.troubles(self, desk: Int) -> List<Text> {
+  var lines = List<Text>()
+  if @desks[desk].last_trouble is some(reason) { lines.push(reason) }
+
+  names = @desks[desk].failed_again.sorted_by(photo => photo.taken).map(photo => photo.name)
+  if not names.is_empty() {
+    unnamed = names.size - max_pictures_named
+    rest = if unnamed > 0 { " and {unnamed} more" } else { "" }
+    lines.push("failed again on {names.first_items(max_pictures_named).join(", ")}{rest}")
+  }
+
+  lines
+}
