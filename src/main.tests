@@ -775,6 +775,95 @@ test "pictures that always fail don't stop other sightings' second angles" {
   })
 }
 
+test "an identifier that's down is sent at most twelve pictures, and one run makes up for it" {
+  fault = each("401", "503", "hang")
+  with_setup(() => {
+    for i in 0..20 {
+      shoot_angles(i, ["torn", "torn", "torn"])
+      for angle in 0..3 { Peers.break_on("beta", label_of(i, angle), fault) }
+    }
+
+    for _ in 0..3 {
+      (run, calls) = count_again()
+      expect run.exit_code == 1 and 5 <= Set.of(calls).count(call => call.starts_with("beta")) <= 12
+    }
+
+    Peers.mend()
+    (run, calls) = count_again()
+    expect run.exit_code == 0 and calls.size == 60
+  })
+}
+
+test "a picture that was never sent, or was cut off by bedtime, hasn't failed" {
+  (options, behavior) = each(
+    ("--within 0s", Behavior {}),
+    ("--within 5s", Behavior { delay: 24h }),
+    ("", Behavior { response: :down }),
+  )
+  with_setup(() => {
+    shoot_angles(0, ["403"])
+    for name in identifier_names { set_peer_behavior(name, behavior) }
+    for _ in 0..2 { expect not count_again(options).0.stderr.contains(".jpg") }
+
+    for name in identifier_names { set_peer_behavior(name, Behavior {}) }
+    expect not run_command("count walk").stderr.contains(".jpg")
+    expect run_command("count walk").stderr.contains("beta: failed again on 00a.jpg\n")
+  })
+}
+
+test "an angle that failed once isn't kept back by its sighting's picture that always fails" {
+  with_setup(() => {
+    choose("support_percent", 55)
+    shoot_angles(0, ["torn|torn|hang", clear])
+    break_everywhere("00b", "500")
+    for i in 1..7 { shoot_angles(i, ["403"]) }
+    for _ in 0..2 { _ = run_command("count walk") }
+
+    Peers.mend()
+    for _ in 0..2 { _ = run_command("count walk") }
+    expect saved("sightings.csv").lines()[1].contains("Small White")
+  })
+}
+
+test "a slow identifier doesn't keep another from trying its failed pictures again" {
+  with_setup(() => {
+    for i in 0..4 {
+      shoot_angles(i, ["Peacock|hang|Peacock", "Peacock"])
+      Peers.break_on("alpha", label_of(i, 0), "500")
+    }
+
+    _ = run_command("count walk --within 10s")
+    Peers.mend()
+    expect counts(run_command("count walk --within 10s")).contains("Peacock (Aglais io) 4")
+  })
+}
+
+test "whatever else fails, a failure counts at most once in a run and is never a reply" {
+  with_setup(() => {
+    shoot_angles(0, ["Peacock|503|403"])
+    first = simulate(() => run_command("count walk"))
+    expect first.exit_code != 0
+
+    file = reply_file("beta", "00a.jpg").replace("replies", "failures")
+    expect (read_file(file) else `{"runs":1}`) == `{"runs":1}`
+    run = run_command("count walk")
+    expect (run.exit_code, counts(run)) == (1, "Meadow 0; Wood 1; Unidentified 1; Total 1")
+  })
+}
+
+test "a damaged record of failures stops the count until it's deleted" {
+  with_setup(() => {
+    shoot_angles(0, ["Peacock"])
+    file = reply_file("beta", "00a.jpg").replace("replies", "failures")
+    write_file(file, "damaged")
+    run = run_command("count walk")
+    expect run.exit_code == 2 and run.stderr.contains("{file} is damaged")
+
+    remove_file(file)
+    expect run_command("count walk").exit_code == 0
+  })
+}
+
 table Fault | answer: Str? {
   sound     | none
   forbidden | "403"
