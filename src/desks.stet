@@ -56,18 +56,26 @@ type Desk {
   failed_again: List<Photo> = [],
 }
 
-fn Desk.call_next(edit self) {
-  while @expected.is_empty() and @serving.size < @at_once {
-    next = @queue.pop(goes_before) else break
-    @serving.add(next.call.photo.digest)
-    next.bell.wake_all()
+// While other angles may still come, failed pictures leave a place free for them, since they may
+// well hang until bedtime.
+fn Desk.call_next(edit self, may_angles_come: Bool) {
+  while @expected.is_empty() and @queue.peek() is some(first) {
+    leaves_a_place = first.failed_runs > 0 and may_angles_come and @at_once > 1
+    if @serving.size >= (if leaves_a_place { @at_once - 1 } else { @at_once }) { break }
+
+    @serving.add(first.call.photo.digest)
+    first.bell.wake_all()
+    @queue.pop(goes_before)
   }
 }
 
-pub type DeskList { desks: List<Desk> }
+// `open_sightings` counts those that may yet go on to another angle.
+pub type DeskList { desks: List<Desk>, open_sightings: Size = 0 }
 
 pub shared port Desks = DeskList {
   await_call,
+  open_sighting,
+  close_sighting,
   join,
   is_serving,
   leave,
@@ -85,6 +93,13 @@ pub fn DeskList.new(identifiers: [Identifier]) -> DeskList {
 // The desk stays shut until this call has joined its queue or left.
 fn DeskList.await_call(edit self, call: Call) { @desks[call.desk].expected.add(call.photo.digest) }
 
+fn DeskList.open_sighting(edit self) { @open_sightings += 1 }
+
+fn DeskList.close_sighting(edit self) {
+  @open_sightings -= 1
+  for edit desk in @desks { desk.call_next(@open_sightings > 0) }
+}
+
 // Returns what to wait on, or none if the picture has already had its turn in this run.
 fn DeskList.join(edit self, call: Call, failed_runs: Size) -> Notify? {
   edit desk = @desks[call.desk]
@@ -93,7 +108,7 @@ fn DeskList.join(edit self, call: Call, failed_runs: Size) -> Notify? {
   bell = Notify.new()
   desk.queue.push(Waiter { call, failed_runs, bell }, goes_before)
   desk.expected.swap_remove(call.photo.digest)
-  desk.call_next()
+  desk.call_next(@open_sightings > 0)
   bell
 }
 
@@ -106,7 +121,7 @@ fn DeskList.leave(edit self, call: Call) {
   edit desk = @desks[call.desk]
   desk.expected.swap_remove(call.photo.digest)
   desk.serving.swap_remove(call.photo.digest)
-  desk.call_next()
+  desk.call_next(@open_sightings > 0)
 }
 
 fn DeskList.is_given_up(self, desk: Int, failed_runs: Size) -> Bool {

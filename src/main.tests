@@ -825,6 +825,35 @@ test "an angle that failed once isn't kept back by its sighting's picture that a
   })
 }
 
+test "failed pictures that hang leave a place for an angle that isn't due yet" {
+  with_setup(() => {
+    use_two_identifiers()
+    for i in 0..6 {
+      shoot_angles(i, [clear])
+      break_everywhere(label_of(i, 0), "403")
+    }
+
+    shoot_angles(6, [split, clear])
+    _ = run_command("count walk")
+    for i in 0..6 { break_everywhere(label_of(i, 0), "hang") }
+    expect counts(run_command("count walk --within 10s")).contains("Small White (Pieris rapae) 1")
+  })
+}
+
+test "failed pictures have every place once no other angle can come" {
+  with_setup(() => {
+    for i in 0..4 {
+      shoot_angles(i, [clear])
+      break_everywhere(label_of(i, 0), "403")
+    }
+
+    _ = run_command("count walk")
+    Peers.mend()
+    shoot_angles(4, [clear, clear])
+    expect run_command("count walk --within 3500ms").exit_code == 0
+  })
+}
+
 test "a slow identifier doesn't keep another from trying its failed pictures again" {
   with_setup(() => {
     for i in 0..4 {

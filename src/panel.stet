@@ -50,6 +50,7 @@ pub fn Panel.survey(self, sightings: [Sighting]) -> Findings {
     so_far = tasks.map(sightings, seen => without_asking.examine(seen))
     for record in so_far {
       for call in record.inquiry.calls_due() { Desks.await_call(call) }
+      if @may_go_further(record) { Desks.open_sighting() }
     }
 
     records = tasks.map(so_far, record => @follow_up(record))
@@ -73,7 +74,15 @@ fn Panel.follow_up(self, so_far: Record) -> Record {
     Desks.leave(calls[at])  // in case it never joined the queue
   })
 
-  @examine(so_far.sighting)
+  record = @examine(so_far.sighting)
+  if @may_go_further(so_far) { Desks.close_sighting() }
+  record
+}
+
+// Whether the sighting has calls that are due, and another angle after those.
+fn Panel.may_go_further(self, so_far: Record) -> Bool {
+  so_far.inquiry.calls_due().last() is some(call)
+    and call.angle + 1 < min(@setup.settings.max_pictures, so_far.sighting.photos.size)
 }
 
 fn Panel.examine(self, seen: Sighting) -> Record {
