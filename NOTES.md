@@ -37,6 +37,7 @@
 - Scores are read to six decimal places. Exactly the needed support is enough, and so may be up to a billionth less, which allows for rounding.
 - A call that may work later is tried three times. After five outages with no reply between them, that identifier is left alone for the rest of the run. Pictures that failed there in an earlier run have five of their own, which stop only those pictures. So one that's down is sent at most twelve at the default `at_once`.
 - Status 400 or 500, or a reply that can't be read, is a failure but not an outage. A connection that can't be made is an outage but not a failure, since the picture was never sent.
+- A picture that has gone `timeout_seconds` with no usable reply has failed, even if bedtime then cuts off a retry.
 - Each identifier's queue goes by the fewest failed runs, then best pictures before other angles, then the walk's order. While another angle may still come, failed pictures leave one of the `at_once` places free, unless there's only one.
 - If the saved replies already call for another angle, it doesn't wait for an earlier picture that has failed wherever its reply is missing.
 - A picture that changes or goes during a run isn't sent, and its replies are missing. If the experts' page needs it, the page is saved without it, and the picture is named.

@@ -13,6 +13,9 @@ data Body { candidates: List<Candidate> }
 
 Body is Json
 
+// How long one try may take.
+pub fn Identifier.timeout(self) -> Duration { @api.timeout else panic("the setup gives it one") }
+
 pub fn Identifier.ask(self, jpeg: [u8]) -> Reply {
   // The call changes nothing at the service, so the client may try it again.
   request = web.Request { method: "POST", body: :bytes("image/jpeg", jpeg), effect: :reads }

@@ -811,6 +811,18 @@ test "a picture that was never sent, or was cut off by bedtime, hasn't failed" {
   })
 }
 
+test "a picture that has timed out has failed, even if bedtime cuts off its next try" {
+  (within, named) = each(("119s", 0), ("121s", 1), ("5m", 1))
+  with_setup(() => {
+    for i, sight in ["hang", "hang", "Peacock"] { shoot_angles(i, [sight]) }
+    for _ in 0..2 {
+      expect run_command("count walk --within {within}").exit_code == 1
+    }
+
+    expect saved("sightings.csv").count("Peacock") == named
+  })
+}
+
 test "an angle that failed once isn't kept back by its sighting's picture that always fails" {
   with_setup(() => {
     choose("support_percent", 55)

@@ -261,21 +261,27 @@ fn Panel.ask(self, call: Call, failed_runs: Size) -> Outcome {
 // The picture is read only when its turn comes, so few are in memory at once.
 fn Panel.send(self, call: Call, failed_runs: Size) -> Outcome {
   jpeg = album.reread(@walk, call.photo) catch e {
-    return note_trouble(call, failed_runs, Trouble { reason: "wasn't sent {e}", was_sent: false })
+    if not tasks.is_canceled() {
+      Desks.note_trouble(call.desk, failed_runs, Trouble {
+        reason: "wasn't sent {e}",
+        was_sent: false,
+      })
+    }
+
+    return :untried
   }
 
-  reply = @setup.identifiers[call.desk].ask(jpeg) catch trouble {
-    return note_trouble(call, failed_runs, trouble)
+  service = @setup.identifiers[call.desk]
+  times_out = Clock.monotonic() + service.timeout()
+  reply = service.ask(jpeg) catch trouble {
+    // Being cut off at bedtime is nobody's fault. But a picture that has had its full time has
+    // failed by then, and if it didn't count, it would come first again in every run.
+    if tasks.is_canceled() and Clock.monotonic() < times_out { return :untried }
+
+    Desks.note_trouble(call.desk, failed_runs, trouble)
+    return if trouble.was_sent { :failed } else { :untried }
   }
 
   Desks.note_reply(call.desk)
   :replied(reply)
-}
-
-fn note_trouble(call: Call, failed_runs: Size, trouble: Trouble) -> Outcome {
-  // Being cut off at bedtime isn't the identifier's fault, or the picture's.
-  if tasks.is_canceled() { return :untried }
-
-  Desks.note_trouble(call.desk, failed_runs, trouble)
-  if trouble.was_sent { :failed } else { :untried }
 }
