@@ -1214,6 +1214,65 @@ test "two answers at once are both kept" {
   })
 }
 
+// ## Waiting for another angle
+
+// Only the first sighting has another angle, which meets this fault.
+fn shoot_two_split_sightings(fault: Str) {
+  use_two_identifiers(`, "max_questions": 1`)
+  shoot_angles(0, [split, clear])
+  shoot_angles(1, [split])
+  break_everywhere("00b", fault)
+}
+
+// The exit code, what's printed about the questions, and which are on the page.
+fn asking(run: CommandResult) -> Text {
+  share = run.stdout.cut_text("experts: ").1 else "no hard sightings"
+  "{run.exit_code}: {share.cut(',').0}: {questions_asked().join(" ")}"
+}
+
+const waiting = "another angle has yet to be tried"
+
+test "a sighting whose other angle is cut off by bedtime is counted, and experts aren't asked" {
+  with_setup(() => {
+    shoot_two_split_sightings("hang")
+    for _ in 0..3 {
+      run = run_command("count walk --within 10s")
+      expect counts(run) == "Meadow 0; Wood 2; Pieris (genus) 2; Total 2"
+      expect asking(run) == "1: 1 of 1 hard sighting: 01a.jpg"
+      expect saved("sightings.csv").lines()[1].ends_with("Pieris,,{waiting},2,00a.jpg | 00b.jpg")
+    }
+
+    Peers.mend()
+    run = run_command("count walk")
+    expect counts(run)
+      == "Meadow 0; Wood 2; Pieris (genus) 1; Small White (Pieris rapae) 1; Total 2"
+    expect asking(run) == "0: 1 of 1 hard sighting: 01a.jpg"
+  })
+}
+
+test "a sighting stops waiting once its other angle has failed in two runs" {
+  with_setup(() => {
+    shoot_two_split_sightings("403")
+    expect asking(run_command("count walk")) == "1: 1 of 1 hard sighting: 01a.jpg"
+    expect asking(run_command("count walk")) == "1: 1 of 2 hard sightings: 00a.jpg"
+    expect asking(run_command("answer walk 01a.jpg Small White --by Ann"))
+      == "1: 1 of 1 hard sighting: 00a.jpg"
+  })
+}
+
+test "answer leaves a sighting waiting, or names it" {
+  with_setup(() => {
+    shoot_two_split_sightings("403")
+    _ = run_command("count walk")
+    expect asking(run_command("answer walk 01a.jpg Small White --by Ann"))
+      == "1: no hard sightings: "
+
+    run = run_command("answer walk 00b.jpg Small White --by Ann")
+    expect (run.exit_code, counts(run))
+      == (0, "Meadow 0; Wood 2; Small White (Pieris rapae) 2; Total 2")
+  })
+}
+
 // ## Settings
 
 // With no value, the setting is left out, which tries its default.
