@@ -248,6 +248,15 @@ pub spec fn Inquiry.is_open(self, checklist: Checklist, threshold: Int) -> Bool 
   }
 }
 
+// Fewer than two identifiers have had their say about the latest picture. Declining is a reply, and
+// failing in two runs is as good as one.
+pub spec fn Inquiry.has_untried_angle(self) -> Bool {
+  @rounds.last() is some(last)
+    and range_list(0, last.replies.size)
+        .count(desk => last.replies[desk] is not none or last.failed_runs[desk] >= 2)
+      < 2
+}
+
 // The missing replies to ask for first. A later angle's wait for an earlier one's, which may settle
 // it, unless that picture has already failed wherever its reply is missing.
 pub fn Inquiry.calls_due(self) -> List<Call> {

@@ -64,6 +64,13 @@ fn Walk.count(self, bedtime: Bedtime) -> u8 {
   claim before Walk.publish_questions(_, records) { Walk.publish_counts(_, records) returned _ }
   claim if succeeds { Walk.publish_questions returned _ }
 
+  // No expert is asked about a sighting that has an angle to try, unless it's out of season.
+  claim before questions.save(asked, _, _, _) {
+    every record in asked {
+      record.verdict.basis is :out_of_season(_) or not record.inquiry.has_untried_angle()
+    }
+  }
+
   // Nothing is printed until every report is saved, so a closed pipe can't leave an old one behind.
   claim before io.write_stdout(_) { Walk.publish_counts returned _ and questions.save returned _ }
 

@@ -60,6 +60,9 @@ pub fn decide(
   claim (result.basis == :unheard)
     == (ruling?.name is none and inquiry.voters().size < 2 and inquiry.missing_replies() > 0)
 
+  // It's never given up as unsettled while there's an angle to try.
+  claim if result.basis == :unsettled { not inquiry.has_untried_angle() }
+
   // A sighting is put down to an expert only if that expert named it.
   claim if result.basis is :confirmed(expert) { ruling == Ruling { expert, name: result.name } }
   claim if result.basis is :agreed { result.name is :species(_, _, _) }
