@@ -8,7 +8,6 @@
 - **What is the best picture?** The one whose compressed image is largest, since blur compresses well. A sharp, busy background can beat a sharp butterfly.
 - **What is bedtime?** A length of time from the start of the run, and not a time on the clock. Time that the computer spends asleep counts, and setting its clock back adds none. Reading the photographs and writing the reports always finish.
 - **What about a picture that has no butterfly in it?** It's a sighting like any other, and is counted as Unidentified until it's taken out of the folder.
-- **Should a question wait until the other angles have been tried?** It doesn't. If bedtime or an outage comes after the first picture, a disagreement goes on the experts' page, though the next run might settle it. Waiting would spare the experts, but could leave no questions that night.
 - **May two host names be one service?** That can't be seen from the urls, so it would have two votes, and could name a butterfly alone. Comparing addresses would also refuse different services that share a host.
 - **How does the page reach the experts?** It has the original pictures, GPS included, so five questions with 6 MB pictures make up to 120 MB, which is too much for e-mail. Shrinking them would lose detail.
 - **Is a JPEG of the same name in another folder the same picture?** It's taken to be, so that raw files can have their own folder. But then a phone's IMG_1.HEIC isn't mentioned if a camera made an IMG_1.JPG. The alternative is to match only within a folder.
@@ -23,6 +22,7 @@
 7. My photographs are never changed, and an answer that was saved is never lost or asked for again.
 8. Pictures that always fail don't keep the other sightings from being named, if I go on running count.
 9. A failure is never a vote, and never makes the counts look finished.
+10. A sighting that's waiting for another angle is counted once, and no expert is asked about it.
 
 ## Other rules
 - Subfolders are read, apart from `results` and hidden ones. Hidden files are ignored. A link is left out and named, unless it's a JPEG that leads to a file in the walk's folder.
@@ -43,7 +43,8 @@
 - A picture that changes or goes during a run isn't sent, and its replies are missing. If the experts' page needs it, the page is saved without it, and the picture is named.
 - Two identifiers can't share a name or a url. Urls count as the same if they differ only in the scheme, a standard port, the host's case or final dot, or a final slash.
 - Replies and failures are saved under the identifier's name, so changing its url doesn't ask again, and renaming it does.
-- A sighting is hard if it's out of season, or no species has enough support. One that too few identifiers replied about waits for the next run instead.
+- A sighting is hard if it's out of season, or no species has enough support. One that too few identifiers replied about, or that's waiting for another angle, isn't.
+- An angle that has failed in two runs ends a sighting's wait, but doesn't lead on to the next angle.
 - Out-of-season sightings are asked about first, then the vaguest names, then the earliest. Each answer makes room for the next question.
 - An expert's name overrides the identifiers, and the latest name stands. `unsure` closes the question, and takes back only that expert's own name.
 - An answer follows its picture through renaming. If the picture is deleted or retouched, the answer isn't used, and a warning says so.

@@ -88,7 +88,8 @@ fn Record.key(self) -> (Place, Taxon) { (@place, @verdict.name) }
 
 // Whether the identifiers have had their say without settling it, and no expert has looked.
 pub fn Record.is_hard(self) -> Bool {
-  claim result == (@ruling is none and @verdict.basis is not (:confirmed(_) | :agreed | :unheard))
+  claim result
+    == (@ruling is none and @verdict.basis is not (:confirmed(_) | :agreed | :waiting | :unheard))
 
   @ruling is none and @verdict.basis is :out_of_season(_) | :unsettled
 }

@@ -257,6 +257,21 @@ pub spec fn Inquiry.has_untried_angle(self) -> Bool {
       < 2
 }
 
+// After this many failed runs a sighting stops waiting for a reply, or it could wait for ever.
+const max_runs_awaited = 2
+
+pub fn Inquiry.awaits_an_angle(self) -> Bool {
+  claim result == @has_untried_angle()
+
+  latest = @rounds.last() else return false
+  var heard = 0
+  for desk, reply in latest.replies {
+    if reply is not none or latest.failed_runs[desk] >= max_runs_awaited { heard += 1 }
+  }
+
+  heard < min_voters
+}
+
 // The missing replies to ask for first. A later angle's wait for an earlier one's, which may settle
 // it, unless that picture has already failed wherever its reply is missing.
 pub fn Inquiry.calls_due(self) -> List<Call> {

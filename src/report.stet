@@ -66,6 +66,7 @@ pub fn explain(record: Record, checklist: Checklist) -> Text {
     :agreed => "the identifiers agree"
     :out_of_season(species) => "{describe(species, checklist)} would be out of season"
     :unsettled => "no species has enough support"
+    :waiting => "another angle has yet to be tried"
     :unheard => "too few identifiers have replied"
   }
 }

@@ -13,6 +13,7 @@ pub type Basis =
   | agreed                         // on a species that's in season
   | out_of_season(species: Taxon)  // so it's counted under its genus
   | unsettled                      // No species has enough support.
+  | waiting                        // Nor has one yet, but another angle is due.
   | unheard                        // Too few identifiers could be reached.
 
 pub data Verdict { name: Taxon, basis: Basis }
@@ -56,12 +57,19 @@ pub fn decide(
   // A sighting that's counted as a species is never one of the hard ones.
   claim if result.name is :species(_, _, _) { result.basis is :agreed | :confirmed(_) }
 
-  // It waits for the next run only if replies are missing, and fewer than two identifiers looked.
+  // It's unheard only if replies are missing, and fewer than two identifiers looked.
   claim (result.basis == :unheard)
     == (ruling?.name is none and inquiry.voters().size < 2 and inquiry.missing_replies() > 0)
 
   // It's never given up as unsettled while there's an angle to try.
   claim if result.basis == :unsettled { not inquiry.has_untried_angle() }
+
+  // It's kept waiting only for such an angle, and only if no species has enough support.
+  claim if result.basis == :waiting {
+    inquiry.has_untried_angle() and every other: Taxon {
+      if inquiry.supports(other, checklist, threshold) { other is not :species(_, _, _) }
+    }
+  }
 
   // A sighting is put down to an expert only if that expert named it.
   claim if result.basis is :confirmed(expert) { ruling == Ruling { expert, name: result.name } }
@@ -81,8 +89,11 @@ pub fn decide(
     return Verdict { name: :genus(family, genus), basis: :out_of_season(name) }
   }
 
-  is_unheard = votes.size < min_voters and inquiry.missing_replies() > 0
-  Verdict { name, basis: if is_unheard { :unheard } else { :unsettled } }
+  if votes.size < min_voters and inquiry.missing_replies() > 0 {
+    return Verdict { name, basis: :unheard }
+  }
+
+  Verdict { name, basis: if inquiry.awaits_an_angle() { :waiting } else { :unsettled } }
 }
 
 fn is_in_season(species: Taxon, date: time.Date, checklist: Checklist) -> Bool {

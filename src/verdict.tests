@@ -2,9 +2,9 @@ import ./samples { inquiry_of, named, sample_checklist }
 
 const orange_tip = "Orange-tip 0.9|Orange-tip 0.9"
 
-fn verdict_on(date: Str, round: Str, ruling: Ruling? = none) -> Verdict {
+fn verdict_on(date: Str, rounds: Str, ruling: Ruling? = none) -> Verdict {
   day = time.Date.parse(date) else panic("that's a date")
-  decide(inquiry_of([round]), ruling, day, sample_checklist(), 70)
+  decide(inquiry_of(rounds.split(';').list()), ruling, day, sample_checklist(), 70)
 }
 
 test "a species is accepted up to the last day of its season" {
@@ -29,4 +29,25 @@ test basis_of {
   "Peacock 0.9|declined|declined"       => :unsettled
   "Peacock 0.9|declined|down"           => :unheard
   "down|down|down"                      => :unheard
+  "down 2|down 2|down 2"                => :unheard
+}
+
+fn basis_after_a_split(next: Str) -> Basis {
+  basis_of("Small White 0.9|Pieris napi 0.9|down;{next}")
+}
+
+test basis_after_a_split {
+  "down|down|down"           => :waiting
+  "Pieris 0.9|down 1|down 1" => :waiting
+  "down 9|down 1|down"       => :waiting
+  "Pieris 0.9|declined|down" => :unsettled
+  "Pieris 0.9|down|down 2"   => :unsettled
+  "down 2|down 3|down"       => :unsettled
+}
+
+test "a missing angle changes nothing for a sighting that's unheard, or has its species" {
+  expect basis_of("Peacock 0.9|declined;down|down") == :unheard
+  expect basis_of("Peacock 0.9|Peacock 0.4;down|Peacock 0.9") == :agreed
+  expect basis_of("Thecla betulae 0.9|Thecla betulae 0.4;down|Thecla betulae 0.9")
+    == :out_of_season(named("Thecla betulae"))
 }
