@@ -215,6 +215,21 @@ test "whatever a picture is called, it's counted or named, and other files are p
   })
 }
 
+test "a phone's picture is named, even if a camera's JPEG has its name" {
+  (other, named) = each(
+    ("camera/IMG_1.JPG", "phone/IMG_1.HEIC"),
+    ("camera/IMG_2.JPG", "IMG_2.png"),
+    ("camera/100/IMG_3.JPG", "phone/100/IMG_3.heic"),
+    ("IMG_4.HEIC", "raw/IMG_4.CR3"),
+  )
+  with_setup(() => {
+    for name in [other, named] { write_file("walk/{name}", "not a real picture\n") }
+    run = run_command("count walk")
+    expect (run.exit_code, counts(run)) == (1, "Meadow 0; Wood 0; Total 0")
+    expect run.stderr.contains("left out {named}: ")
+  })
+}
+
 fn make_link(target: Path, at: Path) {
   main_host().edit_disk(disk => {
     with Fs, Disk, FileInfo, FileControl = edit disk {
