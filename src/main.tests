@@ -230,6 +230,33 @@ test "a phone's picture is named, even if a camera's JPEG has its name" {
   })
 }
 
+test "a picture is passed over only for a JPEG beside it, or if it's raw, for one anywhere" {
+  raw = "arw cr2 CR3 crw dng nef nrw orf pef raf raw rw2 srw".words().list()
+  others = "avif HEIC heif jxl png tif tiff webp gif hif rwl".words().list()
+  folders = ["", "a/", "b/", "a/a/", "b/a/", "a.b/"]
+  jpeg_folder = folders[each(0..folders.size)]
+  with_setup(() => {
+    shoot("{jpeg_folder}1.JPG", "10:00:00", wood, "a:Peacock")
+    var expected = List<Text>()
+    for folder in folders {
+      for extension in raw + others {
+        for stem in ["1", "2"] {
+          name = "{folder}{stem}.{extension}"
+          write_file("walk/{name}", concat(["II*\0", [0; 16]]))
+          has_twin = stem == "1" and (folder == jpeg_folder or raw.has(extension))
+          if not has_twin { expected.push("butterflies: left out {name}") }
+        }
+      }
+
+      write_file("walk/{folder}1.xmp", "This isn't a picture.")
+    }
+
+    run = run_command("count walk")
+    expect run.exit_code == 1 and counts(run).ends_with("Total 1")
+    expect run.stderr.lines().map(line => "{line.cut_last(':').0}").sorted() == expected.sorted()
+  })
+}
+
 fn make_link(target: Path, at: Path) {
   main_host().edit_disk(disk => {
     with Fs, Disk, FileInfo, FileControl = edit disk {
