@@ -10,7 +10,6 @@
 - **What about a picture that has no butterfly in it?** It's a sighting like any other, and is counted as Unidentified until it's taken out of the folder.
 - **May two host names be one service?** That can't be seen from the urls, so it would have two votes, and could name a butterfly alone. Comparing addresses would also refuse different services that share a host.
 - **How does the page reach the experts?** It has the original pictures, GPS included, so five questions with 6 MB pictures make up to 120 MB, which is too much for e-mail. Shrinking them would lose detail.
-- **Is a JPEG of the same name in another folder the same picture?** It's taken to be, so that raw files can have their own folder. But then a phone's IMG_1.HEIC isn't mentioned if a camera made an IMG_1.JPG. The alternative is to match only within a folder.
 
 ## Rules that must always hold
 1. Each sighting is counted exactly once, however many photographs it has, and no photograph is in two sightings.
@@ -26,7 +25,7 @@
 
 ## Other rules
 - Subfolders are read, apart from `results` and hidden ones. Hidden files are ignored. A link is left out and named, unless it's a JPEG that leads to a file in the walk's folder.
-- A JPEG that's damaged or has no time is left out and named. So is a picture that doesn't end in .jpg, .jpeg, .jpe or .jfif, unless a JPEG has the same name. Those are known by their extension or their first bytes. Videos and their .thm thumbnails are ignored.
+- A JPEG that's damaged or has no time is left out and named. So is a picture that doesn't end in .jpg, .jpeg, .jpe or .jfif, unless it has a JPEG twin as README.md describes. Those are known by their extension or their first bytes. Videos and their .thm thumbnails are ignored.
 - Copies of a picture count as one photograph, with the name and time of the first file in order, and the first position that any has. An answer may name any of the copies.
 - Times and dates are the camera's own. A sighting's date and time are its first photograph's, and its position is the first one that was recorded.
 - Shots at most a second apart are one angle. The best picture of each angle is tried before the second best of any.

@@ -7,9 +7,11 @@ import ./results
 const jpeg_extensions = ["jpg", "jpeg", "jpe", "jfif"]
 
 // A picture in one of these is left out, so the user has to hear of it unless it has a JPEG twin.
-const other_extensions = [
-  "arw", "avif", "cr2", "cr3", "crw", "dng", "heic", "heif", "jxl", "nef", "nrw", "orf", "pef",
-  "png", "raf", "raw", "rw2", "srw", "tif", "tiff", "webp",
+const other_extensions = ["avif", "heic", "heif", "jxl", "png", "tif", "tiff", "webp"]
+
+// The same goes for these. They often have a folder of their own, so their twin may be in any.
+const raw_extensions = [
+  "arw", "cr2", "cr3", "crw", "dng", "nef", "nrw", "orf", "pef", "raf", "raw", "rw2", "srw",
 ]
 
 // How JPEG, PNG, GIF, TIFF and most raw files begin. It finds them under any other extension.
@@ -54,9 +56,13 @@ pub fn read(folder: Path) -> Album {
     }
   }
 
-  stems = Set.of(jpegs.map(name => stem(name)))
+  var jpeg_folders = Map<Text, Set<Text>>()
+  for name in jpegs {
+    jpeg_folders.get_or_insert(stem(name), Set()).add(folder_of(name))
+  }
+
   for entry in entries {
-    if not is_jpeg(entry.name) and reason_to_mention(entry, stems) is some(reason) {
+    if not is_jpeg(entry.name) and reason_to_mention(entry, jpeg_folders) is some(reason) {
       left_out.push(LeftOut { name: entry.name, reason })
     }
   }
@@ -93,10 +99,17 @@ fn merge_copies(files: [Photo]) -> List<Photo> {
 }
 
 // Returns why an entry that wasn't read is left out, if it may hold a picture that no JPEG does.
-fn reason_to_mention(entry: io.WalkEntry, jpeg_stems: Set<Text>) -> Text? {
+// `jpeg_folders` has, for each stem, the folders with such a JPEG.
+fn reason_to_mention(entry: io.WalkEntry, jpeg_folders: Map<Text, Set<Text>>) -> Text? {
   if entry.stat.kind == :link { return "it's a link, which isn't followed" }
-  if jpeg_stems.has(stem(entry.name)) { return none }
-  if other_extensions.has(extension(entry.name)) { return "only JPEG files can be read" }
+
+  is_raw = raw_extensions.has(extension(entry.name))
+  if jpeg_folders.get(stem(entry.name)) is some(folders)
+      and (is_raw or folders.has(folder_of(entry.name))) {
+    return none
+  }
+
+  if is_raw or other_extensions.has(extension(entry.name)) { return "only JPEG files can be read" }
   if entry.stat.kind != :file or extension(entry.name) == video_thumbnail_extension { return none }
 
   start = try (io.open(entry.path).read_exact(0, 12) catch e { return "{e.reason}" })
@@ -136,5 +149,7 @@ fn extension(name: Str) -> Text { (name.cut_last('.').1 else "").lower_ascii() }
 
 // A file's name without its folder or its extension.
 fn stem(name: Str) -> Text { file_name(name).cut_last('.').0 }
+
+fn folder_of(name: Str) -> Str { name[..name.size - file_name(name).size] }
 
 fn file_name(name: Str) -> Str { name.cut_last('/').1 else name }
