@@ -275,6 +275,10 @@ pub fn Inquiry.awaits_an_angle(self) -> Bool {
 // The missing replies to ask for first. A later angle's wait for an earlier one's, which may settle
 // it, unless that picture has already failed wherever its reply is missing.
 pub fn Inquiry.calls_due(self) -> List<Call> {
+  claim result.is_empty() == every round in @rounds {
+    every reply in round.replies { reply is not none }
+  }
+
   var calls = List<Call>()
   for angle, round in @rounds {
     var has_new_call = false

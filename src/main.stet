@@ -108,6 +108,10 @@ fn Walk.count(self, bedtime: Bedtime) -> u8 {
   }
 
   findings = identifiers.survey(sighting.group(@album.photos, max_pause))
+  prove every record in findings.records {
+    if record.verdict.basis == :unsettled { not record.inquiry.has_untried_angle() }
+  }
+
   counts = @publish_counts(findings.records)
   page = @publish_questions(findings.records)
 

@@ -46,13 +46,8 @@ pub fn Panel.survey(self, sightings: [Sighting]) -> Findings {
   }
 
   with Desks = DeskList.new(@setup.identifiers) {
-    without_asking = Panel { ..self, bedtime: Bedtime.after(0s) }
-    so_far = tasks.map(sightings, seen => without_asking.examine(seen))
-    for record in so_far {
-      for call in record.inquiry.calls_due() { Desks.await_call(call) }
-      if @may_go_further(record) { Desks.open_sighting() }
-    }
-
+    so_far = @recall(sightings)
+    @announce(so_far)
     records = tasks.map(so_far, record => @follow_up(record))
 
     var troubles = List<Text>()
@@ -64,8 +59,40 @@ pub fn Panel.survey(self, sightings: [Sighting]) -> Findings {
   }
 }
 
+// Returns the records as the saved replies leave them.
+fn Panel.recall(self, sightings: [Sighting]) -> List<Record> {
+  claim if succeeds { result.map(record => record.sighting) == sightings }
+  claim if succeeds {
+    every record in result { @stands_behind(record) }
+  }
+
+  without_asking = Panel { ..self, bedtime: Bedtime.after(0s) }
+  tasks.map(sightings, seen => without_asking.examine(seen))
+}
+
+spec fn Panel.stands_behind(self, record: Record) -> Bool {
+  record.is_sound(@answers, @setup)
+    and record.respects_the_season(@answers, @setup.checklist)
+    and every round in record.inquiry.rounds { @is_what_they_said(round) }
+}
+
+// Tells the desks what's coming.
+fn Panel.announce(self, so_far: [Record]) {
+  for record in so_far {
+    for call in record.inquiry.calls_due() { Desks.await_call(call) }
+    if @may_go_further(record) { Desks.open_sighting() }
+  }
+}
+
 // Makes the calls that were due from the start, and then any that their replies lead to.
 fn Panel.follow_up(self, so_far: Record) -> Record {
+  claim if succeeds { result.sighting == so_far.sighting }
+
+  // A record is made afresh unless it had every reply already.
+  claim if succeeds {
+    @stands_behind(result) or (identical(result, so_far) and so_far.inquiry.missing_replies() == 0)
+  }
+
   calls = so_far.inquiry.calls_due()
   if calls.is_empty() { return so_far }
 
