@@ -38,7 +38,7 @@
 - Status 400 or 500, or a reply that can't be read, is a failure but not an outage. A connection that can't be made is an outage but not a failure, since the picture was never sent.
 - A picture that has gone `timeout_seconds` with no usable reply has failed, even if bedtime then cuts off a retry.
 - Each identifier's queue goes by the fewest failed runs, then best pictures before other angles, then the walk's order. While another angle may still come, failed pictures leave one of the `at_once` places free, unless there's only one.
-- If the saved replies already call for another angle, it doesn't wait for an earlier picture that has failed wherever its reply is missing.
+- If the saved replies already call for another angle, it's queued from the start wherever it has failed. So it is everywhere else, if the earlier pictures have failed wherever their replies are missing. If those then settle the sighting, its replies aren't needed.
 - A picture that changes or goes during a run isn't sent, and its replies are missing. If the experts' page needs it, the page is saved without it, and the picture is named.
 - Two identifiers can't share a name or a url. Urls count as the same if they differ only in the scheme, a standard port, the host's case or final dot, or a final slash.
 - Replies and failures are saved under the identifier's name, so changing its url doesn't ask again, and renaming it does.

@@ -272,24 +272,33 @@ pub fn Inquiry.awaits_an_angle(self) -> Bool {
   heard < min_voters
 }
 
-// The missing replies to ask for first. A later angle's wait for an earlier one's, which may settle
-// it, unless that picture has already failed wherever its reply is missing.
+// The missing replies to ask for at the start of a run. Every picture that has failed is among
+// them, or it could come after its identifier had given up on those, run after run. Of the rest,
+// a later angle is left until the earlier one's replies have come, since they may settle it.
 pub fn Inquiry.calls_due(self) -> List<Call> {
   claim result.is_empty() == every round in @rounds {
     every reply in round.replies { reply is not none }
   }
 
-  var calls = List<Call>()
+  var calls = List<Call>(), first_new: Int? = none
   for angle, round in @rounds {
-    var has_new_call = false
-    for desk, reply in round.replies {
-      if reply is not none { continue }
-
-      calls.push(Call { desk, photo: round.photo, angle })
-      if round.failed_runs[desk] == 0 { has_new_call = true }
+    invariant first_new is none or not calls.is_empty()
+    invariant calls.is_empty() == every done in @rounds[..angle] {
+      every reply in done.replies { reply is not none }
     }
 
-    if has_new_call { break }
+    spec had_none = calls.is_empty()
+    for desk, reply in round.replies {
+      invariant first_new is none or not calls.is_empty()
+      invariant calls.is_empty()
+        == (had_none and every seen in round.replies[..desk] { seen is not none })
+
+      if reply is not none { continue }
+
+      has_failed = round.failed_runs[desk] > 0
+      if not has_failed and first_new is none { first_new = angle }
+      if has_failed or first_new == angle { calls.push(Call { desk, photo: round.photo, angle }) }
+    }
   }
 
   calls

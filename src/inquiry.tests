@@ -107,7 +107,7 @@ test due {
   "declined|declined|declined"                    => ""
   "down|declined|down 1"                          => "00 02"
   "declined|declined|declined;down|down 1|down"   => "10 11 12"
-  "declined|declined|down;down|down 1|down"       => "02"
+  "declined|declined|down;down|down 1|down"       => "02 11"
   "declined|declined|down 1;down|down 1|declined" => "02 10 11"
 }
 

@@ -865,6 +865,24 @@ test "a picture that has timed out has failed, even if bedtime cuts off its next
   })
 }
 
+test "an angle that failed isn't kept back by an identifier that never replies about the first" {
+  gamma = each(Behavior { delay: 24h }, Behavior { response: :down })
+  with_setup(() => {
+    choose("support_percent", 55)
+    set_peer_behavior("gamma", gamma)
+    shoot_angles(0, ["torn", clear])
+    break_everywhere("00b", "500")
+    _ = run_command("count walk")
+
+    for i in 1..7 { shoot_angles(i, ["403"]) }
+    _ = run_command("count walk")
+
+    Peers.mend()
+    for _ in 0..3 { _ = run_command("count walk") }
+    expect saved("sightings.csv").lines()[1].contains("Small White")
+  })
+}
+
 test "an angle that failed once isn't kept back by its sighting's picture that always fails" {
   with_setup(() => {
     choose("support_percent", 55)

@@ -106,9 +106,9 @@ fn Panel.follow_up(self, so_far: Record) -> Record {
   record
 }
 
-// Whether the sighting has calls that are due, and another angle after those.
+// Whether the sighting has a call that's due, and another angle after that one.
 fn Panel.may_go_further(self, so_far: Record) -> Bool {
-  so_far.inquiry.calls_due().last() is some(call)
+  so_far.inquiry.calls_due().first() is some(call)
     and call.angle + 1 < min(@setup.settings.max_pictures, so_far.sighting.photos.size)
 }
 
