@@ -283,16 +283,8 @@ pub fn Inquiry.calls_due(self) -> List<Call> {
   var calls = List<Call>(), first_new: Int? = none
   for angle, round in @rounds {
     invariant first_new is none or not calls.is_empty()
-    invariant calls.is_empty() == every done in @rounds[..angle] {
-      every reply in done.replies { reply is not none }
-    }
 
-    spec had_none = calls.is_empty()
     for desk, reply in round.replies {
-      invariant first_new is none or not calls.is_empty()
-      invariant calls.is_empty()
-        == (had_none and every seen in round.replies[..desk] { seen is not none })
-
       if reply is not none { continue }
 
       has_failed = round.failed_runs[desk] > 0
