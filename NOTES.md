@@ -1,15 +1,7 @@
 # Notes
 
 ## Open questions about the spec
-- **Which identification services?** The spec names none, so the program speaks one small protocol of its own: it posts a JPEG, and gets back names with scores. A service with another API needs an adapter.
-- **How much support is enough?** 70% by default, averaged over the identifiers that answered. It can be set, but always to more than half.
-- **What is a sighting?** Photographs with no pause of more than 10 seconds between them. Two butterflies photographed without such a pause count as one, and one that's photographed again later counts as two.
-- **Where is an out-of-season species counted until an expert answers?** Under its genus, even if the checklist has no other species in that genus.
-- **What is the best picture?** The one whose compressed image is largest, since blur compresses well. A sharp, busy background can beat a sharp butterfly.
-- **What is bedtime?** A length of time from the start of the run, and not a time on the clock. Time that the computer spends asleep counts, and setting its clock back adds none. Reading the photographs and writing the reports always finish.
-- **What about a picture that has no butterfly in it?** It's a sighting like any other, and is counted as Unidentified until it's taken out of the folder.
-- **May two host names be one service?** That can't be seen from the urls, so it would have two votes, and could name a butterfly alone. Comparing addresses would also refuse different services that share a host.
-- **How does the page reach the experts?** It has the original pictures, GPS included, so five questions with 6 MB pictures make up to 120 MB, which is too much for e-mail. Shrinking them would lose detail.
+None.
 
 ## Rules that must always hold
 1. Each sighting is counted exactly once, however many photographs it has, and no photograph is in two sightings.
@@ -28,17 +20,21 @@
 - A JPEG that's damaged or has no time is left out and named. So is a picture that doesn't end in .jpg, .jpeg, .jpe or .jfif, unless it has a JPEG twin as README.md describes. Those are known by their extension or their first bytes. Videos and their .thm thumbnails are ignored.
 - Copies of a picture count as one photograph, with the name and time of the first file in order, and the first position that any has. An answer may name any of the copies.
 - Times and dates are the camera's own. A sighting's date and time are its first photograph's, and its position is the first one that was recorded.
+- Two butterflies photographed without a pause count as one, and one that's photographed again later counts as two. A picture with no butterfly in it is a sighting like any other.
+- The best picture is the one whose compressed image is largest, since blur compresses well. A sharp, busy background can beat a sharp butterfly.
 - Shots at most a second apart are one angle. The best picture of each angle is tried before the second best of any.
 - Another angle is also tried when the identifiers agree but aren't sure enough. It isn't when fewer than two could be reached, or when they agree on a species out of season.
+- A species out of season is counted under its genus, even if the checklist has no other species in that genus.
 - Other columns in species.csv are ignored, including a misspelled `other_names`.
 - Names match in any case. A subspecies supports its species. An unlisted species supports its genus, and so does a doubtful one, such as "Pieris rapae or napi" or "Pieris napi agg.". Any other unlisted name supports nothing.
 - An identifier's scores for a picture are scaled down if they add up to more than 1. One that returns no candidates still counts in the average, and one that declines or fails doesn't.
 - Scores are read to six decimal places. Exactly the needed support is enough, and so may be up to a billionth less, which allows for rounding.
+- Bedtime is a length of time from the start of the run. Time that the computer spends asleep counts, and setting its clock back adds none. Reading the photographs and writing the reports always finish.
 - A call that may work later is tried three times. After five outages with no reply between them, that identifier is left alone for the rest of the run. Pictures that failed there in an earlier run have five of their own, which stop only those pictures. So one that's down is sent at most twelve at the default `at_once`.
-- Status 400 or 500, or a reply that can't be read, is a failure but not an outage. A connection that can't be made is an outage but not a failure, since the picture was never sent.
+- Status 400 or 500, or a reply that can't be read, is a failure but not an outage. A connection that can't be made is an outage but not a failure, since the picture was never sent, so it doesn't end a sighting's wait either.
 - A picture that has gone `timeout_seconds` with no usable reply has failed, even if bedtime then cuts off a retry.
 - Each identifier's queue goes by the fewest failed runs, then best pictures before other angles, then the walk's order. While another angle may still come, failed pictures leave one of the `at_once` places free, unless there's only one.
-- If the saved replies already call for another angle, it's queued from the start wherever it has failed. So it is everywhere else, if the earlier pictures have failed wherever their replies are missing. If those then settle the sighting, its replies aren't needed.
+- An angle that the saved replies call for is sent without waiting for an earlier picture's missing replies, if that angle has failed at this identifier, or that picture has failed wherever it lacks a reply. If the earlier picture then settles the sighting, the angle's replies no longer count as missing.
 - A picture that changes or goes during a run isn't sent, and its replies are missing. If the experts' page needs it, the page is saved without it, and the picture is named.
 - Two identifiers can't share a name or a url. Urls count as the same if they differ only in the scheme, a standard port, the host's case or final dot, or a final slash.
 - Replies and failures are saved under the identifier's name, so changing its url doesn't ask again, and renaming it does.
