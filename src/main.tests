@@ -1021,8 +1021,16 @@ fn History.count(edit self, sightings: [Group], is_down: [Bool]) -> CommandResul
 
     // Best pictures are due from the start, so none is passed over for one that has failed more.
     best = List.filled_by(sightings.size, number => "{name} {label_of(number, 0)}")
-    runs = calls.filter(call => best.has(call)).map(call => @runs_failed(call))
-    expect runs.is_sorted()
+    sent = calls.filter(call => best.has(call))
+    runs = sent.map(call => @runs_failed(call))
+    times = Peers.times.last_items(all_calls.size)
+    arrivals = sent.map(call => times[all_calls.find(call) else panic("it was made")])
+
+    // Two that are sent together may arrive in either order.
+    expect every i in 0..sent.size {
+      every j in 0..i { runs[j] <= runs[i] or arrivals[i] - arrivals[j] < 100ms }
+    }
+
     for call in best.filter(call => not calls.has(call) and not @answered.has(call)) {
       is_new = @runs_failed(call) == 0
       expect failed.count(other => (@runs_failed(other) == 0) == is_new) >= 5
