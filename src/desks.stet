@@ -46,7 +46,6 @@ fn goes_before(a: Waiter, b: Waiter) -> Bool {
 // The sets hold pictures' digests.
 type Desk {
   at_once: Size,
-  // Nothing is sent until these have come, so the order covers them all.
   expected: Set<Text> = Set(),  // Nothing is sent until these have joined the queue.
   joined: Set<Text> = Set(),
   queue: Heap<Waiter> = Heap(),
