@@ -14,13 +14,22 @@ None.
 8. Pictures that always fail don't keep the other sightings from being named, if I go on running count.
 9. A failure is never a vote, and never makes the counts look finished.
 10. A sighting that's waiting for another angle is counted once, and no expert is asked about it.
+11. Whatever I split, join or undo, every photograph is in exactly one sighting, and each sighting is counted once, in the total or among those that aren't butterflies.
+12. A sighting is outside the total only if someone answered `not a butterfly` about one of its own pictures.
+13. Only `undo` removes a saved correction.
 
 ## Other rules
 - Subfolders are read, apart from `results` and hidden ones. Hidden files are ignored. A link is left out and named, unless it's a JPEG that leads to a file in the walk's folder.
 - A JPEG that's damaged or has no time is left out and named. So is a picture that doesn't end in .jpg, .jpeg, .jpe or .jfif, unless it has a JPEG twin as README.md describes. Those are known by their extension or their first bytes. Videos and their .thm thumbnails are ignored.
-- Copies of a picture count as one photograph, with the name and time of the first file in order, and the first position that any has. An answer may name any of the copies.
+- Copies of a picture count as one photograph, with the name and time of the first file in order, and the first position that any has. An answer or a correction may name any of the copies.
 - Times and dates are the camera's own. A sighting's date and time are its first photograph's, and its position is the first one that was recorded.
-- Two butterflies photographed without a pause count as one, and one that's photographed again later counts as two. A picture with no butterfly in it is a sighting like any other.
+- Two butterflies photographed without a pause count as one until they're split, and one that's photographed again later counts as two until they're joined. A picture with no butterfly in it is a sighting like any other until it's struck out.
+- Photographs go in time order, with ties going by their path in the walk's folder. Sightings go in the order of their first photographs.
+- Every run groups by pauses, and then applies the saved corrections in the order given. One that would change nothing is passed over without a warning. `undo` takes back the latest, even if it's being passed over or skipped.
+- A correction follows its pictures through renaming. If one is deleted or retouched, the correction is kept but skipped, and a warning has the name that the picture had when it was given. The exit code stays the same.
+- A split is refused at a sighting's first photograph. A join is refused within one sighting, if either sighting is struck out, or if the two photographs that it names have different dates. That's only checked when they're given, so a saved join still applies if its sighting is later struck out, or a picture's date is changed.
+- A split, join or undo is saved before the walk is counted again, so it stands even if that count fails.
+- A corrected sighting's date, place, angles and name come from the photographs that it now has. An answer stays with the picture that it named, so a split leaves it with one part, and after a join the answers about both count together, in the order given.
 - The best picture is the one whose compressed image is largest, since blur compresses well. A sharp, busy background can beat a sharp butterfly.
 - Shots at most a second apart are one angle. The best picture of each angle is tried before the second best of any.
 - Another angle is also tried when the identifiers agree but aren't sure enough. It isn't when fewer than two could be reached, or when they agree on a species out of season.
@@ -43,6 +52,7 @@ None.
 - Out-of-season sightings are asked about first, then the vaguest names, then the earliest. Each answer makes room for the next question.
 - An expert's name overrides the identifiers, and the latest name stands. `unsure` closes the question, and takes back only that expert's own name.
 - An answer follows its picture through renaming. If the picture is deleted or retouched, the answer isn't used, and a warning says so.
-- An expert's name has to be in species.csv. If it's later removed from there, the count stops until that's put right.
+- An expert's name has to be in species.csv, or be `not a butterfly`. If it's later removed from there, the count stops until that's put right.
+- `not a butterfly` is like any other name that an expert gives, and means the same even if species.csv lists it. It takes the sighting out of the table, the total and counts.csv. An identifier that says it strikes nothing out.
 - Sightings off the path or with no position are counted in rows of their own, and are in the total.
 - A second run on the same walk waits five seconds for the first, and then gives up.
