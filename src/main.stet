@@ -11,6 +11,7 @@ import ./album { Album }
 import ./answers
 import ./bedtime { Bedtime }
 import ./census { Record }
+import ./gallery
 import ./identifier { Identifier }
 import ./options { Options }
 import ./panel { Panel }
@@ -159,10 +160,17 @@ fn Walk.publish_counts(self, records: [Record]) -> Text {
     any report.counts_csv returned sheet { Results.save_report(_, "counts.csv", sheet) returned _ }
   }
 
+  claim if succeeds {
+    any gallery.page(shown, _) returned page {
+      identical(shown, records) and Results.save_report(_, "sightings.html", page) returned _
+    }
+  }
+
   stretches = @setup.route.stretches()
   lines = census.tally(records, stretches)
   @results.save_report("counts.csv", report.counts_csv(lines, @setup.checklist))
   @results.save_report("sightings.csv", report.sightings_csv(records, @setup.checklist))
+  @results.save_report("sightings.html", gallery.page(records, @setup.checklist))
   report.counts_table(lines, stretches, @setup.checklist)
 }
 

@@ -2,6 +2,7 @@
 import codec
 import file_details
 import json
+import system
 import tasks
 import server/scenarios {
   Behavior, CommandResult, FakeResponse, PeerRequest, Peers, check_concurrent, checkpoint,
@@ -1124,6 +1125,70 @@ test "the experts' page is saved even if nobody reads the table" {
     run.close_output()
     expect run.wait_for_exit(1m) == 2
     expect read_file("walk/results/questions.html") is not none and questions_asked() == ["0.jpg"]
+  })
+}
+
+// Every piece of `text` that's between these two.
+fn between(text: Str, start: Str, end: Str) -> List<Text> {
+  text.split_text(start).list()[1..].map(rest => rest.cut_text(end).0)
+}
+
+// The files on sightings.html, as in "a.jpg b.jpg | c.jpg" for two sightings.
+fn sightings_shown() -> Text {
+  between(saved("sightings.html"), "<section>", "</section>")
+    .map(section => between(section, "<figcaption>", "<br>").join(" "))
+    .join(" | ")
+}
+
+test "sightings.html has each sighting, and all its photographs in time order" {
+  with_setup(() => {
+    shoot("a.jpg", "10:30:00", wood, "late:Pieris")
+    shoot("e.jpg", "10:00:00", meadow, "e:Peacock")
+    for name in ["d", "c/1", "c"] { shoot("{name}.jpg", "10:00:04", meadow, "{name}:Peacock") }
+    shoot("b.jpg", "10:00:09", meadow, "the best:Peacock")
+    shoot("copy of b.jpg", "10:00:09", meadow, "the best:Peacock")
+    expect run_command("count walk").exit_code == 0
+    expect sightings_shown() == "e.jpg c.jpg c/1.jpg d.jpg b.jpg | a.jpg"
+
+    page = saved("sightings.html")
+    expect between(page, "<h2>", "</h2>") == ["Peacock (Aglais io)", "Pieris (genus)"]
+    expect between(page, "<p>", "</p>") == [
+      "Meadow, 2027-06-05 at 10:00:00: the identifiers agree",
+      "Wood, 2027-06-05 at 10:30:00: no species has enough support",
+    ]
+    expect between(page, "<br>", "<").join(" ")
+      == "10:00:00 10:00:04 10:00:04 10:00:04 10:00:09 10:30:00"
+    expect page.count(`loading="lazy"`) == 6 and not page.contains("data:")
+
+    _ = run_command("answer walk a.jpg Small White --by <Ann>")
+    expect saved("sightings.html").contains("10:30:00: named by &lt;Ann&gt;")
+  })
+}
+
+test "sightings.html leads to a photograph whatever it's called, from the results folder" {
+  (name, address) = each(
+    ("white #2 100%.JPG", "../white%20%232%20100%25.JPG"),
+    ("a b/c?d=%41.jpg", "../a%20b/c%3Fd%3D%2541.jpg"),
+    (`<i>"&'.jpg`, "../%3Ci%3E%22%26%27.jpg"),
+    (`http:\é.jpg`, "../http%3A%5C%C3%A9.jpg"),
+    (system.decode_file_name(concat(["caf", [0xe9], ".jpg"])), "../caf%E9.jpg"),
+  )
+  with_setup(() => {
+    shoot(name, "10:00:00", wood, "a:Peacock")
+    expect run_command("count walk").exit_code == 0
+    page = saved("sightings.html")
+    expect between(page, `<img src="`, `"`) == [address]
+    expect between(page, `<a href="`, `"`) == [address] and not page.contains("<i>")
+  })
+}
+
+test "sightings.html is made again when the last photograph has gone" {
+  with_setup(() => {
+    shoot_many(1, "Peacock")
+    _ = run_command("count walk")
+    remove_file("walk/0.jpg")
+    _ = run_command("count walk")
+    expect sightings_shown() == "" and saved("sightings.html").contains("no sightings")
   })
 }
 
