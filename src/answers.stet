@@ -16,7 +16,8 @@ pub data Answers { all: List<Answer> = [] }
 
 pub Answers is Json { is_saved = true }
 
-// `file` is any photograph of the sighting, and `reply` is a listed name or "unsure".
+// `file` is any photograph of the sighting, and `reply` is a listed name, "not a butterfly" or
+// "unsure".
 pub fn parse(file: Str, reply: Str, expert: Str, photos: [Photo], checklist: Checklist) -> Answer {
   // The answer is tied to the picture in that file.
   claim if succeeds {
@@ -29,7 +30,7 @@ pub fn parse(file: Str, reply: Str, expert: Str, photos: [Photo], checklist: Che
     if reply.equals_no_case_ascii("unsure") {
       result.name is none
     } else {
-      checklist.find(reply) is some(given) and result.name == given.name()
+      checklist.find_answer(reply) is some(given) and result.name == given.name()
     }
   }
 
@@ -39,7 +40,7 @@ pub fn parse(file: Str, reply: Str, expert: Str, photos: [Photo], checklist: Che
     return Answer { file, digest: photo.digest, expert, name: none }
   }
 
-  taxon = checklist.find(reply) else fail Mistake { message: "{reply} isn't in species.csv" }
+  taxon = checklist.find_answer(reply) else fail Mistake { message: "{reply} isn't in species.csv" }
   Answer { file, digest: photo.digest, expert, name: taxon.name() }
 }
 
@@ -57,7 +58,7 @@ pub fn Answers.ruling_on(self, seen: Sighting, checklist: Checklist) -> Ruling? 
       answer.is_about(seen)
         and answer.expert == ruling.expert
         and answer.name is some(name)
-        and checklist.find(name) == taxon
+        and checklist.find_answer(name) == taxon
     }
   }
 
@@ -65,7 +66,7 @@ pub fn Answers.ruling_on(self, seen: Sighting, checklist: Checklist) -> Ruling? 
   claim if succeeds
       and @all.last_where(answer => answer.is_about(seen)) is some(last)
       and last.name is some(name) {
-    result is some(ruling) and ruling.name is some(taxon) and checklist.find(name) == taxon
+    result is some(ruling) and ruling.name is some(taxon) and checklist.find_answer(name) == taxon
   }
 
   var standing = List<Answer>()
@@ -81,7 +82,7 @@ pub fn Answers.ruling_on(self, seen: Sighting, checklist: Checklist) -> Ruling? 
 
   latest = standing.last_where(answer => answer.name is not none) else try standing.last()
   name = latest.name else return Ruling { expert: latest.expert, name: none }
-  taxon = checklist.find(name) else fail Mistake {
+  taxon = checklist.find_answer(name) else fail Mistake {
     message: "{latest.expert} named {latest.file} as {name}, which is no longer in species.csv",
   }
 

@@ -2,7 +2,7 @@ import ./samples { named, photo_at, sample_checklist }
 
 type Picture = top | underside | of_another_sighting
 type Expert = ann | ann_in_capitals | bo | cy
-type Says = unsure | peacock | pieris
+type Says = unsure | peacock | pieris | not_a_butterfly
 
 data Word { picture: Picture, expert: Expert, says: Says }
 
@@ -28,13 +28,20 @@ test "the latest name stands, unless its own expert has taken it back" (words: L
   listed = sample_checklist()
   photos = Picture.all.map(picture => photo_at(0, picture.name))
   all = words.map(
-    word => parse(word.picture.name, word.says.name, name_of(word.expert), photos, listed)
+    word => parse(
+      word.picture.name,
+      word.says.name.replace("_", " "),
+      name_of(word.expert),
+      photos,
+      listed,
+    )
   )
   ruling = Answers { all }.ruling_on(Sighting { photos: photos[..2] }, listed)
 
   about_it = words.filter(word => word.picture != :of_another_sighting)
   if standing_name(about_it) is some(word) {
-    expect ruling == Ruling { expert: name_of(word.expert), name: named(word.says.name) }
+    name = if word.says == :not_a_butterfly { :not_butterfly } else { named(word.says.name) }
+    expect ruling == Ruling { expert: name_of(word.expert), name }
   } else {
     expect ruling?.name is none and (ruling is none) == about_it.is_empty()
   }

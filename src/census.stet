@@ -38,14 +38,48 @@ pub spec fn Record.respects_the_season(self, answers: Answers, checklist: Checkl
     or any answer in answers.all {
       answer.is_about(@sighting)
         and answer.name is some(name)
-        and (if checklist.find(name) returns named { named == @verdict.name })
+        and (if checklist.find_answer(name) returns named { named == @verdict.name })
     }
+}
+
+// A sighting is outside the total only if someone said so about one of these very pictures.
+pub spec fn Record.is_struck_out_only_if_answered(self, answers: Answers) -> Bool {
+  @verdict.name != :not_butterfly or any answer in answers.all {
+    answer.is_about(@sighting)
+      and answer.name is some(name)
+      and (if checklist.says_not_a_butterfly(name) returns says { says })
+  }
 }
 
 pub data Line { place: Place, name: Taxon, count: Int }
 
+// `lines` make up the total, and `not_butterflies` is how many sightings are outside it.
+pub data Tally { lines: List<Line>, not_butterflies: Int }
+
+pub fn tally(records: [Record], stretches: [Place]) -> Tally {
+  // Each sighting is counted once, in the total or among those that aren't butterflies.
+  claim result.lines.sum(line => line.count) + result.not_butterflies == records.size
+  claim result.not_butterflies == records.count(record => record.verdict.name == :not_butterfly)
+
+  // A butterfly is counted at its own place and under its own name, and nothing else is on a line.
+  claim every line in result.lines {
+    line.count == records.count(record => belongs_on(line, record))
+  }
+
+  claim every record in records {
+    result.lines.count(line => belongs_on(line, record))
+      == if record.verdict.name == :not_butterfly { 0 } else { 1 }
+  }
+
+  butterflies = records.filter(record => record.verdict.name != :not_butterfly)
+  Tally {
+    lines: lines_of(butterflies, stretches),
+    not_butterflies: records.size - butterflies.size,
+  }
+}
+
 // The lines follow the order of `stretches`, with any other place last, and then that of the tree.
-pub fn tally(records: [Record], stretches: [Place]) -> List<Line> {
+fn lines_of(records: [Record], stretches: [Place]) -> List<Line> {
   // Each sighting is counted exactly once, at its own place and under its own name.
   claim result.sum(line => line.count) == records.size
   claim every line in result {

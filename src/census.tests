@@ -16,7 +16,7 @@ test "lines follow the path, and then the tree" {
     record_of("f", meadow, peacock),
     record_of("g", wood, peacock),
   ]
-  lines = tally(records, [wood, meadow])
+  lines = tally(records, [wood, meadow]).lines
   expect lines.map(line => "{line.place.label()}: {line.count} {line.name.name()}") == [
     "Wood: 1 Aglais io",
     "Wood: 1 Pieris",

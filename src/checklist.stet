@@ -2,13 +2,13 @@
 import csv
 import unicode
 import ./season { Season }
-import ./taxon { Taxon }
+import ./taxon { InTree, Taxon }
 
 pub data Species { common_name: Text, season: Season }
 
 pub type Checklist {
   pub readonly species: Map<Taxon, Species> = Map(),
-  by_name: Map<Text, Taxon> = Map(),  // The keys come from `key_of`.
+  by_name: Map<Text, InTree> = Map(),  // The keys come from `key_of`.
 }
 
 pub data Invalid { line: Int, reason: Text }
@@ -59,7 +59,7 @@ fn Checklist.add(edit self, row: Row, line: Int) {
 }
 
 // This also keeps the checklist a tree, since a genus in two families would have two meanings.
-fn Checklist.add_name(edit self, name: Str, taxon: Taxon, line: Int) {
+fn Checklist.add_name(edit self, name: Str, taxon: InTree, line: Int) {
   if @by_name.get_or_insert(key_of(name), taxon) != taxon {
     fail Invalid { line, reason: "{name} already has another place in the tree" }
   }
@@ -68,12 +68,19 @@ fn Checklist.add_name(edit self, name: Str, taxon: Taxon, line: Int) {
 fn key_of(name: Str) -> Text { unicode.name_key(name).words().list().join(" ") }
 
 // Finds a taxon by any of its listed names, in any case.
-pub fn Checklist.find(self, name: Str) -> Taxon? { @by_name.get(key_of(name)) }
+pub fn Checklist.find(self, name: Str) -> InTree? { @by_name.get(key_of(name)) }
+
+// Finds what an expert's name means. Unlike an identifier, an expert can strike a sighting out.
+pub fn Checklist.find_answer(self, name: Str) -> Taxon? {
+  if says_not_a_butterfly(name) { :not_butterfly } else { @find(name) }
+}
+
+pub fn says_not_a_butterfly(name: Str) -> Bool { key_of(name) == "not a butterfly" }
 
 // Finds what an identifier's name supports. A subspecies such as "Pieris napi sabellicae" supports
 // its species, and a species that isn't listed supports its genus. Only scientific names are
 // shortened, since a "Peacock Pansy" isn't a kind of Peacock.
-pub fn Checklist.find_nearest(self, name: Str) -> Taxon? {
+pub fn Checklist.find_nearest(self, name: Str) -> InTree? {
   if @find(name) is some(taxon) { return taxon }
 
   // A species keeps its second word when it moves to another genus, which marks an older name too

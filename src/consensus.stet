@@ -1,5 +1,5 @@
 // Combines the identifiers' votes into the most specific name that has enough support.
-import ./taxon { Taxon }
+import ./taxon { InTree, Taxon }
 
 // All of one identifier's say.
 pub const whole_vote = 1_000_000_000_000_000
@@ -15,7 +15,7 @@ pub type Share = Int where 0 <= it <= whole_vote
 // The percentage of the votes that a name needs. It's over half, so two rivals can't both have it.
 pub type Threshold = Int where 51 <= it <= 100
 
-pub data Guess { taxon: Taxon, share: Share }
+pub data Guess { taxon: InTree, share: Share }
 
 // What one identifier thinks. Whatever share it leaves unused is doubt.
 pub data Vote { guesses: List<Guess> } where guesses.sum(guess => guess.share) <= whole_vote
@@ -88,6 +88,9 @@ pub fn settle(votes: [Vote], threshold: Threshold) -> Taxon {
   claim every other: Taxon {
     if has_enough_support(other, votes, threshold) { other.includes(result) }
   }
+
+  // No vote can strike a sighting out.
+  claim result != :not_butterfly
 
   // However sure it is, one identifier can't name a butterfly by itself.
   claim result == :butterfly or votes.count(vote => support_of(vote, result) > 0) >= 2

@@ -146,7 +146,9 @@ spec fn Walk.is_recorded_in(self, records: [Record]) -> Bool {
     )
     and any Results.saved_answers returned answered {
       every record in records {
-        record.is_sound(answered, @setup) and record.respects_the_season(answered, @setup.checklist)
+        record.is_sound(answered, @setup)
+          and record.respects_the_season(answered, @setup.checklist)
+          and record.is_struck_out_only_if_answered(answered)
       }
     }
 }
@@ -154,8 +156,11 @@ spec fn Walk.is_recorded_in(self, records: [Record]) -> Bool {
 // Returns the table to print.
 fn Walk.publish_counts(self, records: [Record]) -> Text {
   // What's saved and printed is the tally of all the records.
-  claim before report.counts_csv(lines, _) { census.tally(records, _) returned lines }
-  claim before report.counts_table(lines, _, _) { census.tally(records, _) returned lines }
+  claim before report.counts_csv(lines, _) {
+    any census.tally(all, _) returned tally { identical(all, records) and tally.lines == lines }
+  }
+
+  claim before report.counts_table(tally, _, _) { census.tally(records, _) returned tally }
   claim if succeeds {
     any report.counts_csv returned sheet { Results.save_report(_, "counts.csv", sheet) returned _ }
   }
@@ -167,11 +172,11 @@ fn Walk.publish_counts(self, records: [Record]) -> Text {
   }
 
   stretches = @setup.route.stretches()
-  lines = census.tally(records, stretches)
-  @results.save_report("counts.csv", report.counts_csv(lines, @setup.checklist))
+  tally = census.tally(records, stretches)
+  @results.save_report("counts.csv", report.counts_csv(tally.lines, @setup.checklist))
   @results.save_report("sightings.csv", report.sightings_csv(records, @setup.checklist))
   @results.save_report("sightings.html", gallery.page(records, @setup.checklist))
-  report.counts_table(lines, stretches, @setup.checklist)
+  report.counts_table(tally, stretches, @setup.checklist)
 }
 
 fn Walk.publish_questions(self, records: [Record]) -> questions.Page {

@@ -1347,6 +1347,64 @@ test "two answers at once are both kept" {
   })
 }
 
+// ## Striking out
+
+test "what isn't a butterfly leaves the counts, and stays in the lists of sightings" {
+  words = each("not a butterfly", "NOT A Butterfly", "'Not  a butterfly'")
+  with_setup(() => {
+    shoot("a.jpg", "10:00:00", wood, "a:Pieris")
+    shoot("moth.jpg", "11:00:00", wood, "moth:Pieris")
+    shoot("bee.jpg", "12:00:00", none, "bee:Peacock")
+    _ = run_command("answer walk moth.jpg {words} --by Ann")
+    _ = run_command("answer walk bee.jpg {words} --by Bo")
+    expect run_command("count walk") == CommandResult {
+      stdout: """
+        Meadow            0
+        Wood              1
+          Pieris (genus)  1
+        Total             1
+
+        Not butterflies: 2
+
+        Questions for experts: 1 of 1 hard sighting, in walk/results/questions.html
+
+        """,
+    }
+
+    expect pictures_seen_by("alpha") == "a" and questions_asked() == ["a.jpg"]
+    expect saved("questions.html").contains(`reply "not a butterfly"`)
+    expect saved("counts.csv").lines()[1..] == ["Wood,Pieris,,genus,1"]
+    expect saved("sightings.csv").lines()[2]
+      == "2027-06-05,11:00:00,Wood,Not a butterfly,,named by Ann,0,moth.jpg"
+    expect between(saved("sightings.html"), "<h2>", "</h2>")
+      == ["Pieris (genus)", "Not a butterfly", "Not a butterfly"]
+  })
+}
+
+test "a later name brings a sighting back, and so does its own expert's doubt" {
+  (answer, ending) = each(
+    ("Small White --by Bo", "Small White (Pieris rapae) 1 Total 1"),
+    ("unsure --by Ann", "Peacock (Aglais io) 1 Total 1"),
+    ("unsure --by Bo", "Wood 0 Total 0 Not butterflies: 1"),
+  )
+  with_setup(() => {
+    shoot_many(1, "Peacock")
+    _ = run_command("count walk")
+    _ = run_command("answer walk 0.jpg not a butterfly --by Ann")
+    run = run_command("answer walk 0.jpg {answer}")
+    expect run.exit_code == 0 and run.stdout.words().list().join(" ").ends_with(ending)
+  })
+}
+
+test "the identifiers can't strike a sighting out" {
+  with_setup(() => {
+    shoot_many(1, "Not a butterfly")
+    run = run_command("count walk")
+    expect counts(run) == "Meadow 0; Wood 1; Unidentified 1; Total 1"
+    expect not run.stdout.contains("Not butterflies") and questions_asked() == ["0.jpg"]
+  })
+}
+
 // ## Waiting for another angle
 
 // Only the first sighting has another angle, which meets this fault.

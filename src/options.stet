@@ -9,7 +9,7 @@ pub data Options {
 
 pub type Command =
   | count(walk: cli.File, Count)  // count the sightings in a folder of photographs
-  // record an expert's name, or "unsure"
+  // record an expert's name, "not a butterfly" or "unsure"
   | answer(walk: cli.File, photo: Text, name: Words, Answer)
 
 pub type Words = List<Text> where it.size > 0

@@ -45,6 +45,10 @@ pub fn Panel.survey(self, sightings: [Sighting]) -> Findings {
     every record in result.records { record.respects_the_season(@answers, @setup.checklist) }
   }
 
+  claim if succeeds {
+    every record in result.records { record.is_struck_out_only_if_answered(@answers) }
+  }
+
   with Desks = DeskList.new(@setup.identifiers) {
     so_far = @recall(sightings)
     @announce(so_far)
@@ -73,6 +77,7 @@ fn Panel.recall(self, sightings: [Sighting]) -> List<Record> {
 spec fn Panel.stands_behind(self, record: Record) -> Bool {
   record.is_sound(@answers, @setup)
     and record.respects_the_season(@answers, @setup.checklist)
+    and record.is_struck_out_only_if_answered(@answers)
     and every round in record.inquiry.rounds { @is_what_they_said(round) }
 }
 
@@ -122,6 +127,7 @@ fn Panel.examine(self, seen: Sighting) -> Record {
   }
 
   claim if succeeds { result.respects_the_season(@answers, @setup.checklist) }
+  claim if succeeds { result.is_struck_out_only_if_answered(@answers) }
 
   // The identifiers are asked unless an expert has named it.
   claim if succeeds {

@@ -14,7 +14,8 @@ const top: Html = embed "questions.html"
 
 const instructions: Html = """
   <p>For each question, please reply with its file name and the most specific name that you're sure
-  of: a species, a genus or a family. If you can't tell, reply "unsure".</p>
+  of: a species, a genus or a family. If it's a moth or anything else, reply "not a butterfly".
+  If you can't tell, reply "unsure".</p>
   """
 
 const no_picture: Html = "<p>A picture is missing here, since it was changed or removed.</p>"

@@ -2,7 +2,7 @@
 import csv
 import time
 import unicode
-import ./census { Line, Record }
+import ./census { Line, Record, Tally }
 import ./checklist { Checklist }
 import ./route { Place }
 import ./taxon { Taxon }
@@ -18,7 +18,8 @@ pub fn describe(taxon: Taxon, checklist: Checklist) -> Text {
 }
 
 // A stretch is listed even if nothing was seen there, since that's a result too.
-pub fn counts_table(lines: [Line], stretches: [Place], checklist: Checklist) -> Text {
+pub fn counts_table(tally: Tally, stretches: [Place], checklist: Checklist) -> Text {
+  lines = tally.lines
   var rows = List<List<Text>>()
   for place in Set.of(stretches + lines.map(line => line.place)) {
     here = lines.filter(line => line.place == place)
@@ -29,7 +30,10 @@ pub fn counts_table(lines: [Line], stretches: [Place], checklist: Checklist) -> 
   }
 
   rows.push(["Total", "{lines.sum(line => line.count)}"])
-  unicode.format_table(rows, [:left, :right])
+  counts = unicode.format_table(rows, [:left, :right])
+  if tally.not_butterflies == 0 { return counts }
+
+  "{counts}\nNot butterflies: {tally.not_butterflies}\n"
 }
 
 pub fn counts_csv(lines: [Line], checklist: Checklist) -> Text {

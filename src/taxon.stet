@@ -1,19 +1,23 @@
 // The names in the tree of families, genera and species.
 
 // A place in the tree. Each holds its whole lineage, so two can be compared without a checklist.
-// `butterfly` is the root, which says nothing about the kind.
+// `butterfly` is the root, which says nothing about the kind. `not_butterfly` stands beside the
+// tree, and only an expert can give it.
 pub type Taxon =
   | butterfly
   | family(family: Text)
   | genus(family: Text, genus: Text)
   | species(family: Text, genus: Text, species: Text)
+  | not_butterfly
+
+pub type InTree = Taxon where it != :not_butterfly
 
 // From the least specific to the most.
 pub type Rank = unidentified | family | genus | species
 
 pub fn Taxon.rank(self) -> Rank {
   match self {
-    :butterfly => :unidentified
+    :butterfly | :not_butterfly => :unidentified
     :family(_) => :family
     :genus(_, _) => :genus
     :species(_, _, _) => :species
@@ -28,25 +32,25 @@ pub fn Taxon.includes(self, other: Taxon) -> Bool {
   claim result == other.lineage().has(self)
 
   match self {
-    :butterfly => true
+    :butterfly => other != :not_butterfly
     :family(family) => match other {
-      :butterfly => false
+      :butterfly | :not_butterfly => false
       :family(its_family) | :genus(its_family, _) | :species(its_family, _, _) =>
         its_family == family
     }
     :genus(family, genus) => match other {
-      :butterfly | :family(_) => false
+      :butterfly | :not_butterfly | :family(_) => false
       :genus(its_family, its_genus) | :species(its_family, its_genus, _) =>
         its_family == family and its_genus == genus
     }
-    :species(_, _, _) => other == self
+    :species(_, _, _) | :not_butterfly => other == self
   }
 }
 
 // Returns the taxa from the root down to this one.
 pub fn Taxon.lineage(self) -> List<Taxon> {
   match self {
-    :butterfly => [:butterfly]
+    :butterfly | :not_butterfly => [self]
     :family(_) => [:butterfly, self]
     :genus(family, _) => [:butterfly, :family(family), self]
     :species(family, genus, _) => [:butterfly, :family(family), :genus(family, genus), self]
@@ -60,6 +64,7 @@ pub fn Taxon.name(self) -> Text {
     :family(family) => family
     :genus(_, genus) => genus
     :species(_, genus, species) => "{genus} {species}"
+    :not_butterfly => "Not a butterfly"
   }
 }
 

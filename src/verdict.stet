@@ -30,6 +30,9 @@ pub fn decide(
     ruling is some(given) and given.name == result.name
   }
 
+  // Only an expert can take a sighting out of the total.
+  claim (result.name == :not_butterfly) == (ruling?.name == :not_butterfly)
+
   claim if ruling?.name is some(name) {
     result.name == name
   } else {
