@@ -1,5 +1,6 @@
 // butterflies count WALK
 // butterflies answer WALK PHOTO NAME --by EXPERT
+// butterflies split WALK PHOTO
 //
 // Names and counts the butterflies in a folder of photographs.
 import cli
@@ -11,6 +12,7 @@ import ./album { Album }
 import ./answers
 import ./bedtime { Bedtime }
 import ./census { Record }
+import ./corrections { Corrections }
 import ./gallery
 import ./identifier { Identifier }
 import ./options { Options }
@@ -19,7 +21,7 @@ import ./questions
 import ./report
 import ./results { Results }
 import ./setup { Setup }
-import ./sighting
+import ./sighting { Sighting }
 
 // Every picture that's sent, and every reply or failure that's saved, is covered by
 // `Panel.consult`'s claims.
@@ -35,6 +37,7 @@ claim never uses files except [
   Results.save_reply,
   Results.save_failed_runs,
   Results.add_answer,
+  Results.add_correction,
   Results.save_report,
   Results.save_report_with,
 ]
@@ -53,6 +56,27 @@ fn Walk.open(folder: Path, setup_folder: Path) -> Walk {
   given = setup.load(setup_folder, folder)
   found = album.read(folder)
   Walk { folder, setup: given, album: found, results: results.open(folder) }
+}
+
+fn Walk.sightings(self, corrected: Corrections) -> List<Sighting> {
+  claim @is_grouped_into(result, corrected)
+
+  max_pause = Duration.from_seconds(@setup.settings.max_pause_seconds)
+  corrected.applied_to(sighting.group(@album.photos, max_pause))
+}
+
+// Each photograph is in exactly one sighting, and only a correction overrules the pauses.
+spec fn Walk.is_grouped_into(self, sightings: [Sighting], corrected: Corrections) -> Bool {
+  photos = sighting.photos_in(sightings)
+  is_permutation(photos, @album.photos)
+    and sighting.are_each_in_time_order(sightings)
+    and if corrected.all.is_empty() {
+      photos.map(photo => photo.taken).is_sorted()
+        and sighting.are_split_at_pauses(
+          sightings,
+          Duration.from_seconds(@setup.settings.max_pause_seconds),
+        )
+    }
 }
 
 // Returns the exit code.
@@ -99,7 +123,9 @@ fn Walk.count(self, bedtime: Bedtime) -> u8 {
     }
   }
 
-  max_pause = Duration.from_seconds(@setup.settings.max_pause_seconds)
+  corrected = @results.saved_corrections()
+  for warning in corrected.warnings(@album.photos) { warn(warning) }
+
   identifiers = Panel {
     walk: @folder,
     setup: @setup,
@@ -108,7 +134,7 @@ fn Walk.count(self, bedtime: Bedtime) -> u8 {
     bedtime,
   }
 
-  findings = identifiers.survey(sighting.group(@album.photos, max_pause))
+  findings = identifiers.survey(@sightings(corrected))
   prove every record in findings.records {
     if record.verdict.basis == :unsettled { not record.inquiry.has_untried_angle() }
   }
@@ -134,16 +160,13 @@ fn Walk.count(self, bedtime: Bedtime) -> u8 {
   if is_finished { finished } else { unfinished }
 }
 
+// No identifier is asked.
+fn Walk.count_again(self) -> u8 { @count(Bedtime.after(0s)) }
+
 // Each photograph is in exactly one record, and each record is a whole sighting, soundly decided.
 spec fn Walk.is_recorded_in(self, records: [Record]) -> Bool {
   sightings = records.map(record => record.sighting)
-  photos = sightings.flat_map(seen => seen.photos)
-  is_permutation(photos, @album.photos)
-    and photos.map(photo => photo.taken).is_sorted()
-    and sighting.are_split_at_pauses(
-      sightings,
-      Duration.from_seconds(@setup.settings.max_pause_seconds),
-    )
+  (any Results.saved_corrections returned corrected { @is_grouped_into(sightings, corrected) })
     and any Results.saved_answers returned answered {
       every record in records {
         record.is_sound(answered, @setup)
@@ -205,7 +228,13 @@ fn run(chosen: Options) -> u8 {
           walk.setup.checklist,
         )
       )
-      walk.count(Bedtime.after(0s))  // No identifier is asked.
+      walk.count_again()
+    }
+    :split(folder, photo) => {
+      walk = Walk.open(folder.path(), chosen.setup_folder())
+      sightings = walk.sightings(walk.results.saved_corrections())
+      walk.results.add_correction(corrections.parse_split(photo, walk.album.files, sightings))
+      walk.count_again()
     }
   }
 }

@@ -1405,6 +1405,129 @@ test "the identifiers can't strike a sighting out" {
   })
 }
 
+// ## Correcting the sightings
+
+const lane = (51.002, 0.0)
+
+// These walks are on 17 July, with two identifiers, and a path that begins on Lane.
+fn with_july_setup(scene: fn()) {
+  with_setup(() => {
+    use_two_identifiers()
+    ringlet = "Nymphalidae,Aphantopus,hyperantus,Ringlet,06-10..08-20,"
+    write_file("setup/species.csv", "{species_csv}\n{ringlet}")
+    write_file("setup/path.csv", path_csv.replace("Meadow", "Lane").replace("Wood", "Meadow"))
+    scene()
+  })
+}
+
+// Takes P1, P2 or another up to P9. The lower its number, the better the picture.
+fn shoot_p(number: Int, clock: Str, sight: Str, place: (F64, F64) = lane) {
+  label = "P{number}:{sight}"
+  picture = "#{label}".pad_start(100 - number)
+  write_file("walk/P{number}.JPG", Shot { taken: "2027:07:17 {clock}", place, picture }.jpeg())
+}
+
+fn move_photo(from: Str, to: Str) {
+  write_file("walk/{to}", read_file_bytes("walk/{from}") else panic("it's there"))
+  remove_file("walk/{from}")
+}
+
+// The exit code, the counts without their scientific names, what was sent and what's asked.
+fn outcome(command: Str) -> Text {
+  earlier = Peers.asked.size
+  run = run_command(command)
+  var parts: List<Text> = ["exit {run.exit_code}"]
+  for line in run.stdout.lines() {
+    if line.is_empty() or line.starts_with("Questions") { continue }
+
+    (name, rest) = line.cut('(')
+    parts.push("{name}{rest?.cut(')').1 else ""}".words().list().join(" "))
+  }
+
+  for call in Peers.asked[earlier..].sorted() { parts.push("sent {call}") }
+  for file in questions_asked() { parts.push("asks {file}") }
+  parts.join("; ")
+}
+
+fn is_refused(command: Str, reason: Str) -> Bool {
+  files = ["corrections.json", "answers.json", "counts.csv", "sightings.csv", "sightings.html"]
+  before = files.map(name => read_file("walk/results/{name}"))
+  run = run_command(command)
+  (run.exit_code, run.stdout) == (2, "")
+    and run.stderr.contains(reason)
+    and files.map(name => read_file("walk/results/{name}")) == before
+}
+
+fn shoot_ringlet_and_white() {
+  shoot_p(1, "10:00:00", "Ringlet")
+  shoot_p(2, "10:00:06", "Small White")
+  shoot_p(3, "10:00:08", "Small White")
+}
+
+const one_ringlet = "exit 0; Lane 1; Ringlet 1; Meadow 0; Total 1"
+const ringlet_and_white = "exit 0; Lane 2; Ringlet 1; Small White 1; Meadow 0; Total 2"
+
+test "a split makes a sighting that's named like any other, and follows its picture" {
+  with_july_setup(() => {
+    shoot_ringlet_and_white()
+    expect outcome("count walk") == "{one_ringlet}; sent alpha P1; sent beta P1"
+    expect outcome("split walk P2.JPG")
+      == "exit 1; Lane 2; Ringlet 1; Unidentified 1; Meadow 0; Total 2"
+    expect outcome("count walk") == "{ringlet_and_white}; sent alpha P2; sent beta P2"
+    expect is_refused("split walk P2.JPG", "P2.JPG is already the first")
+
+    move_photo("P2.JPG", ".out of sight")
+    expect outcome("count walk") == one_ringlet
+    expect run_command("count walk").stderr
+      == "butterflies: a split is skipped, since P2.JPG has gone or been edited\n"
+
+    move_photo(".out of sight", "white #2 100%.JPG")
+    expect outcome("count walk") == ringlet_and_white and run_command("count walk").stderr == ""
+    expect sightings_shown() == "P1.JPG | white #2 100%.JPG P3.JPG"
+    expect saved("sightings.html").contains(`src="../white%20%232%20100%25.JPG"`)
+  })
+}
+
+test "a split may name any copy, and doesn't pass to a picture that takes its file name" {
+  with_july_setup(() => {
+    shoot_ringlet_and_white()
+    move_photo("P2.JPG", "copies/2.JPG")
+    shoot_ringlet_and_white()
+    _ = run_command("split walk copies/2.JPG")
+    remove_file("walk/copies/2.JPG")
+    expect run_command("count walk").stderr == "" and sightings_shown() == "P1.JPG | P2.JPG P3.JPG"
+
+    shoot_p(2, "10:00:06", "retouched")
+    run = run_command("count walk")
+    expect run.exit_code == 0 and run.stderr.contains("copies/2.JPG has gone or been edited")
+    expect sightings_shown() == "P1.JPG P2.JPG P3.JPG"
+  })
+}
+
+test "a split is applied to new photographs, and passed over while the pauses make it anyway" {
+  with_july_setup(() => {
+    shoot_ringlet_and_white()
+    _ = run_command("split walk P2.JPG")
+    use_two_identifiers(`, "max_pause_seconds": 1`)
+    expect run_command("count walk").stderr == ""
+    expect sightings_shown() == "P1.JPG | P2.JPG | P3.JPG"
+
+    use_two_identifiers()
+    shoot_p(4, "10:00:03", "Ringlet")
+    shoot_p(5, "10:00:15", "Small White")
+    expect outcome("count walk") == ringlet_and_white
+    expect sightings_shown() == "P1.JPG P4.JPG | P2.JPG P3.JPG P5.JPG"
+  })
+}
+
+test "a split is refused for a file that's in no sighting" {
+  with_july_setup(() => {
+    write_file("walk/notes.txt", "sunny\n")
+    expect is_refused("split walk IMG_9.JPG", "IMG_9.JPG")
+    expect is_refused("split walk notes.txt", "notes.txt")
+  })
+}
+
 // ## Waiting for another angle
 
 // Only the first sighting has another angle, which meets this fault.

@@ -11,6 +11,8 @@ pub type Command =
   | count(walk: cli.File, Count)  // count the sightings in a folder of photographs
   // record an expert's name, "not a butterfly" or "unsure"
   | answer(walk: cli.File, photo: Text, name: Words, Answer)
+  // make a photograph and those after it a sighting of their own
+  | split(walk: cli.File, photo: Text)
 
 pub type Words = List<Text> where it.size > 0
 

@@ -36,6 +36,9 @@ pub fn read(name: Str, file: [u8]) -> Photo {
 
 pub fn Photo.date(self) -> time.Date { time.date(@taken) }
 
+// Photographs go in time order, with ties going by file name.
+pub fn Photo.order(self) -> (Moment, Str) { (@taken, @name) }
+
 const start_of_image = 0xffd8
 const end_of_image = 0xffd9
 const start_of_scan = 0xffda

@@ -2,6 +2,7 @@
 import io
 import json { Json }
 import ./answers { Answer, Answers }
+import ./corrections { Correction, Corrections }
 import ./inquiry { Reply }
 import ./photo { Photo }
 import ./setup { Mistake }
@@ -84,6 +85,32 @@ pub fn Results.add_answer(self, take answer: Answer) {
 
 fn Results.save_answers(self, answers: Answers) {
   io.save(@answers_file(), json.pretty(json.encode(answers)))
+}
+
+fn Results.corrections_file(self) -> Path { "{@folder}/corrections.json" }
+
+pub fn Results.saved_corrections(self) -> Corrections {
+  file = @corrections_file()
+  saved = io.read(file) catch io.Error { reason: :missing, .. } { return Corrections { all: [] } }
+  json.decode<Corrections>(saved) catch e { fail Mistake { message: "{file} is damaged: {e}" } }
+}
+
+pub fn Results.add_correction(self, take correction: Correction) {
+  // Every correction that was in the file is kept, and the new one is saved after them.
+  claim before Results.save_corrections(_, now) {
+    last Results.saved_corrections returned was and now.all == was.all + [correction]
+  }
+
+  claim if succeeds { Results.save_corrections returned _ }
+  claim never uses files except [files.read, Results.save_corrections]
+
+  var corrections = @saved_corrections()
+  corrections.all.push(correction)
+  @save_corrections(corrections)
+}
+
+fn Results.save_corrections(self, corrections: Corrections) {
+  io.save(@corrections_file(), json.pretty(json.encode(corrections)))
 }
 
 // A report is made afresh by every run.

@@ -14,8 +14,15 @@ pub fn group(photos: [Photo], max_pause: Duration) -> List<Sighting> {
   claim is_permutation(result.flat_map(sighting => sighting.photos), photos)
   claim result.flat_map(sighting => sighting.photos).map(photo => photo.taken).is_sorted()
   claim are_split_at_pauses(result, max_pause)
+  claim are_each_in_time_order(result)
 
-  split_at_pauses(photos.sorted_by(photo => photo.taken), max_pause)
+  split_at_pauses(photos.sorted_by(photo => photo.order()), max_pause)
+}
+
+pub spec fn photos_in(sightings: [Sighting]) -> [Photo] { sightings.flat_map(seen => seen.photos) }
+
+pub spec fn are_each_in_time_order(sightings: [Sighting]) -> Bool {
+  every seen in sightings { seen.photos.map(photo => photo.taken).is_sorted() }
 }
 
 // No sighting has a long pause in it, and there's one between each sighting and the next.
