@@ -1,5 +1,7 @@
 // The walker's corrections to the sightings that the pauses make.
 import json { Json }
+import ./answers { Answers }
+import ./checklist { Checklist }
 import ./photo { Photo }
 import ./setup { Mistake }
 import ./sighting { Sighting, are_each_in_time_order, photos_in }
@@ -7,7 +9,7 @@ import ./sighting { Sighting, are_each_in_time_order, photos_in }
 // Like an answer, a correction is tied to a picture's digest. `file` is only for warnings.
 pub data Picture { file: Text, digest: Text }
 
-pub type Correction = split(Picture)
+pub type Correction = split(Picture) | join(Picture, Picture)
 
 // The oldest is first.
 pub data Corrections { all: List<Correction> }
@@ -37,6 +39,11 @@ fn Correction.apply(self, edit sightings: List<Sighting>) {
       spot = picture.locate(sightings) else return
       if spot.photo > 0 { split(edit sightings, spot) }
     }
+    :join(one, other) => {
+      a = one.locate(sightings)?.sighting else return
+      b = other.locate(sightings)?.sighting else return
+      if a != b { join(edit sightings, min(a, b), max(a, b)) }
+    }
   }
 }
 
@@ -46,8 +53,16 @@ fn split(edit sightings: List<Sighting>, spot: Spot) {
   sightings.push(Sighting { photos: whole.photos[spot.photo..] })
 }
 
+fn join(edit sightings: List<Sighting>, low: Size, high: Size) {
+  other = sightings.remove(high)
+  one = sightings.remove(low)
+  sightings.push(Sighting { photos: (one.photos + other.photos).sorted_by(photo => photo.order()) })
+}
+
 // Which of the sightings a picture is in, and which of that one's photographs it is.
 data Spot { sighting: Size, photo: Size }
+
+fn Spot.photo_in(self, sightings: [Sighting]) -> Photo { sightings[@sighting].photos[@photo] }
 
 fn Picture.locate(self, sightings: [Sighting]) -> Spot? {
   for index, seen in sightings {
@@ -63,8 +78,9 @@ fn Picture.locate(self, sightings: [Sighting]) -> Spot? {
 pub fn Corrections.warnings(self, photos: [Photo]) -> List<Text> {
   present = Set.of(photos.map(photo => photo.digest))
   @all.flat_map(correction => {
-    (kind, pictures) = match correction {
+    (kind, pictures): (Str, List<Picture>) = match correction {
       :split(picture) => ("split", [picture])
+      :join(one, other) => ("join", [one, other])
     }
 
     pictures
@@ -83,6 +99,33 @@ pub fn parse_split(file: Str, files: [Photo], sightings: [Sighting]) -> Correcti
   }
 
   :split(picture)
+}
+
+pub fn parse_join(
+  file: Str,
+  other_file: Str,
+  files: [Photo],
+  sightings: [Sighting],
+  answered: Answers,
+  checklist: Checklist,
+) -> Correction {
+  (one, a) = find(file, files, sightings)
+  (other, b) = find(other_file, files, sightings)
+  if a.sighting == b.sighting {
+    fail Mistake { message: "{file} and {other_file} are already in one sighting" }
+  }
+
+  if a.photo_in(sightings).date() != b.photo_in(sightings).date() {
+    fail Mistake { message: "{file} and {other_file} were taken on different dates" }
+  }
+
+  for (name, spot) in [(file, a), (other_file, b)] {
+    if answered.ruling_on(sightings[spot.sighting], checklist)?.name == :not_butterfly {
+      fail Mistake { message: "{name} is in a sighting that's struck out as not a butterfly" }
+    }
+  }
+
+  :join(one, other)
 }
 
 fn find(file: Str, files: [Photo], sightings: [Sighting]) -> (Picture, Spot) {

@@ -1,6 +1,7 @@
 // butterflies count WALK
 // butterflies answer WALK PHOTO NAME --by EXPERT
 // butterflies split WALK PHOTO
+// butterflies join WALK PHOTO PHOTO
 //
 // Names and counts the butterflies in a folder of photographs.
 import cli
@@ -234,6 +235,20 @@ fn run(chosen: Options) -> u8 {
       walk = Walk.open(folder.path(), chosen.setup_folder())
       sightings = walk.sightings(walk.results.saved_corrections())
       walk.results.add_correction(corrections.parse_split(photo, walk.album.files, sightings))
+      walk.count_again()
+    }
+    :join(folder, photo, other) => {
+      walk = Walk.open(folder.path(), chosen.setup_folder())
+      walk.results.add_correction(
+        corrections.parse_join(
+          photo,
+          other,
+          walk.album.files,
+          walk.sightings(walk.results.saved_corrections()),
+          walk.results.saved_answers(),
+          walk.setup.checklist,
+        )
+      )
       walk.count_again()
     }
   }

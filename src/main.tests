@@ -24,9 +24,9 @@ const identifier_names = ["alpha", "beta", "gamma"]
 
 // A test's picture spells out what they see in it, as in "#7:Peacock" if they agree, or else
 // "#7:Peacock|Peacock|Small White". In place of a name, a number is a status to answer with, and
-// "slow" is a Peacock that takes a minute, "hang" takes a day, and "torn" can't choose between two
-// whites. `asked` has an entry such as "alpha 7" for each call, and `faults` has what such a call
-// gets instead of its picture's own answer.
+// "slow" is a Peacock that takes a minute, "hang" takes a day, "nothing" has no candidates, and
+// "torn" can't choose between two whites. `asked` has an entry such as "alpha 7" for each call, and
+// `faults` has what such a call gets instead of its picture's own answer.
 shared type Identifiers {
   asked: List<Text> = [],
   times: List<Moment> = [],
@@ -56,6 +56,10 @@ Identifiers is Peers {
     name: Text = @faults.get("{request.peer} {label}") else own
     if name.to_int() is some(status) { return FakeResponse { status, delay_ms: 1000 } }
     if name == "hang" { return FakeResponse { delay_ms: 86_400_000 } }
+    if name == "nothing" {
+      return FakeResponse { body: `{"candidates": []}`, delay_ms: 1000 }
+    }
+
     if name == "torn" { return FakeResponse { body: torn_reply, delay_ms: 1000 } }
 
     (seen, delay_ms) = if name == "slow" { ("Peacock", 60_000) } else { (name, 1000) }
@@ -1525,6 +1529,126 @@ test "a split is refused for a file that's in no sighting" {
     write_file("walk/notes.txt", "sunny\n")
     expect is_refused("split walk IMG_9.JPG", "IMG_9.JPG")
     expect is_refused("split walk notes.txt", "notes.txt")
+  })
+}
+
+fn shoot_ringlet_twice() {
+  shoot_p(1, "10:00:00", "Ringlet")
+  shoot_p(2, "10:00:20", "Small White")
+  shoot_p(3, "10:00:40", "Ringlet", place: wood)
+}
+
+const ringlet_twice = "exit 0; Lane 2; Ringlet 1; Small White 1; Meadow 1; Ringlet 1; Total 3"
+
+test "a join makes two sightings one, and leaves the one between them" {
+  with_july_setup(() => {
+    shoot_ringlet_twice()
+    expect outcome("count walk").starts_with(ringlet_twice)
+    expect outcome("join walk P3.JPG P1.JPG") == ringlet_and_white
+    expect sightings_shown() == "P1.JPG P3.JPG | P2.JPG"
+  })
+}
+
+test "a join is skipped while either picture has gone, and each that has is named" {
+  gone = each("P1.JPG", "P3.JPG", "P1.JPG P3.JPG").words().list()
+  with_july_setup(() => {
+    shoot_ringlet_twice()
+    _ = run_command("join walk P1.JPG P3.JPG")
+    for name in gone { move_photo(name, ".hidden/{name}") }
+    run = run_command("count walk")
+    expect run.exit_code == 0 and counts(run).ends_with("Total {3 - gone.size}")
+    expect between(run.stderr, "a join is skipped, since ", " has gone").join(" ") == gone.join(" ")
+
+    for name in gone { move_photo(".hidden/{name}", name) }
+    expect outcome("count walk").starts_with(ringlet_and_white)
+  })
+}
+
+test "after a join the answers about both count together, in the order given" {
+  (answers, name) = each(
+    ("P1.JPG Pieris --by Ann;P3.JPG Aglais --by Bo", "Aglais (genus)"),
+    ("P3.JPG Aglais --by Bo;P1.JPG Pieris --by Ann", "Pieris (genus)"),
+    ("P1.JPG Pieris --by Ann;P3.JPG unsure --by Bo", "Pieris (genus)"),
+    ("P1.JPG Pieris --by Ann;P3.JPG unsure --by Ann", "Unidentified"),
+  )
+  with_july_setup(() => {
+    shoot_p(1, "10:00:00", "Ringlet")
+    shoot_p(3, "10:00:40", "Ringlet")
+    for answer in answers.split(';') { _ = run_command("answer walk {answer}") }
+    expect counts(run_command("join walk P1.JPG P3.JPG")) == "Lane 1; {name} 1; Meadow 0; Total 1"
+    expect Peers.asked.is_empty()
+  })
+}
+
+test "a joined sighting can be struck out as a whole, and stays joined" {
+  with_july_setup(() => {
+    shoot_ringlet_twice()
+    _ = run_command("join walk P1.JPG P3.JPG")
+    _ = run_command("answer walk P3.JPG not a butterfly --by Ann")
+    expect outcome("count walk")
+      == "exit 0; Lane 1; Small White 1; Meadow 0; Total 1; Not butterflies: 1; sent alpha P2; sent beta P2"
+  })
+}
+
+test "a split takes a part out of a sighting that's struck out" {
+  with_july_setup(() => {
+    shoot_p(1, "10:00:00", "Ringlet")
+    shoot_p(2, "10:01:00", "nothing")
+    shoot_p(3, "10:01:06", "nothing")
+    two = "exit 0; Lane 2; Ringlet 1; Unidentified 1; Meadow 0; Total 2"
+    _ = run_command("count walk")
+    expect outcome("count walk") == "{two}; asks P2.JPG"
+    expect outcome("answer walk P2.JPG Not a Butterfly --by Ann")
+      == "{one_ringlet}; Not butterflies: 1"
+    expect is_refused("join walk P1.JPG P3.JPG", "P3.JPG is in a sighting that's struck out")
+    expect is_refused("join walk P3.JPG P1.JPG", "P3.JPG is in a sighting that's struck out")
+    expect outcome("split walk P3.JPG") == "{two}; Not butterflies: 1; asks P3.JPG"
+    expect outcome("answer walk P2.JPG unsure --by Ann")
+      == "exit 0; Lane 3; Ringlet 1; Unidentified 2; Meadow 0; Total 3; asks P3.JPG"
+  })
+}
+
+test "a join that makes no sense is refused" {
+  (photos, reason) = each(
+    ("P1.JPG P1.JPG", "already in one sighting"),
+    ("P1.JPG P3.JPG", "already in one sighting"),
+    ("P2.JPG copy.JPG", "already in one sighting"),
+    ("P1.JPG june.JPG", "different dates"),
+    ("P1.JPG nope.JPG", "nope.JPG isn't one of"),
+    ("nope.JPG P1.JPG", "nope.JPG isn't one of"),
+  )
+  with_july_setup(() => {
+    shoot_ringlet_twice()
+    move_photo("P2.JPG", "copy.JPG")
+    shoot_ringlet_twice()
+    shoot("june.JPG", "10:00:00", lane, "june:Peacock")
+    _ = run_command("join walk P1.JPG P3.JPG")
+    expect is_refused("join walk {photos}", reason)
+  })
+}
+
+test "it's the dates of the two photographs that a join goes by" {
+  with_july_setup(() => {
+    shoot_p(1, "23:59:58", "Ringlet")
+    for (name, clock) in [("a", "00:00:02"), ("b", "00:10:00")] {
+      write_file("walk/{name}.JPG", Shot { taken: "2027:07:18 {clock}", picture: name }.jpeg())
+    }
+
+    expect is_refused("join walk P1.JPG b.JPG", "different dates")
+    expect run_command("join walk a.JPG b.JPG").exit_code == 1
+    expect sightings_shown() == "P1.JPG a.JPG b.JPG"
+  })
+}
+
+test "a join of two files that are in no sighting names the first" {
+  with_setup(() => {
+    for name in ["settings.json", "species.csv", "path.csv"] {
+      write_file("mine/{name}", read_file("setup/{name}") else panic("it's there"))
+      remove_file("setup/{name}")
+    }
+
+    for name in ["IMG_1.JPG", "IMG_2.JPG"] { write_file("walk/{name}", "not a real picture\n") }
+    expect is_refused("join walk IMG_1.JPG IMG_2.JPG --setup mine", "IMG_1.JPG isn't one of")
   })
 }
 

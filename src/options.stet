@@ -13,6 +13,7 @@ pub type Command =
   | answer(walk: cli.File, photo: Text, name: Words, Answer)
   // make a photograph and those after it a sighting of their own
   | split(walk: cli.File, photo: Text)
+  | join(walk: cli.File, photo: Text, other: Text)  // make two photographs' sightings one
 
 pub type Words = List<Text> where it.size > 0
 
