@@ -2,6 +2,7 @@
 // butterflies answer WALK PHOTO NAME --by EXPERT
 // butterflies split WALK PHOTO
 // butterflies join WALK PHOTO PHOTO
+// butterflies undo WALK
 //
 // Names and counts the butterflies in a folder of photographs.
 import cli
@@ -31,6 +32,9 @@ claim never uses Results.save_reply except [Panel.consult]
 claim never uses Results.save_failed_runs except [Panel.consult]
 claim never uses Http except [Identifier.ask]
 
+// A correction can't be removed in any way that `run`'s claims don't cover.
+claim never uses Results.undo_correction except [run]
+
 // Nothing is written or removed in any other way.
 claim never uses files except [
   files.read,
@@ -39,6 +43,7 @@ claim never uses files except [
   Results.save_failed_runs,
   Results.add_answer,
   Results.add_correction,
+  Results.undo_correction,
   Results.save_report,
   Results.save_report_with,
 ]
@@ -213,6 +218,11 @@ fn Walk.publish_questions(self, records: [Record]) -> questions.Page {
 }
 
 fn run(chosen: Options) -> u8 {
+  // Only undo removes a saved correction. It removes one, and never touches the answers.
+  claim if chosen.command is not :undo(_) { Results.undo_correction never called }
+  claim Results.undo_correction.calls.size <= 1
+  claim if chosen.command is not :answer(_, _, _, _) { Results.add_answer never called }
+
   match chosen.command {
     :count(folder, counting) => {
       bedtime = Bedtime.after(counting.within)
@@ -250,6 +260,15 @@ fn run(chosen: Options) -> u8 {
         )
       )
       walk.count_again()
+    }
+    :undo(folder) => {
+      walk = Walk.open(folder.path(), chosen.setup_folder())
+      walk.results.undo_correction()
+      walk.count_again() catch e {
+        // Without this, the user would try again, and take back another correction.
+        warn("the latest correction was taken back, so run count next, and not undo")
+        fail e
+      }
     }
   }
 }

@@ -1540,12 +1540,14 @@ fn shoot_ringlet_twice() {
 
 const ringlet_twice = "exit 0; Lane 2; Ringlet 1; Small White 1; Meadow 1; Ringlet 1; Total 3"
 
-test "a join makes two sightings one, and leaves the one between them" {
+test "a join makes two sightings one, and leaves the one between them, until it's undone" {
   with_july_setup(() => {
     shoot_ringlet_twice()
     expect outcome("count walk").starts_with(ringlet_twice)
     expect outcome("join walk P3.JPG P1.JPG") == ringlet_and_white
     expect sightings_shown() == "P1.JPG P3.JPG | P2.JPG"
+    expect outcome("undo walk") == ringlet_twice
+    expect is_refused("undo walk", "nothing to undo")
   })
 }
 
@@ -1649,6 +1651,102 @@ test "a join of two files that are in no sighting names the first" {
 
     for name in ["IMG_1.JPG", "IMG_2.JPG"] { write_file("walk/{name}", "not a real picture\n") }
     expect is_refused("join walk IMG_1.JPG IMG_2.JPG --setup mine", "IMG_1.JPG isn't one of")
+  })
+}
+
+test "an expert's confirmation stays with its own part of a split, and undo leaves it alone" {
+  with_july_setup(() => {
+    shoot_p(1, "10:00:00", "Orange-tip")
+    shoot_p(2, "10:00:06", "Orange-tip")
+    confirmed = "exit 0; Lane 1; Orange-tip 1; Meadow 0; Total 1"
+    _ = run_command("count walk")
+    expect outcome("answer walk P1.JPG Orange-tip --by Ann") == confirmed
+    answers = saved("answers.json")
+    expect outcome("split walk P2.JPG")
+      == "exit 1; Lane 2; Orange-tip 1; Unidentified 1; Meadow 0; Total 2"
+    expect outcome("count walk")
+      == "exit 0; Lane 2; Anthocharis 1; Orange-tip 1; Meadow 0; Total 2; sent alpha P2; sent beta P2; asks P2.JPG"
+    expect outcome("undo walk") == confirmed and saved("answers.json") == answers
+  })
+}
+
+test "undo goes back a correction at a time, including one that's being skipped" {
+  with_july_setup(() => {
+    shoot_ringlet_and_white()
+    for command in ["split walk P2.JPG", "split walk P3.JPG", "join walk P1.JPG P3.JPG"] {
+      _ = run_command(command)
+    }
+
+    expect sightings_shown() == "P1.JPG P3.JPG | P2.JPG"
+    move_photo("P1.JPG", ".P1.JPG")
+    expect not run_command("undo walk").stderr.contains("skipped")
+    move_photo(".P1.JPG", "P1.JPG")
+    expect run_command("count walk").exit_code == 0
+    expect sightings_shown() == "P1.JPG | P2.JPG | P3.JPG"
+    for shown in ["P1.JPG | P2.JPG P3.JPG", "P1.JPG P2.JPG P3.JPG"] {
+      expect run_command("undo walk --setup setup").exit_code == 0 and sightings_shown() == shown
+    }
+  })
+}
+
+test "there's nothing to undo in a new walk, and an answer isn't a correction" {
+  with_july_setup(() => {
+    write_file("walk/notes.txt", "sunny\n")
+    expect is_refused("undo walk", "nothing to undo")
+    expect run_command("count walk")
+      == CommandResult { stdout: "Lane    0\nMeadow  0\nTotal   0\n" }
+
+    shoot_p(1, "10:00:00", "Ringlet")
+    _ = run_command("answer walk P1.JPG Ringlet --by Ann")
+    expect is_refused("undo walk", "nothing to undo")
+  })
+}
+
+test "undo says that it has been done, if the count after it fails" {
+  with_july_setup(() => {
+    shoot_ringlet_and_white()
+    _ = run_command("split walk P2.JPG")
+    write_file("walk/results/answers.json", "damaged")
+    run = run_command("undo walk")
+    expect run.exit_code == 2 and run.stderr.contains("the latest correction was taken back")
+    expect run.stderr.contains("answers.json is damaged")
+    expect is_refused("undo walk", "nothing to undo")
+  })
+}
+
+test "corrections that can't be read stop every command, and aren't overwritten" {
+  command = each("count walk", "split walk P2.JPG", "join walk P1.JPG P4.JPG", "undo walk")
+  damage = each("", "\{\}", `{"all": [{"merge": []}]}`)
+  with_july_setup(() => {
+    shoot_ringlet_and_white()
+    shoot_p(4, "11:00:00", "Ringlet")
+    write_file("walk/results/corrections.json", damage)
+    expect is_refused(command, "corrections.json is damaged")
+  })
+}
+
+test "whatever fails, a correction is saved or undone whole, and the earlier ones are kept" {
+  (command, done) = each(
+    ("join walk P1.JPG P3.JPG", "P1.JPG P3.JPG | P2.JPG"),
+    ("undo walk", "P1.JPG | P2.JPG P3.JPG"),
+  )
+  with_july_setup(() => {
+    shoot_ringlet_and_white()
+    for name in ["P2.JPG", "P3.JPG"] { _ = run_command("split walk {name}") }
+    run = simulate(() => run_command(command))
+    expect run_command("count walk --within 0s").exit_code == 1
+    expect sightings_shown() == done
+      or (run.exit_code != 1 and sightings_shown() == "P1.JPG | P2.JPG | P3.JPG")
+  })
+}
+
+test "two corrections at once take turns" {
+  other = each("join walk P1.JPG P4.JPG", "undo walk")
+  with_july_setup(() => {
+    shoot_ringlet_and_white()
+    shoot_p(4, "11:00:00", "Ringlet")
+    _ = run_command("split walk P3.JPG")
+    check_concurrent("split walk P2.JPG", other, busy: ["another run"])
   })
 }
 

@@ -14,6 +14,7 @@ pub type Command =
   // make a photograph and those after it a sighting of their own
   | split(walk: cli.File, photo: Text)
   | join(walk: cli.File, photo: Text, other: Text)  // make two photographs' sightings one
+  | undo(walk: cli.File)                            // take back the latest split or join
 
 pub type Words = List<Text> where it.size > 0
 

@@ -109,6 +109,22 @@ pub fn Results.add_correction(self, take correction: Correction) {
   @save_corrections(corrections)
 }
 
+pub fn Results.undo_correction(self) {
+  // Just the latest correction is removed.
+  claim before Results.save_corrections(_, now) {
+    last Results.saved_corrections returned was
+      and was.all.last() is some(latest)
+      and was.all == now.all + [latest]
+  }
+
+  claim if succeeds { Results.save_corrections returned _ }
+  claim never uses files except [files.read, Results.save_corrections]
+
+  var corrections = @saved_corrections()
+  _ = corrections.all.pop() else fail Mistake { message: "there's nothing to undo" }
+  @save_corrections(corrections)
+}
+
 fn Results.save_corrections(self, corrections: Corrections) {
   io.save(@corrections_file(), json.pretty(json.encode(corrections)))
 }
