@@ -50,13 +50,32 @@ LAST_DAYS = {"Anthocharis cardamines": DAYS[0], "Pieris napi": datetime.date(202
 
 # ## The model
 
-@dataclasses.dataclass
-class Sighting:
-    day: datetime.date
+@dataclasses.dataclass(order=True)
+class Photo:
+    taken: datetime.datetime
+    file: str
     stretch: str
-    files: list  # the best first
-    angles: list  # For each file, each identifier's (name, score) pairs, or None if it declines.
-    expert_name: str | None = None
+    detail: int
+    replies: list  # each identifier's (name, score) pairs, or None if it declines
+
+
+answers = []  # Each is a file and a name, and the oldest is first.
+
+
+class Sighting:
+    def __init__(self, photos):
+        self.photos = sorted(photos)
+        self.day, self.stretch = self.photos[0].taken.date(), self.photos[0].stretch
+        best_first = sorted(self.photos, key=lambda photo: -photo.detail)
+        self.files = [photo.file for photo in best_first]
+        self.angles = [photo.replies for photo in best_first]
+
+    def __repr__(self):
+        return repr(self.photos)
+
+    @property
+    def expert_name(self):
+        return next((name for file, name in reversed(answers) if file in self.files), None)
 
     @functools.cached_property
     def consensus(self):
@@ -129,7 +148,7 @@ def make_walk(walk):
         stretch, truth = rng.choice(list(LATITUDES)), rng.choice(list(LINEAGES)[:4])
         files = [f"{numbers.pop()}.jpg" for _ in range(min(rng.randint(1, 8), len(numbers)))]
         angles = [[make_reply(rng, truth) for _ in pretend.IDENTIFIERS] for _ in files]
-        sightings.append(Sighting(day, stretch, files, angles))
+        photos = []
 
         # Each is a burst of its own. They're shot in any order, and the first angle is the sharpest.
         for rank in rng.sample(range(len(files)), len(files)):
@@ -137,7 +156,10 @@ def make_walk(walk):
             detail = filler + bytes(1000 * (8 - rank))
             jpeg = pretend.photograph(rng, taken, (LATITUDES[stretch], -0.31), angles[rank], detail)
             (walk / files[rank]).write_bytes(jpeg)
+            size = len(jpeg) - jpeg.index(b"\xff\xda")
+            photos.append(Photo(taken, files[rank], stretch, size, angles[rank]))
 
+        sightings.append(Sighting(photos))
         taken += datetime.timedelta(seconds=pause - 1)
     return sightings
 
@@ -153,9 +175,14 @@ def rows(name, *columns):
         return [tuple(row[column] for column in columns) for row in csv.DictReader(file)]
 
 
+def run(command, *arguments):
+    return subprocess.run([os.environ["PROGRAM"], command, walk, *arguments], stdout=subprocess.PIPE, text=True)
+
+
 def run_and_compare(command, *arguments):
     start = time.monotonic()
-    subprocess.run([os.environ["PROGRAM"], command, walk, *arguments], check=True, stdout=subprocess.DEVNULL)
+    done = run(command, *arguments)
+    done.check_returncode()
     print(f"{command}: {len(sightings)} sightings in {time.monotonic() - start:.1f} s")
 
     listed = rows("sightings.csv", "date", "stretch", "name", "photographs")
@@ -163,6 +190,9 @@ def run_and_compare(command, *arguments):
         assert row == (str(seen.day), seen.stretch, seen.name(), " | ".join(seen.files)), (row, seen)
 
     counts = collections.Counter((seen.stretch, seen.name()) for seen in sightings)
+    struck_out = sum(counts.pop((stretch, "Not a butterfly"), 0) for stretch in LATITUDES)
+    assert re.findall(r"Total +(\d+)", done.stdout) == [str(len(sightings) - struck_out)]
+    assert re.findall(r"Not butterflies: (\d+)", done.stdout) == ([str(struck_out)] if struck_out else [])
     expected = sorted((stretch, name, str(count)) for (stretch, name), count in counts.items())
     assert sorted(rows("counts.csv", "stretch", "name", "count")) == expected, expected
 
@@ -170,13 +200,26 @@ def run_and_compare(command, *arguments):
     asked = re.findall("<h2>(.*)</h2>", (walk / "results/questions.html").read_text())
     assert asked == [seen.files[0] for seen in hard[: SETTINGS["max_questions"]]], asked
 
-    expected_calls = sum(seen.consensus[1] for seen in sightings) * len(pretend.IDENTIFIERS)
+    sections = (walk / "results/sightings.html").read_text().split("<section>")[1:]
+    shown = [re.findall("<figcaption>(.*)<br>", section) for section in sections]
+    assert shown == [[photo.file for photo in seen.photos] for seen in sightings]
+
+    sent.update(file for seen in sightings if not seen.expert_name for file in seen.files[: seen.consensus[1]])
+    expected_calls = len(sent) * len(pretend.IDENTIFIERS)
     assert len(calls) == expected_calls, (len(calls), expected_calls)
+
+
+def correct(command, files, old, new):
+    """Returns the sightings, with those in `old` replaced by one for each list of photos in `new`."""
+    earlier_calls = len(calls)
+    assert run(command, *files).stdout and len(calls) == earlier_calls
+    kept = [seen for seen in sightings if seen not in old]
+    return sorted(kept + [Sighting(photos) for photos in new], key=lambda seen: seen.photos[0])
 
 
 walk, settings = pathlib.Path("walk"), pathlib.Path("setup/settings.json")
 walk.mkdir()
-sightings = make_walk(walk)
+sightings, sent = make_walk(walk), set()
 originals = fingerprints(walk)
 assert {seen.ease() for seen in sightings} == {-1, 0, 1, 2, 3}, "the walk has every kind of sighting"
 
@@ -187,7 +230,34 @@ with pretend.identifiers(settings.parent) as calls:
 
     # An expert confirms one sighting from its worst picture, which leaves the others as they were.
     confirmed = min(sightings, key=Sighting.ease)
-    confirmed.expert_name = confirmed.consensus[0][-1]
+    answers.append((confirmed.files[-1], confirmed.consensus[0][-1]))
     run_and_compare("answer", confirmed.files[-1], confirmed.expert_name, "--by", "Ann")
+
+    # Another is struck out. Those two are split, and then others are joined and split at random.
+    moth = max((seen for seen in sightings if seen is not confirmed), key=lambda seen: len(seen.files))
+    answers.append((moth.files[0], "Not a butterfly"))
+    run_and_compare("answer", moth.files[0], "not a butterfly", "--by", "Ann")
+
+    rng, history = random.Random(8), []
+    for step in range(8):
+        history.append(sightings)
+        if step >= 2 and step % 2 == 0:
+            one = rng.choice([seen for seen in sightings if seen.name() != "Not a butterfly"])
+            other = rng.choice([
+                seen for seen in sightings
+                if seen is not one and seen.day == one.day and seen.name() != "Not a butterfly"
+            ])
+            files = [one.photos[0].file, other.photos[0].file]
+            sightings = correct("join", files, [one, other], [one.photos + other.photos])
+        else:
+            long = [seen for seen in sightings if len(seen.photos) > 1]
+            whole = next((seen for seen in [moth, confirmed] if seen in long), None) or rng.choice(long)
+            at = rng.randrange(1, len(whole.photos))
+            sightings = correct("split", [whole.photos[at].file], [whole], [whole.photos[:at], whole.photos[at:]])
+        run_and_compare("count")
+
+    while history:
+        sightings = history.pop()
+        run_and_compare("undo")
 
 assert fingerprints(walk) == originals
