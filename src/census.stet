@@ -81,6 +81,7 @@ pub fn tally(records: [Record], stretches: [Place]) -> Tally {
 // The lines follow the order of `stretches`, with any other place last, and then that of the tree.
 fn lines_of(records: [Record], stretches: [Place]) -> List<Line> {
   // Each sighting is counted exactly once, at its own place and under its own name.
+  claim every line in result { line.count > 0 }
   claim result.sum(line => line.count) == records.size
   claim every line in result {
     line.count == records.count(record => belongs_on(line, record))
@@ -103,6 +104,10 @@ fn lines_of(records: [Record], stretches: [Place]) -> List<Line> {
   prove every record in records { lines.count(line => belongs_on(line, record)) == 1 } by {
     prove counts.has(record.key())
     prove counts.entry_list().count(entry => entry.key == record.key()) == 1
+  }
+
+  prove every line in lines {
+    line.count == records.count(record => belongs_on(line, record))
   }
 
   lines.sorted_by(

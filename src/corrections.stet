@@ -16,24 +16,71 @@ pub data Corrections { all: List<Correction> }
 
 pub Corrections is Json { is_saved = true }
 
+spec fn Picture.is_in(self, seen: Sighting) -> Bool {
+  any photo in seen.photos { photo.digest == @digest }
+}
+
+spec fn Picture.is_in_one_of(self, sightings: [Sighting]) -> Bool {
+  any seen in sightings { @is_in(seen) }
+}
+
+spec fn Correction.is_about(self, seen: Sighting) -> Bool {
+  match self {
+    :split(picture) => picture.is_in(seen)
+    :join(one, other) => one.is_in(seen) or other.is_in(seen)
+  }
+}
+
 // ## Applying them
 
 pub fn Corrections.applied_to(self, by_pauses: [Sighting]) -> List<Sighting> {
   // Whatever is corrected, every photograph is still in exactly one sighting.
   claim is_permutation(photos_in(result), photos_in(by_pauses))
   claim if are_each_in_time_order(by_pauses) { are_each_in_time_order(result) }
-  claim if @all.is_empty() { result == by_pauses }
+  claim if @all.is_empty() {
+    result == by_pauses
+  } else {
+    result.map(seen => seen.start()).is_sorted()
+  }
+
+  // A sighting is changed only by a correction that names one of its pictures.
+  claim every seen in by_pauses { result.has(seen) or @all.any(given => given.is_about(seen)) }
 
   var sightings = copy by_pauses
   if @all.is_empty() { return sightings }
 
-  for correction in @all { correction.apply(edit sightings) }
+  for at, correction in @all {
+    invariant is_permutation(photos_in(sightings), photos_in(by_pauses))
+    invariant if are_each_in_time_order(by_pauses) { are_each_in_time_order(sightings) }
+    invariant every seen in by_pauses {
+      sightings.has(seen) or @all[..at].any(given => given.is_about(seen))
+    }
 
-  sightings.sorted_by(seen => seen.photos[0].order())
+    correction.apply(edit sightings)
+  }
+
+  spec unsorted = sightings
+  sightings.sort_by(seen => seen.photos[0].order())
+  proof sighting.reordered(sightings, unsorted)
+  sightings
 }
 
 // It does nothing if a picture has gone, or if the sightings are already as it asks.
 fn Correction.apply(self, edit sightings: List<Sighting>) {
+  claim is_permutation(photos_in(sightings), photos_in(old sightings))
+  claim if are_each_in_time_order(old sightings) { are_each_in_time_order(sightings) }
+  claim every seen in old sightings { sightings.has(seen) or @is_about(seen) }
+
+  // If its pictures are there, the sightings are then as it asks.
+  claim match self {
+    :split(picture) => if picture.is_in_one_of(old sightings) {
+      any seen in sightings { seen.photos[0].digest == picture.digest }
+    }
+    :join(one, other) => if one.is_in_one_of(old sightings) and other.is_in_one_of(old sightings) {
+      any seen in sightings { one.is_in(seen) and other.is_in(seen) }
+    }
+  }
+
   match self {
     :split(picture) => {
       spot = picture.locate(sightings) else return
@@ -48,15 +95,41 @@ fn Correction.apply(self, edit sightings: List<Sighting>) {
 }
 
 fn split(edit sightings: List<Sighting>, spot: Spot) {
-  whole = sightings.remove(spot.sighting)
+  require spot.sighting < sightings.size, 0 < spot.photo < sightings[spot.sighting].photos.size
+  claim is_permutation(photos_in(sightings), photos_in(old sightings))
+  claim if are_each_in_time_order(old sightings) { are_each_in_time_order(sightings) }
+  claim every index, seen in old sightings { index == spot.sighting or sightings.has(seen) }
+  claim sightings.last() is some(later)
+    and later.photos == (old sightings)[spot.sighting].photos[spot.photo..]
+
+  whole = take_out(edit sightings, spot.sighting)
+  spec others = photos_in(sightings)
   sightings.push(Sighting { photos: whole.photos[..spot.photo] })
   sightings.push(Sighting { photos: whole.photos[spot.photo..] })
+  prove photos_in(sightings) == others + whole.photos
 }
 
 fn join(edit sightings: List<Sighting>, low: Size, high: Size) {
-  other = sightings.remove(high)
-  one = sightings.remove(low)
+  require low < high < sightings.size
+  claim is_permutation(photos_in(sightings), photos_in(old sightings))
+  claim if are_each_in_time_order(old sightings) { are_each_in_time_order(sightings) }
+  claim every index, seen in old sightings { index == low or index == high or sightings.has(seen) }
+  claim sightings.last() is some(both)
+    and is_permutation(both.photos, (old sightings)[low].photos + (old sightings)[high].photos)
+
+  other = take_out(edit sightings, high)
+  one = take_out(edit sightings, low)
   sightings.push(Sighting { photos: (one.photos + other.photos).sorted_by(photo => photo.order()) })
+}
+
+fn take_out(edit sightings: List<Sighting>, at: Size) -> Sighting {
+  require at < sightings.size
+  claim result == (old sightings)[at]
+  claim sightings == (old sightings)[..at] + (old sightings)[at + 1..]
+  claim is_permutation(photos_in(sightings) + result.photos, photos_in(old sightings))
+
+  proof sighting.one_taken_out(sightings, at)
+  sightings.remove(at)
 }
 
 // Which of the sightings a picture is in, and which of that one's photographs it is.
@@ -65,6 +138,14 @@ data Spot { sighting: Size, photo: Size }
 fn Spot.photo_in(self, sightings: [Sighting]) -> Photo { sightings[@sighting].photos[@photo] }
 
 fn Picture.locate(self, sightings: [Sighting]) -> Spot? {
+  claim if result is some(spot) {
+    spot.sighting < sightings.size
+      and spot.photo < sightings[spot.sighting].photos.size
+      and sightings[spot.sighting].photos[spot.photo].digest == @digest
+  } else {
+    not @is_in_one_of(sightings)
+  }
+
   for index, seen in sightings {
     if seen.photos.find_where(photo => photo.digest == @digest) is some(at) {
       return Spot { sighting: index, photo: at }

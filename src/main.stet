@@ -74,14 +74,21 @@ fn Walk.sightings(self, corrected: Corrections) -> List<Sighting> {
 // Each photograph is in exactly one sighting, and only a correction overrules the pauses.
 spec fn Walk.is_grouped_into(self, sightings: [Sighting], corrected: Corrections) -> Bool {
   photos = sighting.photos_in(sightings)
+  max_pause = Duration.from_seconds(@setup.settings.max_pause_seconds)
   is_permutation(photos, @album.photos)
     and sighting.are_each_in_time_order(sightings)
+    and (any sighting.group(grouped, pause) returned by_pauses {
+      identical(grouped, @album.photos[..])
+        and pause == max_pause
+        and any Corrections.applied_to(given, before) returned after {
+          given == corrected
+            and identical(before, by_pauses[..])
+            and identical(after[..], sightings)
+        }
+    })
     and if corrected.all.is_empty() {
       photos.map(photo => photo.taken).is_sorted()
-        and sighting.are_split_at_pauses(
-          sightings,
-          Duration.from_seconds(@setup.settings.max_pause_seconds),
-        )
+        and sighting.are_split_at_pauses(sightings, max_pause)
     }
 }
 

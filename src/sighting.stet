@@ -86,3 +86,37 @@ pub fn Sighting.angles(self) -> List<Photo> {
 
   ranked.sorted_by(((place, photo)) => (place, -photo.detail)).map(((_, photo)) => photo)
 }
+
+// ## Moving sightings about loses no photograph
+
+pub proof fn one_taken_out(sightings: [Sighting], at: Int) {
+  require 0 <= at < sightings.size
+  claim is_permutation(
+    photos_in(sightings[..at] + sightings[at + 1..]) + sightings[at].photos,
+    photos_in(sightings),
+  )
+
+  spec (earlier, later) = (sightings[..at], sightings[at + 1..])
+  prove sightings == earlier + [sightings[at]] + later
+  flat_map_join(earlier + [sightings[at]], later, seen => seen.photos)
+  flat_map_join(earlier, [sightings[at]], seen => seen.photos)
+  flat_map_join(earlier, later, seen => seen.photos)
+  prove photos_in(sightings) == photos_in(earlier) + sightings[at].photos + photos_in(later)
+}
+
+pub proof fn reordered(a: [Sighting], b: [Sighting]) {
+  require is_permutation(a, b)
+  claim is_permutation(photos_in(a), photos_in(b))
+
+  prove every photo: Photo { photos_in(a).count_of(photo) == photos_in(b).count_of(photo) } by {
+    counted_by_sighting(a, photo)
+    counted_by_sighting(b, photo)
+    permutation_sum(a, b, seen => seen.photos.count_of(photo))
+  }
+}
+
+proof fn counted_by_sighting(sightings: [Sighting], photo: Photo) {
+  claim photos_in(sightings).count_of(photo) == sightings.sum(seen => seen.photos.count_of(photo))
+
+  if not sightings.is_empty() { counted_by_sighting(sightings[..sightings.size - 1], photo) }
+}
