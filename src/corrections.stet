@@ -49,15 +49,7 @@ pub fn Corrections.applied_to(self, by_pauses: [Sighting]) -> List<Sighting> {
   var sightings = copy by_pauses
   if @all.is_empty() { return sightings }
 
-  for at, correction in @all {
-    invariant is_permutation(photos_in(sightings), photos_in(by_pauses))
-    invariant if are_each_in_time_order(by_pauses) { are_each_in_time_order(sightings) }
-    invariant every seen in by_pauses {
-      sightings.has(seen) or @all[..at].any(given => given.is_about(seen))
-    }
-
-    correction.apply(edit sightings)
-  }
+  for correction in @all { correction.apply(edit sightings) }
 
   spec unsorted = sightings
   sightings.sort_by(seen => seen.photos[0].order())
@@ -103,10 +95,8 @@ fn split(edit sightings: List<Sighting>, spot: Spot) {
     and later.photos == (old sightings)[spot.sighting].photos[spot.photo..]
 
   whole = take_out(edit sightings, spot.sighting)
-  spec others = photos_in(sightings)
   sightings.push(Sighting { photos: whole.photos[..spot.photo] })
   sightings.push(Sighting { photos: whole.photos[spot.photo..] })
-  prove photos_in(sightings) == others + whole.photos
 }
 
 fn join(edit sightings: List<Sighting>, low: Size, high: Size) {

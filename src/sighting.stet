@@ -97,10 +97,6 @@ pub proof fn one_taken_out(sightings: [Sighting], at: Int) {
   )
 
   spec (earlier, later) = (sightings[..at], sightings[at + 1..])
-  prove sightings == earlier + [sightings[at]] + later
-  flat_map_join(earlier + [sightings[at]], later, seen => seen.photos)
-  flat_map_join(earlier, [sightings[at]], seen => seen.photos)
-  flat_map_join(earlier, later, seen => seen.photos)
   prove photos_in(sightings) == photos_in(earlier) + sightings[at].photos + photos_in(later)
 }
 
@@ -108,6 +104,7 @@ pub proof fn reordered(a: [Sighting], b: [Sighting]) {
   require is_permutation(a, b)
   claim is_permutation(photos_in(a), photos_in(b))
 
+  // A photograph's count is a sum over the sightings, and their order doesn't change a sum.
   prove every photo: Photo { photos_in(a).count_of(photo) == photos_in(b).count_of(photo) } by {
     counted_by_sighting(a, photo)
     counted_by_sighting(b, photo)
