@@ -1,5 +1,5 @@
 #!/bin/sh
-# Runs the README's demo on the built program, and then gives an expert's answer.
+# Runs the README's demo on the built program, with its answers and corrections.
 set -eu
 
 python3 -B "$(dirname "$0")/../example/demo.py" "$PROGRAM" demo > out
@@ -20,3 +20,27 @@ END
 
 "$PROGRAM" --setup demo/setup answer demo/walk IMG_0017.JPG Orange-tip --by Ann > out
 grep -q 'Long Meadow,Anthocharis cardamines,Orange-tip,species,1' demo/walk/results/counts.csv
+
+code=0
+"$PROGRAM" split demo/walk IMG_0003.JPG --setup demo/setup > out 2> err || code=$?
+test "$code" = 1
+head -n 4 out > top
+diff - top <<'END'
+Church Lane                            3
+  Peacock (Aglais io)                  1
+  Pieris (genus)                       1
+  Unidentified                         1
+END
+
+python3 -B "$(dirname "$0")/../example/demo.py" "$PROGRAM" demo > out
+grep -q 'Peacock (Aglais io) *2$' out
+grep -q '^Total *8$' out
+
+"$PROGRAM" join demo/walk IMG_0008.JPG IMG_0014.JPG --setup demo/setup > out
+grep -q '^Total *7$' out
+"$PROGRAM" undo demo/walk --setup demo/setup > out
+grep -q '^Total *8$' out
+
+"$PROGRAM" answer demo/walk IMG_0018.JPG not a butterfly --by Ann --setup demo/setup > out
+grep -q '^Total *7$' out
+grep -q '^Not butterflies: 1$' out
