@@ -1642,6 +1642,16 @@ test "it's the dates of the two photographs that a join goes by" {
   })
 }
 
+test "a saved join still applies when a picture's date is changed" {
+  with_july_setup(() => {
+    shoot("a.jpg", "10:00:00", lane, "a:Peacock")
+    shoot("b.jpg", "11:00:00", lane, "b:Peacock")
+    _ = run_command("join walk a.jpg b.jpg")
+    write_file("walk/b.jpg", Shot { taken: "2027:06:04 11:00:00", picture: "#b:Peacock" }.jpeg())
+    expect run_command("count walk").stderr == "" and sightings_shown() == "b.jpg a.jpg"
+  })
+}
+
 test "a join of two files that are in no sighting names the first" {
   with_setup(() => {
     for name in ["settings.json", "species.csv", "path.csv"] {
