@@ -1,12 +1,12 @@
 # Notes
 
 ## Open questions about the spec
-None.
+- **Should my own answer be enough for a species out of season?** The ticket says that my name takes the identifiers' place and gets no question. SPEC.md says that such a species is never accepted without an expert's confirmation, and the ticket doesn't lift that, so rule 3 is kept. The sighting is counted under that species' genus, its basis says that the species would be out of season, and the experts are asked to confirm it. It isn't sent to the identifiers.
 
 ## Rules that must always hold
 1. Each sighting is counted exactly once, however many photographs it has, and no photograph is in two sightings.
-2. A sighting gets the most specific name that has enough support, and never one that lacks it, unless an expert gave the name.
-3. A species outside its listed season is never accepted without an expert's confirmation.
+2. A sighting gets the most specific name that has enough support, and never one that lacks it, unless the name comes from an expert's answer or my own.
+3. A species outside its listed season is never accepted without an expert's confirmation. My own answer isn't one.
 4. One identifier can't name a butterfly by itself.
 5. Experts are asked only a few questions, and only about the hard sightings.
 6. A service that's down or slow never keeps me from having counts by bedtime, and I'm told when they're unfinished.
@@ -17,6 +17,8 @@ None.
 11. Whatever I split, join or undo, every photograph is in exactly one sighting, and each sighting is counted once, in the total or among those that aren't butterflies.
 12. A sighting is outside the total only if someone answered `not a butterfly` about one of its own pictures.
 13. Only `undo` removes a saved correction.
+14. My answer never overrules an expert's name.
+15. My answer changes the name of no sighting but the one that its picture is in.
 
 ## Other rules
 - Subfolders are read, apart from `results` and hidden ones. Hidden files are ignored. A link is left out and named, unless it's a JPEG that leads to a file in the walk's folder.
@@ -47,12 +49,15 @@ None.
 - A picture that changes or goes during a run isn't sent, and its replies are missing. If the experts' page needs it, the page is saved without it, and the picture is named.
 - Two identifiers can't share a name or a url. Urls count as the same if they differ only in the scheme, a standard port, the host's case or final dot, or a final slash.
 - Replies and failures are saved under the identifier's name, so changing its url doesn't ask again, and renaming it does.
-- A sighting is hard if it's out of season, or no species has enough support. One that too few identifiers replied about, or that's waiting for another angle, isn't.
+- A sighting is hard if it's out of season, or no species has enough support. One that too few identifiers replied about, that's waiting for another angle, or that my answer settles, isn't.
 - An angle that has failed in two runs ends a sighting's wait, but doesn't lead on to the next angle.
-- Out-of-season sightings are asked about first, then the vaguest names, then the earliest. Each answer makes room for the next question.
-- An expert's name overrides the identifiers, and the latest name stands. `unsure` closes the question, and takes back only that expert's own name.
+- Out-of-season sightings are asked about first, then the vaguest names, then the earliest. An expert's answer makes room for the next question, and so does one of mine that settles its sighting.
+- An expert's name overrides mine and the identifiers', and the latest expert's name stands. An expert's `unsure` closes the question, even about a species out of season that I named, and takes back only that expert's own name.
+- An answer without `--by` is my own, and one with it is an expert's, whatever name follows. Of mine about a sighting, the latest stands. My `unsure` leaves the sighting as if I had never answered, so it neither closes a question nor reopens one that an expert closed.
+- My name overrides the identifiers, and its sighting isn't sent to them and has no missing replies. It settles the sighting, with the basis `the walker's own answer`, unless it's a species out of season.
+- The question about a species out of season that I named says that the walker named it, and doesn't show the identifiers' replies.
 - An answer follows its picture through renaming. If the picture is deleted or retouched, the answer isn't used, and a warning says so.
-- An expert's name has to be in species.csv, or be `not a butterfly`. If it's later removed from there, the count stops until that's put right.
-- `not a butterfly` is like any other name that an expert gives, and means the same even if species.csv lists it. It takes the sighting out of the table, the total and counts.csv. An identifier that says it strikes nothing out.
+- An answer's name has to be in species.csv, or be `not a butterfly`. If a name that stands is later removed from there, the count stops until that's put right. One that's overruled or taken back stops nothing.
+- `not a butterfly` is like any other name that an expert or I give, and means the same even if species.csv lists it. It takes the sighting out of the table, the total and counts.csv. An identifier that says it strikes nothing out.
 - Sightings off the path or with no position are counted in rows of their own, and are in the total.
 - A second run on the same walk waits five seconds for the first, and then gives up.
