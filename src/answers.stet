@@ -53,10 +53,10 @@ pub fn Answers.ruling_on(self, seen: Sighting, checklist: Checklist) -> Ruling? 
   }
 
   // A name comes from such an answer, and not from one about another sighting.
-  claim if succeeds and result is some(ruling) and ruling.name is some(taxon) {
+  claim if succeeds and result is some(:by_expert(expert, taxon)) {
     any answer in @all {
       answer.is_about(seen)
-        and answer.expert == ruling.expert
+        and answer.expert == expert
         and answer.name is some(name)
         and checklist.find_answer(name) == taxon
     }
@@ -66,7 +66,7 @@ pub fn Answers.ruling_on(self, seen: Sighting, checklist: Checklist) -> Ruling? 
   claim if succeeds
       and @all.last_where(answer => answer.is_about(seen)) is some(last)
       and last.name is some(name) {
-    result is some(ruling) and ruling.name is some(taxon) and checklist.find_answer(name) == taxon
+    result is some(:by_expert(_, taxon)) and checklist.find_answer(name) == taxon
   }
 
   var standing = List<Answer>()
@@ -81,12 +81,12 @@ pub fn Answers.ruling_on(self, seen: Sighting, checklist: Checklist) -> Ruling? 
   }
 
   latest = standing.last_where(answer => answer.name is not none) else try standing.last()
-  name = latest.name else return Ruling { expert: latest.expert, name: none }
+  name = latest.name else return :unsure
   taxon = checklist.find_answer(name) else fail Mistake {
     message: "{latest.expert} named {latest.file} as {name}, which is no longer in species.csv",
   }
 
-  Ruling { expert: latest.expert, name: taxon }
+  :by_expert(latest.expert, taxon)
 }
 
 pub fn Answer.is_about_one_of(self, photos: [Photo]) -> Bool {

@@ -41,8 +41,8 @@ test "the latest name stands, unless its own expert has taken it back" (words: L
   about_it = words.filter(word => word.picture != :of_another_sighting)
   if standing_name(about_it) is some(word) {
     name = if word.says == :not_a_butterfly { :not_butterfly } else { named(word.says.name) }
-    expect ruling == Ruling { expert: name_of(word.expert), name }
+    expect ruling == :by_expert(name_of(word.expert), name)
   } else {
-    expect ruling?.name is none and (ruling is none) == about_it.is_empty()
+    expect ruling?.name() is none and (ruling is none) == about_it.is_empty()
   }
 }

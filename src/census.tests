@@ -32,7 +32,7 @@ fn asked(max_questions: Size) -> Text {
     record_of("easy", :unknown, peacock),
     record_of("genus", :unknown, some_white),
     record_of("unheard", :unknown, "Peacock 1|down"),
-    record_of("seen", :unknown, puzzle, Ruling { expert: "Ann", name: none }),
+    record_of("seen", :unknown, puzzle, :unsure),
     record_of("puzzle", :unknown, puzzle),
     record_of("early", :unknown, too_early),
   ]

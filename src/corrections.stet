@@ -191,7 +191,7 @@ pub fn parse_join(
   }
 
   for (name, spot) in [(file, a), (other_file, b)] {
-    if answered.ruling_on(sightings[spot.sighting], checklist)?.name == :not_butterfly {
+    if answered.ruling_on(sightings[spot.sighting], checklist)?.name() == :not_butterfly {
       fail Mistake { message: "{name} is in a sighting that's struck out as not a butterfly" }
     }
   }

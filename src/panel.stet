@@ -131,7 +131,7 @@ fn Panel.examine(self, seen: Sighting) -> Record {
 
   // The identifiers are asked unless an expert has named it.
   claim if succeeds {
-    if result.ruling?.name is none {
+    if result.ruling?.name() is none {
       any Panel.inquire(_, about) returned inquiry {
         about == seen and identical(inquiry, result.inquiry)
       }
@@ -141,7 +141,7 @@ fn Panel.examine(self, seen: Sighting) -> Record {
   }
 
   ruling = @answers.ruling_on(seen, @setup.checklist)
-  inquiry = if ruling?.name is none { @inquire(seen) } else { Inquiry {} }
+  inquiry = if ruling?.name() is none { @inquire(seen) } else { Inquiry {} }
   threshold = @setup.settings.support_percent
   Record {
     sighting: seen,

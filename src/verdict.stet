@@ -5,8 +5,17 @@ import ./consensus { Threshold, min_voters }
 import ./inquiry { Inquiry }
 import ./taxon { Taxon }
 
-// `name` is none if the expert looked and couldn't tell.
-pub data Ruling { expert: Text, name: Taxon? }
+// What the answers about a sighting come to.
+pub type Ruling =
+  | by_expert(expert: Text, name: Taxon)
+  | unsure  // An expert looked and couldn't tell.
+
+pub fn Ruling.name(self) -> Taxon? {
+  match self {
+    :by_expert(_, name) => name
+    :unsure => none
+  }
+}
 
 pub type Basis =
   | confirmed(expert: Text)
@@ -27,20 +36,20 @@ pub fn decide(
 ) -> Verdict {
   // A species outside its listed season is never accepted without an expert's confirmation.
   claim if result.name is :species(_, _, _) and not flies_on(date, result.name, checklist) {
-    ruling is some(given) and given.name == result.name
+    ruling is some(:by_expert(_, name)) and name == result.name
   }
 
   // Only an expert can take a sighting out of the total.
-  claim (result.name == :not_butterfly) == (ruling?.name == :not_butterfly)
+  claim (result.name == :not_butterfly) == (ruling?.name() == :not_butterfly)
 
-  claim if ruling?.name is some(name) {
+  claim if ruling?.name() is some(name) {
     result.name == name
   } else {
     result.name == :butterfly or inquiry.supports(result.name, checklist, threshold)
   }
 
   // Only the season keeps a sighting from the most specific name that has enough support.
-  claim if ruling?.name is none {
+  claim if ruling?.name() is none {
     every other: Taxon {
       if inquiry.supports(other, checklist, threshold) {
         other.includes(result.name)
@@ -53,7 +62,7 @@ pub fn decide(
   }
 
   // One identifier can't name a butterfly by itself.
-  claim if ruling?.name is none and result.name != :butterfly {
+  claim if ruling?.name() is none and result.name != :butterfly {
     inquiry.backers(result.name, checklist) >= 2
   }
 
@@ -62,7 +71,7 @@ pub fn decide(
 
   // It's unheard only if replies are missing, and fewer than two identifiers looked.
   claim (result.basis == :unheard)
-    == (ruling?.name is none and inquiry.voters().size < 2 and inquiry.missing_replies() > 0)
+    == (ruling?.name() is none and inquiry.voters().size < 2 and inquiry.missing_replies() > 0)
 
   // It's never given up as unsettled while there's an angle to try.
   claim if result.basis == :unsettled { not inquiry.has_untried_angle() }
@@ -75,12 +84,10 @@ pub fn decide(
   }
 
   // A sighting is put down to an expert only if that expert named it.
-  claim if result.basis is :confirmed(expert) { ruling == Ruling { expert, name: result.name } }
+  claim if result.basis is :confirmed(expert) { ruling == :by_expert(expert, result.name) }
   claim if result.basis is :agreed { result.name is :species(_, _, _) }
 
-  if ruling is some(given) and given.name is some(name) {
-    return Verdict { name, basis: :confirmed(given.expert) }
-  }
+  if ruling is some(:by_expert(expert, name)) { return Verdict { name, basis: :confirmed(expert) } }
 
   votes = inquiry.votes(checklist)
   name = consensus.settle(votes, threshold)

@@ -15,10 +15,10 @@ test "a species is accepted up to the last day of its season" {
 test "out of season it stays at its genus, unless an expert names the species" {
   held = Verdict { name: named("Anthocharis"), basis: :out_of_season(named("Orange-tip")) }
   expect verdict_on("2027-06-16", orange_tip) == held
-  expect verdict_on("2027-06-16", orange_tip, Ruling { expert: "Ann", name: none }) == held
+  expect verdict_on("2027-06-16", orange_tip, :unsure) == held
 
   name = named(each("Orange-tip", "Small White", "Pieridae"))
-  expect verdict_on("2027-06-16", orange_tip, Ruling { expert: "Ann", name })
+  expect verdict_on("2027-06-16", orange_tip, :by_expert("Ann", name))
     == Verdict { name, basis: :confirmed("Ann") }
 }
 
