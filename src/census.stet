@@ -125,12 +125,15 @@ spec fn belongs_on(line: Line, record: Record) -> Bool {
 
 fn Record.key(self) -> (Place, Taxon) { (@place, @verdict.name) }
 
-// Whether the identifiers have had their say without settling it, and no expert has looked.
+// Whether the identifiers or the walker have had their say without settling it, and no expert has
+// looked.
 pub fn Record.is_hard(self) -> Bool {
   claim result
-    == (@ruling is none and @verdict.basis is not (:confirmed(_) | :agreed | :waiting | :unheard))
+    == (@ruling is not (some(:by_expert(_, _)) | some(:unsure) | some(:by_walker(_, true)))
+      and @verdict.basis is not (:confirmed(_) | :own_answer | :agreed | :waiting | :unheard))
 
-  @ruling is none and @verdict.basis is :out_of_season(_) | :unsettled
+  @ruling is (none | some(:by_walker(_, false)))
+    and @verdict.basis is :out_of_season(_) | :unsettled
 }
 
 // The lowest is asked first: a species out of season, and then the vaguest name.
@@ -144,7 +147,7 @@ pub fn questions(records: [Record], max_questions: Size) -> List<Record> {
   // Experts are asked only about hard sightings, and never about one that an expert has seen.
   claim every asked in result {
     records.has(asked)
-      and asked.ruling is none
+      and asked.ruling is (none | some(:by_walker(_, false)))
       and asked.verdict.basis is :out_of_season(_) | :unsettled
   }
 

@@ -1,4 +1,4 @@
-import ./samples { record_of }
+import ./samples { named, record_of }
 
 const peacock = "Peacock 1|Peacock 1"
 const some_white = "Small White 1|Green-veined White 1"
@@ -43,4 +43,14 @@ test asked {
   0 => ""
   2 => "early puzzle"
   9 => "early puzzle genus"
+}
+
+fn is_hard_after_own(name: Str, is_expert_unsure: Bool) -> Bool {
+  record_of("a", :unknown, puzzle, :by_walker(named(name), is_expert_unsure)).is_hard()
+}
+
+test "the walker's name leaves a question only if it's out of season, and no expert has looked" {
+  expect not is_hard_after_own(each("Peacock", "Thecla", "Pieridae"), each(false, true))
+  expect is_hard_after_own("Brown Hairstreak", false)
+  expect not is_hard_after_own("Brown Hairstreak", true)
 }

@@ -129,7 +129,7 @@ fn Panel.examine(self, seen: Sighting) -> Record {
   claim if succeeds { result.respects_the_season(@answers, @setup.checklist) }
   claim if succeeds { result.is_struck_out_only_if_answered(@answers) }
 
-  // The identifiers are asked unless an expert has named it.
+  // The identifiers are asked unless an answer has named it.
   claim if succeeds {
     if result.ruling?.name() is none {
       any Panel.inquire(_, about) returned inquiry {

@@ -52,8 +52,14 @@ fn question(record: Record, given: Setup) -> Html {
   asking: Html = if record.verdict.basis is :out_of_season(species) {
     listed = given.checklist.species.get(species) else panic("a name comes from the checklist")
     season = "{listed.season}"
+    who_says = if record.ruling is some(:by_walker(_, _)) {
+      "The walker says"
+    } else {
+      "The identifiers say"
+    }
+
     """
-      The identifiers say {report.describe(species, given.checklist)}, but its listed season is
+      {who_says} {report.describe(species, given.checklist)}, but its listed season is
       {season}. Can you confirm it?
       """
   } else if record.verdict.name == :butterfly {

@@ -67,6 +67,7 @@ pub fn sightings_csv(records: [Record], checklist: Checklist) -> Text {
 pub fn explain(record: Record, checklist: Checklist) -> Text {
   match record.verdict.basis {
     :confirmed(expert) => "named by {expert}"
+    :own_answer => "the walker's own answer"
     :agreed => "the identifiers agree"
     :out_of_season(species) => "{describe(species, checklist)} would be out of season"
     :unsettled => "no species has enough support"

@@ -8,17 +8,19 @@ import ./taxon { Taxon }
 // What the answers about a sighting come to.
 pub type Ruling =
   | by_expert(expert: Text, name: Taxon)
+  | by_walker(name: Taxon, is_expert_unsure: Bool)
   | unsure  // An expert looked and couldn't tell.
 
 pub fn Ruling.name(self) -> Taxon? {
   match self {
-    :by_expert(_, name) => name
+    :by_expert(_, name) | :by_walker(name, _) => name
     :unsure => none
   }
 }
 
 pub type Basis =
   | confirmed(expert: Text)
+  | own_answer                     // the walker's
   | agreed                         // on a species that's in season
   | out_of_season(species: Taxon)  // so it's counted under its genus
   | unsettled                      // No species has enough support.
@@ -39,13 +41,20 @@ pub fn decide(
     ruling is some(:by_expert(_, name)) and name == result.name
   }
 
-  // Only an expert can take a sighting out of the total.
+  // Only an answer can take a sighting out of the total.
   claim (result.name == :not_butterfly) == (ruling?.name() == :not_butterfly)
 
-  claim if ruling?.name() is some(name) {
-    result.name == name
-  } else {
-    result.name == :butterfly or inquiry.supports(result.name, checklist, threshold)
+  // An answer takes the identifiers' place, and only the season holds back the walker's.
+  claim match ruling {
+    some(:by_expert(expert, name)) => result == Verdict { name, basis: :confirmed(expert) }
+    some(:by_walker(name, _)) => if name is :species(family, genus, _)
+        and not flies_on(date, name, checklist) {
+      result == Verdict { name: :genus(family, genus), basis: :out_of_season(name) }
+    } else {
+      result == Verdict { name, basis: :own_answer }
+    }
+    some(:unsure) | none =>
+      result.name == :butterfly or inquiry.supports(result.name, checklist, threshold)
   }
 
   // Only the season keeps a sighting from the most specific name that has enough support.
@@ -67,7 +76,9 @@ pub fn decide(
   }
 
   // A sighting that's counted as a species is never one of the hard ones.
-  claim if result.name is :species(_, _, _) { result.basis is :agreed | :confirmed(_) }
+  claim if result.name is :species(_, _, _) {
+    result.basis is :agreed | :confirmed(_) | :own_answer
+  }
 
   // It's unheard only if replies are missing, and fewer than two identifiers looked.
   claim (result.basis == :unheard)
@@ -83,11 +94,23 @@ pub fn decide(
     }
   }
 
-  // A sighting is put down to an expert only if that expert named it.
+  // A sighting is put down to an expert only if that expert named it, and so with the walker.
   claim if result.basis is :confirmed(expert) { ruling == :by_expert(expert, result.name) }
+  claim if result.basis is :own_answer {
+    ruling is some(:by_walker(name, _)) and name == result.name
+  }
+
   claim if result.basis is :agreed { result.name is :species(_, _, _) }
 
   if ruling is some(:by_expert(expert, name)) { return Verdict { name, basis: :confirmed(expert) } }
+
+  if ruling is some(:by_walker(name, _)) {
+    if name is :species(family, genus, _) and not is_in_season(name, date, checklist) {
+      return Verdict { name: :genus(family, genus), basis: :out_of_season(name) }
+    }
+
+    return Verdict { name, basis: :own_answer }
+  }
 
   votes = inquiry.votes(checklist)
   name = consensus.settle(votes, threshold)
