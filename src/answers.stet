@@ -1,15 +1,17 @@
-// The experts' answers, and the sightings that they apply to.
+// The experts' answers and the walker's own, and the sightings that they apply to.
 import json { Json }
 import unicode
 import ./checklist { Checklist }
 import ./photo { Photo }
 import ./setup { Mistake }
 import ./sighting { Sighting }
+import ./taxon { Taxon }
 import ./verdict { Ruling }
 
 // An answer is tied to a picture's digest, so it survives renaming, and can't pass to another
-// picture that takes the same file name. `name` is none if the expert couldn't tell.
-pub data Answer { file: Text, digest: Text, expert: Text, name: Text? }
+// picture that takes the same file name. `expert` is none if the answer is the walker's own, and
+// `name` is none if it's unsure.
+pub data Answer { file: Text, digest: Text, expert: Text?, name: Text? }
 
 // The oldest is first, and none is ever removed.
 pub data Answers { all: List<Answer> = [] }
@@ -18,14 +20,14 @@ pub Answers is Json { is_saved = true }
 
 // `file` is any photograph of the sighting, and `reply` is a listed name, "not a butterfly" or
 // "unsure".
-pub fn parse(file: Str, reply: Str, expert: Str, photos: [Photo], checklist: Checklist) -> Answer {
+pub fn parse(file: Str, reply: Str, expert: Str?, photos: [Photo], checklist: Checklist) -> Answer {
   // The answer is tied to the picture in that file.
   claim if succeeds {
     result.expert == expert
       and any photo in photos { photo.name == file and photo.digest == result.digest }
   }
 
-  // It has the name that the expert gave, and an expert who is unsure confirms nothing.
+  // It has the name that was given, and an expert who is unsure confirms nothing.
   claim if succeeds {
     if reply.equals_no_case_ascii("unsure") {
       result.name is none
@@ -44,15 +46,15 @@ pub fn parse(file: Str, reply: Str, expert: Str, photos: [Photo], checklist: Che
   Answer { file, digest: photo.digest, expert, name: taxon.name() }
 }
 
-// The latest name stands, which is how a wrong one is corrected. An expert who is unsure takes back
-// their own earlier name, but nobody else's.
+// An expert's name comes first, and then the walker's latest answer, unless that's unsure.
 pub fn Answers.ruling_on(self, seen: Sighting, checklist: Checklist) -> Ruling? {
-  // It has a ruling just if an expert has answered about one of its own pictures.
+  // It's been seen by an expert just if one has answered about one of its own pictures.
   claim if succeeds {
-    (result is not none) == any answer in @all { answer.is_about(seen) }
+    (result is not (none | some(:by_walker(_, false))))
+      == any answer in @all { answer.is_about(seen) and answer.expert is not none }
   }
 
-  // A name comes from such an answer, and not from one about another sighting.
+  // An expert's name comes from such an answer, and not from one about another sighting.
   claim if succeeds and result is some(:by_expert(expert, taxon)) {
     any answer in @all {
       answer.is_about(seen)
@@ -62,32 +64,69 @@ pub fn Answers.ruling_on(self, seen: Sighting, checklist: Checklist) -> Ruling? 
     }
   }
 
-  // If the last word on it is a name, that's the one.
+  // If the experts' last word on it is a name, that's the one.
   claim if succeeds
-      and @all.last_where(answer => answer.is_about(seen)) is some(last)
+      and @all.last_where(answer => answer.is_about(seen) and answer.expert is not none)
+        is some(last)
       and last.name is some(name) {
     result is some(:by_expert(_, taxon)) and checklist.find_answer(name) == taxon
   }
 
+  // Otherwise it has the walker's name just if the walker's last word on it is a name.
+  claim if succeeds and result is not some(:by_expert(_, _)) {
+    if @all.last_where(answer => answer.is_about(seen) and answer.expert is none) is some(last)
+        and last.name is some(name) {
+      result is some(:by_walker(taxon, _)) and checklist.find_answer(name) == taxon
+    } else {
+      result is (none | some(:unsure))
+    }
+  }
+
+  about_it = @all.filter(answer => answer.is_about_one_of(seen.photos))
+  from_experts = about_it.filter(answer => answer.expert is not none)
+  if standing_name(from_experts) is some(answer)
+      and answer.expert is some(expert)
+      and answer.taxon(checklist) is some(taxon) {
+    return :by_expert(expert, taxon)
+  }
+
+  is_expert_unsure = not from_experts.is_empty()
+  if about_it.last_where(answer => answer.expert is none) is some(own)
+      and own.taxon(checklist) is some(taxon) {
+    return :by_walker(taxon, is_expert_unsure)
+  }
+
+  if is_expert_unsure { :unsure } else { none }
+}
+
+// The latest name stands, which is how a wrong one is corrected. An expert who is unsure takes back
+// their own earlier name, but nobody else's.
+fn standing_name(from_experts: [Answer]) -> Answer? {
   var standing = List<Answer>()
-  for at, answer in @all {
-    invariant every kept in standing { @all.has(kept) and kept.is_about(seen) }
-    invariant standing.last() == @all[..at].last_where(done => done.is_about(seen))
+  for at, answer in from_experts {
+    invariant every kept in standing { from_experts.has(kept) }
+    invariant standing.last() == from_experts[..at].last()
 
-    if not answer.is_about_one_of(seen.photos) { continue }
-
-    standing.retain(earlier => unicode.name_key(earlier.expert) != unicode.name_key(answer.expert))
+    standing.retain(earlier => earlier.expert_key() != answer.expert_key())
     standing.push(answer)
   }
 
-  latest = standing.last_where(answer => answer.name is not none) else try standing.last()
-  name = latest.name else return :unsure
+  standing.last_where(answer => answer.name is not none)
+}
+
+fn Answer.expert_key(self) -> Text? { @expert.map(expert => unicode.name_key(expert)) }
+
+// It's none if the answer is unsure.
+fn Answer.taxon(self, checklist: Checklist) -> Taxon? {
+  name = try @name
   taxon = checklist.find_answer(name) else fail Mistake {
-    message: "{latest.expert} named {latest.file} as {name}, which is no longer in species.csv",
+    message: "{@author()} named {@file} as {name}, which is no longer in species.csv",
   }
 
-  :by_expert(latest.expert, taxon)
+  taxon
 }
+
+pub fn Answer.author(self) -> Str { @expert else "the walker" }
 
 pub fn Answer.is_about_one_of(self, photos: [Photo]) -> Bool {
   photos.any(photo => photo.digest == @digest)

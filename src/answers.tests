@@ -14,7 +14,7 @@ table name_of(expert: Expert) -> Str {
 }
 
 // Looks back from the newest word, past any expert who has spoken since.
-fn standing_name(words: [Word]) -> Word? {
+fn standing_word(words: [Word]) -> Word? {
   var heard = Set<Text>()
   for word in words.reversed() {
     is_their_last = heard.add(name_of(word.expert).lower_ascii())
@@ -39,7 +39,7 @@ test "the latest name stands, unless its own expert has taken it back" (words: L
   ruling = Answers { all }.ruling_on(Sighting { photos: photos[..2] }, listed)
 
   about_it = words.filter(word => word.picture != :of_another_sighting)
-  if standing_name(about_it) is some(word) {
+  if standing_word(about_it) is some(word) {
     name = if word.says == :not_a_butterfly { :not_butterfly } else { named(word.says.name) }
     expect ruling == :by_expert(name_of(word.expert), name)
   } else {

@@ -37,6 +37,7 @@ pub spec fn Record.respects_the_season(self, answers: Answers, checklist: Checkl
     or flies_on(time.date(@sighting.photos[0].taken), @verdict.name, checklist)
     or any answer in answers.all {
       answer.is_about(@sighting)
+        and answer.expert is not none
         and answer.name is some(name)
         and (if checklist.find_answer(name) returns named { named == @verdict.name })
     }

@@ -70,7 +70,7 @@ fn key_of(name: Str) -> Text { unicode.name_key(name).words().list().join(" ") }
 // Finds a taxon by any of its listed names, in any case.
 pub fn Checklist.find(self, name: Str) -> InTree? { @by_name.get(key_of(name)) }
 
-// Finds what an expert's name means. Unlike an identifier, an expert can strike a sighting out.
+// Finds what an answer's name means. Unlike an identifier, a person can strike a sighting out.
 pub fn Checklist.find_answer(self, name: Str) -> Taxon? {
   if says_not_a_butterfly(name) { :not_butterfly } else { @find(name) }
 }

@@ -1,5 +1,5 @@
 // butterflies count WALK
-// butterflies answer WALK PHOTO NAME --by EXPERT
+// butterflies answer WALK PHOTO NAME [--by EXPERT]
 // butterflies split WALK PHOTO
 // butterflies join WALK PHOTO PHOTO
 // butterflies undo WALK
@@ -132,7 +132,7 @@ fn Walk.count(self, bedtime: Bedtime) -> u8 {
   answered = @results.saved_answers()
   for answer in answered.all {
     if not answer.is_about_one_of(@album.photos) {
-      warn("{answer.expert}'s answer isn't used, since {answer.file} has gone or been edited")
+      warn("{answer.author()}'s answer isn't used, since {answer.file} has gone or been edited")
     }
   }
 

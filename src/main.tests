@@ -1304,7 +1304,11 @@ test "an answer that makes no sense is refused, and not saved" {
   (arguments, message) = each(
     ("nope.jpg Peacock --by Ann", "nope.jpg isn't one of the photographs"),
     ("odd.jpg Pieris rape --by Ann", "Pieris rape isn't in species.csv"),
-    ("odd.jpg Peacock", "--by"),
+    ("odd.jpg Pieris rape", "Pieris rape isn't in species.csv"),
+    ("odd.jpg Peacock --by", "--by"),
+    ("odd.jpg Peacock --by ''", "blank"),
+    ("odd.jpg Peacock --by=", "blank"),
+    ("odd.jpg Peacock --by ' '", "blank"),
   )
   with_setup(() => {
     shoot_hard_walk()
@@ -1417,8 +1421,12 @@ const lane = (51.002, 0.0)
 fn with_july_setup(scene: fn()) {
   with_setup(() => {
     use_two_identifiers()
-    ringlet = "Nymphalidae,Aphantopus,hyperantus,Ringlet,06-10..08-20,"
-    write_file("setup/species.csv", "{species_csv}\n{ringlet}")
+    browns = """
+      Nymphalidae,Aphantopus,hyperantus,Ringlet,06-10..08-20,
+      Nymphalidae,Maniola,jurtina,Meadow Brown,06-01..09-30,
+      Nymphalidae,Pyronia,tithonus,Gatekeeper,07-01..08-31,
+      """
+    write_file("setup/species.csv", "{species_csv}\n{browns}")
     write_file("setup/path.csv", path_csv.replace("Meadow", "Lane").replace("Wood", "Meadow"))
     scene()
   })
@@ -1652,13 +1660,16 @@ test "a saved join still applies when a picture's date is changed" {
   })
 }
 
+fn move_setup_to(folder: Str) {
+  for name in ["settings.json", "species.csv", "path.csv"] {
+    write_file("{folder}/{name}", read_file("setup/{name}") else panic("it's there"))
+    remove_file("setup/{name}")
+  }
+}
+
 test "a join of two files that are in no sighting names the first" {
   with_setup(() => {
-    for name in ["settings.json", "species.csv", "path.csv"] {
-      write_file("mine/{name}", read_file("setup/{name}") else panic("it's there"))
-      remove_file("setup/{name}")
-    }
-
+    move_setup_to("mine")
     for name in ["IMG_1.JPG", "IMG_2.JPG"] { write_file("walk/{name}", "not a real picture\n") }
     expect is_refused("join walk IMG_1.JPG IMG_2.JPG --setup mine", "IMG_1.JPG isn't one of")
   })
@@ -1757,6 +1768,92 @@ test "two corrections at once take turns" {
     shoot_p(4, "11:00:00", "Ringlet")
     _ = run_command("split walk P3.JPG")
     check_concurrent("split walk P2.JPG", other, busy: ["another run"])
+  })
+}
+
+// ## The walker's own answers
+
+const own_basis = "the walker's own answer"
+
+// Each sighting's basis in sightings.csv, which has to be the one on sightings.html too.
+fn bases() -> List<Text> {
+  listed: List<Text> = saved("sightings.csv").lines()[1..].map(row => "{row.split(',').list()[5]}")
+  shown = between(saved("sightings.html"), "<p>", "</p>")
+  expect shown.map(line => line.cut_text(": ").1?.replace("&#39;", "'") else "") == listed
+  listed
+}
+
+// What `outcome` gives for finished counts that are all on Lane.
+fn on_lane(total: Int, lines: Str) -> Text {
+  "exit 0; Lane {total}; {lines}; Meadow 0; Total {total}"
+}
+
+test "my answer settles a sighting and makes room for a question, until I take it back" {
+  with_july_setup(() => {
+    use_two_identifiers(`, "max_questions": 1`)
+    shoot_p(1, "10:00:00", "Pieris")
+    shoot_p(2, "10:01:00", "Pieris")
+    (both, one_each) = (on_lane(2, "Pieris 2"), on_lane(2, "Pieris 1; Small White 1"))
+    expect outcome("count walk")
+      == "{both}; sent alpha P1; sent alpha P2; sent beta P1; sent beta P2; asks P1.JPG"
+    expect outcome("answer walk P1.JPG small white") == "{one_each}; asks P2.JPG"
+    expect bases() == [own_basis, "no species has enough support"]
+    expect outcome("answer walk P2.JPG Pieris") == one_each
+    expect outcome("answer walk P1.JPG unsure") == "{both}; asks P1.JPG"
+    expect bases() == ["no species has enough support", own_basis]
+  })
+}
+
+test "what I've named isn't sent, and an expert's name beats mine whichever came first" {
+  with_july_setup(() => {
+    shoot_p(1, "10:00:00", "Ringlet")
+    expect outcome("answer walk P1.JPG Meadow Brown") == on_lane(1, "Meadow Brown 1")
+    expect outcome("count walk") == on_lane(1, "Meadow Brown 1")
+    expect saved("sightings.csv").lines()[1].ends_with("Meadow Brown,{own_basis},0,P1.JPG")
+    for answer in ["Gatekeeper --by Ann", "Ringlet"] {
+      expect outcome("answer walk P1.JPG {answer}") == on_lane(1, "Gatekeeper 1")
+      expect bases() == ["named by Ann"]
+    }
+
+    expect outcome("answer walk P1.JPG unsure --by Ann") == one_ringlet and bases() == [own_basis]
+  })
+}
+
+test "my answers stay with their pictures through a split and its undoing" {
+  with_july_setup(() => {
+    shoot_p(1, "10:00:00", "Ringlet")
+    shoot_p(2, "10:00:06", "Ringlet")
+    expect outcome("count walk") == "{one_ringlet}; sent alpha P1; sent beta P1"
+    expect outcome("answer walk P2.JPG Gatekeeper") == on_lane(1, "Gatekeeper 1")
+    for command in ["split walk P2.JPG", "count walk"] {
+      expect outcome(command) == on_lane(2, "Ringlet 1; Gatekeeper 1")
+    }
+
+    expect outcome("answer walk P1.JPG Meadow Brown") == on_lane(2, "Meadow Brown 1; Gatekeeper 1")
+    expect outcome("undo walk") == on_lane(1, "Meadow Brown 1")
+  })
+}
+
+test "I can strike a sighting out, and an expert can bring it back" {
+  with_july_setup(() => {
+    shoot_p(1, "10:00:00", "nothing")
+    expect outcome("count walk")
+      == "{on_lane(1, "Unidentified 1")}; sent alpha P1; sent beta P1; asks P1.JPG"
+    expect outcome("answer walk P1.JPG not a butterfly")
+      == "exit 0; Lane 0; Meadow 0; Total 0; Not butterflies: 1"
+    expect outcome("answer walk P1.JPG Lycaenidae --by Ann") == on_lane(1, "Lycaenidae 1")
+  })
+}
+
+test "my answer is refused for a file that's in no sighting" {
+  with_july_setup(() => {
+    write_file("walk/notes.txt", "sunny\n")
+    expect is_refused("answer walk IMG_7.JPG Small White", "IMG_7.JPG")
+    expect is_refused("answer walk IMG_7.JPG Pieris --by ' '", "blank")
+
+    move_setup_to("mine")
+    write_file("walk/IMG_3.JPG", "not a real picture\n")
+    expect is_refused("answer walk IMG_3.JPG not a butterfly --setup mine", "IMG_3.JPG")
   })
 }
 

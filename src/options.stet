@@ -9,7 +9,7 @@ pub data Options {
 
 pub type Command =
   | count(walk: cli.File, Count)  // count the sightings in a folder of photographs
-  // record an expert's name, "not a butterfly" or "unsure"
+  // record your own answer, or with --by an expert's: a name, "not a butterfly" or "unsure"
   | answer(walk: cli.File, photo: Text, name: Words, Answer)
   // make a photograph and those after it a sighting of their own
   | split(walk: cli.File, photo: Text)
@@ -23,7 +23,7 @@ pub data Count {
 }
 
 pub data Answer {
-  expert: Name,  // who gave the answer
+  expert: Name?,  // the expert who gave the answer (leave it off for your own)
 }
 
 pub type Name = Text where not it.is_blank(), "can't be blank"

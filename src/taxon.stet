@@ -2,7 +2,7 @@
 
 // A place in the tree. Each holds its whole lineage, so two can be compared without a checklist.
 // `butterfly` is the root, which says nothing about the kind. `not_butterfly` stands beside the
-// tree, and only an expert can give it.
+// tree, and only an answer can give it.
 pub type Taxon =
   | butterfly
   | family(family: Text)
