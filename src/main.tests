@@ -1580,6 +1580,10 @@ test "after a join the answers about both count together, in the order given" {
     ("P3.JPG Aglais --by Bo;P1.JPG Pieris --by Ann", "Pieris (genus)"),
     ("P1.JPG Pieris --by Ann;P3.JPG unsure --by Bo", "Pieris (genus)"),
     ("P1.JPG Pieris --by Ann;P3.JPG unsure --by Ann", "Unidentified"),
+    ("P3.JPG Aglais;P1.JPG Pieris", "Pieris (genus)"),
+    ("P1.JPG Pieris;P3.JPG unsure", "Unidentified"),
+    ("P1.JPG Pieris --by Ann;P3.JPG Aglais", "Pieris (genus)"),
+    ("P1.JPG Pieris;P3.JPG unsure --by Ann", "Pieris (genus)"),
   )
   with_july_setup(() => {
     shoot_p(1, "10:00:00", "Ringlet")
@@ -1842,6 +1846,126 @@ test "I can strike a sighting out, and an expert can bring it back" {
     expect outcome("answer walk P1.JPG not a butterfly")
       == "exit 0; Lane 0; Meadow 0; Total 0; Not butterflies: 1"
     expect outcome("answer walk P1.JPG Lycaenidae --by Ann") == on_lane(1, "Lycaenidae 1")
+  })
+}
+
+test "my name for a species out of season stays at its genus until an expert confirms it" {
+  sight = each("Orange-tip", "Ringlet", "nothing")
+  is_counted_first = each(false, true)
+  with_july_setup(() => {
+    shoot_p(1, "10:00:00", sight)
+    if is_counted_first { _ = run_command("count walk") }
+    for command in ["answer walk P1.JPG Orange-tip", "count walk"] {
+      expect outcome(command) == "{on_lane(1, "Anthocharis 1")}; asks P1.JPG"
+      expect bases() == ["Orange-tip (Anthocharis cardamines) would be out of season"]
+    }
+
+    page = saved("questions.html")
+    expect page.contains("The walker says Orange-tip") and page.contains("1 April to 15 June")
+    expect page.count("<img") == 1 and not page.contains("identifiers")
+
+    for answer in ["unsure --by Ann", "unsure", "Orange-tip"] {
+      expect not outcome("answer walk P1.JPG {answer}").contains("asks")
+    }
+
+    expect outcome("count walk") == on_lane(1, "Anthocharis 1")
+    expect outcome("answer walk P1.JPG Orange-tip --by Bo") == on_lane(1, "Orange-tip 1")
+  })
+}
+
+test "my name is held to the season that's listed now, and may replace one that's out of season" {
+  with_july_setup(() => {
+    shoot_p(1, "10:00:00", "Orange-tip")
+    _ = run_command("count walk")
+    expect saved("questions.html").contains("The identifiers say Orange-tip")
+    expect outcome("answer walk P1.JPG Anthocharis") == on_lane(1, "Anthocharis 1")
+    expect outcome("answer walk P1.JPG Small White") == on_lane(1, "Small White 1")
+
+    write_file("setup/species.csv", species_csv.replace("03-15..10-31", "03-15..07-16"))
+    expect outcome("count walk") == "{on_lane(1, "Pieris 1")}; asks P1.JPG"
+  })
+}
+
+test "my answer ends a sighting's missing replies, and my doubt brings them back" {
+  with_setup(() => {
+    shoot_two_split_sightings("403")
+    before = run_command("count walk")
+    sheet = saved("sightings.csv")
+    expect asking(run_command("answer walk 00b.jpg Small White"))
+      == "0: 1 of 1 hard sighting: 01a.jpg"
+    expect count_again().1.is_empty()
+
+    run = run_command("answer walk 00a.jpg unsure")
+    expect (run.exit_code, run.stdout) == (1, before.stdout) and saved("sightings.csv") == sheet
+  })
+}
+
+test "whoever --by names is an expert, and so is everyone in an older results folder" {
+  expert = each("me", "the walker", "null", "none")
+  is_older = each(false, true)
+  with_july_setup(() => {
+    shoot_p(1, "10:00:00", "Ringlet")
+    _ = run_command("answer walk P1.JPG Orange-tip --by '{expert}'")
+    if is_older {
+      digest =
+        saved("answers.json").cut_text("digest").1?.split('"').get(2) else panic("it has one")
+      older = `{"all": [{"file": "P1.JPG", "digest": "DIGEST", "expert": "EXPERT", "name": "Anthocharis cardamines"}]}`
+      write_file(
+        "walk/results/answers.json",
+        older.replace("DIGEST", digest).replace("EXPERT", expert),
+      )
+    }
+
+    for name in ["Ringlet", "not a butterfly", "unsure"] {
+      expect outcome("answer walk P1.JPG {name}") == on_lane(1, "Orange-tip 1")
+      expect bases() == ["named by {expert}"]
+    }
+  })
+}
+
+test "my answer follows its picture, and I'm told when that has gone" {
+  with_july_setup(() => {
+    shoot_p(1, "10:00:00", "Ringlet")
+    _ = run_command("answer walk P1.JPG Gatekeeper")
+    move_photo("P1.JPG", "renamed.JPG")
+    shoot_p(1, "11:00:00", "Peacock")
+    expect outcome("count walk")
+      == "{on_lane(2, "Peacock 1; Gatekeeper 1")}; sent alpha P1; sent beta P1"
+
+    remove_file("walk/renamed.JPG")
+    expect run_command("count walk").stderr
+      == "butterflies: the walker's answer isn't used, since P1.JPG has gone or been edited\n"
+  })
+}
+
+test "a sighting that I struck out can't be joined, unless an expert has named it" {
+  with_july_setup(() => {
+    shoot_ringlet_twice()
+    _ = run_command("answer walk P1.JPG not a butterfly")
+    expect is_refused("join walk P3.JPG P1.JPG", "P1.JPG is in a sighting that's struck out")
+    _ = run_command("answer walk P1.JPG Ringlet --by Ann")
+    _ = run_command("join walk P3.JPG P1.JPG")
+    expect sightings_shown() == "P1.JPG P3.JPG | P2.JPG" and bases()[0] == "named by Ann"
+  })
+}
+
+test "my name stops the count if it leaves species.csv, but only while it stands" {
+  answer = each("unsure", "Peacock", "Peacock --by Ann")
+  with_july_setup(() => {
+    shoot_p(1, "10:00:00", "Peacock")
+    _ = run_command("count walk")
+    _ = run_command("answer walk P1.JPG Ringlet")
+    write_file("setup/species.csv", species_csv)
+    expect is_refused("count walk", "the walker named P1.JPG as Aphantopus hyperantus")
+    expect outcome("answer walk P1.JPG {answer}") == on_lane(1, "Peacock 1")
+  })
+}
+
+test "my answer and another at once are both kept" {
+  other = each("P1.JPG Peacock --by Ann", "P2.JPG Peacock")
+  with_july_setup(() => {
+    shoot_ringlet_twice()
+    check_concurrent("answer walk P1.JPG Ringlet", "answer walk {other}", busy: ["another run"])
   })
 }
 
