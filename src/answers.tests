@@ -1,48 +1,61 @@
 import ./samples { named, photo_at, sample_checklist }
 
 type Picture = top | underside | of_another_sighting
-type Expert = ann | ann_in_capitals | bo | cy
+type Author = ann | ann_in_capitals | bo | cy | walker
 type Says = unsure | peacock | pieris | not_a_butterfly
 
-data Word { picture: Picture, expert: Expert, says: Says }
+data Word { picture: Picture, author: Author, says: Says }
 
-table name_of(expert: Expert) -> Str {
+table expert_of(author: Author) -> Str? {
   :ann             => "Ann"
   :ann_in_capitals => "ANN"
   :bo              => "Bo"
   :cy              => "Cy"
+  :walker          => none
 }
 
-// Looks back from the newest word, past any expert who has spoken since.
-fn standing_word(words: [Word]) -> Word? {
-  var heard = Set<Text>()
+fn Word.name(self) -> Taxon {
+  if @says == :not_a_butterfly { :not_butterfly } else { named(@says.name) }
+}
+
+// Looks back from the newest word, past anyone who has spoken since.
+fn expected_ruling(words: [Word]) -> Ruling? {
+  var heard = Set<Text>(), walkers_words = List<Word>()
   for word in words.reversed() {
-    is_their_last = heard.add(name_of(word.expert).lower_ascii())
-    if is_their_last and word.says != :unsure { return word }
+    if expert_of(word.author) is some(expert) {
+      is_their_last = heard.add(expert.lower_ascii())
+      if is_their_last and word.says != :unsure { return :by_expert(expert, word.name()) }
+    } else {
+      walkers_words.push(word)
+    }
   }
 
-  none
+  if walkers_words.first() is some(word) and word.says != :unsure {
+    return :by_walker(word.name(), not heard.is_empty())
+  }
+
+  if heard.is_empty() { none } else { :unsure }
 }
 
-test "the latest name stands, unless its own expert has taken it back" (words: List<Word>) {
+test "the latest expert's name stands, or else the walker's, unless its author has taken it back" (
+  words: List<Word>,
+) {
   listed = sample_checklist()
   photos = Picture.all.map(picture => photo_at(0, picture.name))
   all = words.map(
     word => parse(
       word.picture.name,
       word.says.name.replace("_", " "),
-      name_of(word.expert),
+      expert_of(word.author),
       photos,
       listed,
     )
   )
-  ruling = Answers { all }.ruling_on(Sighting { photos: photos[..2] }, listed)
 
-  about_it = words.filter(word => word.picture != :of_another_sighting)
-  if standing_word(about_it) is some(word) {
-    name = if word.says == :not_a_butterfly { :not_butterfly } else { named(word.says.name) }
-    expect ruling == :by_expert(name_of(word.expert), name)
-  } else {
-    expect ruling?.name() is none and (ruling is none) == about_it.is_empty()
+  // It's checked after each word, since a long history nearly always ends with an expert's name.
+  for given in 0..=words.size {
+    ruling = Answers { all: all[..given] }.ruling_on(Sighting { photos: photos[..2] }, listed)
+    about_it = words[..given].filter(word => word.picture != :of_another_sighting)
+    expect ruling == expected_ruling(about_it)
   }
 }

@@ -59,7 +59,8 @@ class Photo:
     replies: list  # each identifier's (name, score) pairs, or None if it declines
 
 
-answers = []  # Each is a file and a name, and the oldest is first.
+answers = []  # Each is a file and an expert's name, and the oldest is first.
+own_answers = []  # Each is a file and a lineage, which is None if the walker is unsure.
 
 
 class Sighting:
@@ -77,6 +78,10 @@ class Sighting:
     def expert_name(self):
         return next((name for file, name in reversed(answers) if file in self.files), None)
 
+    @property
+    def own_lineage(self):
+        return next((lineage for file, lineage in reversed(own_answers) if file in self.files), None)
+
     @functools.cached_property
     def consensus(self):
         """The lineage that the identifiers reach, and how many pictures that takes."""
@@ -87,17 +92,22 @@ class Sighting:
         return best, count
 
     def is_out_of_season(self):
-        best, _ = self.consensus
+        best = self.own_lineage or self.consensus[0]
         return len(best) == 3 and self.day > LAST_DAYS.get(best[2], datetime.date.max)
 
+    def is_settled_by_walker(self):
+        return bool(self.own_lineage) and not self.expert_name and not self.is_out_of_season()
+
     def name(self):
-        best, _ = self.consensus
+        best = self.own_lineage or self.consensus[0]
         allowed = best[:2] if self.is_out_of_season() else best
         return self.expert_name or (allowed[-1] if allowed else "Unidentified")
 
     def ease(self):
         """It's 3 if nobody needs to be asked, and the lowest is asked about first."""
-        return 3 if self.expert_name else -1 if self.is_out_of_season() else len(self.consensus[0])
+        if self.expert_name or self.is_settled_by_walker():
+            return 3
+        return -1 if self.is_out_of_season() else len(self.consensus[0])
 
 
 def support(scores, group):
@@ -189,6 +199,9 @@ def run_and_compare(command, *arguments):
     for row, seen in zip(listed, sightings, strict=True):
         assert row == (str(seen.day), seen.stretch, seen.name(), " | ".join(seen.files)), (row, seen)
 
+    is_own = [row == ("the walker's own answer",) for row in rows("sightings.csv", "basis")]
+    assert is_own == [seen.is_settled_by_walker() for seen in sightings]
+
     counts = collections.Counter((seen.stretch, seen.name()) for seen in sightings)
     struck_out = sum(counts.pop((stretch, "Not a butterfly"), 0) for stretch in LATITUDES)
     assert re.findall(r"Total +(\d+)", done.stdout) == [str(len(sightings) - struck_out)]
@@ -204,7 +217,8 @@ def run_and_compare(command, *arguments):
     shown = [re.findall("<figcaption>(.*)<br>", section) for section in sections]
     assert shown == [[photo.file for photo in seen.photos] for seen in sightings]
 
-    sent.update(file for seen in sightings if not seen.expert_name for file in seen.files[: seen.consensus[1]])
+    unnamed = [seen for seen in sightings if not seen.expert_name and not seen.own_lineage]
+    sent.update(file for seen in unnamed for file in seen.files[: seen.consensus[1]])
     expected_calls = len(sent) * len(pretend.IDENTIFIERS)
     assert len(calls) == expected_calls, (len(calls), expected_calls)
 
@@ -215,6 +229,12 @@ def correct(command, files, old, new):
     assert run(command, *files).stdout and len(calls) == earlier_calls
     kept = [seen for seen in sightings if seen not in old]
     return sorted(kept + [Sighting(photos) for photos in new], key=lambda seen: seen.photos[0])
+
+
+def answer_as_walker(file, name):
+    lineages = LINEAGES | {"not a butterfly": ("Not a butterfly",), "unsure": None}
+    own_answers.append((file, lineages[name]))
+    run_and_compare("answer", file, name)
 
 
 walk, settings = pathlib.Path("walk"), pathlib.Path("setup/settings.json")
@@ -233,11 +253,21 @@ with pretend.identifiers(settings.parent) as calls:
     answers.append((confirmed.files[-1], confirmed.consensus[0][-1]))
     run_and_compare("answer", confirmed.files[-1], confirmed.expert_name, "--by", "Ann")
 
-    # Another is struck out. Those two are split, and then others are joined and split at random.
+    # Another is struck out.
     moth = max((seen for seen in sightings if seen is not confirmed), key=lambda seen: len(seen.files))
     answers.append((moth.files[0], "Not a butterfly"))
     run_and_compare("answer", moth.files[0], "not a butterfly", "--by", "Ann")
 
+    # The walker names those two as well, and changes their mind about the first and last hard ones.
+    hard = [seen for seen in sightings if seen.ease() < 3]
+    answer_as_walker(confirmed.files[0], "Aglais io")
+    answer_as_walker(moth.files[-1], "Orange-tip")
+    for seen in [hard[0], hard[-1]]:
+        for at, name in enumerate(["Pieridae", "not a butterfly", "small white", "unsure", "Orange-tip"]):
+            answer_as_walker(seen.files[at % len(seen.files)], name)
+    assert hard[0].is_settled_by_walker() and hard[-1].is_out_of_season()
+
+    # The expert's two are split, and then others are joined and split at random.
     rng, history = random.Random(8), []
     for step in range(8):
         history.append(sightings)
