@@ -72,6 +72,20 @@ pub fn Answers.ruling_on(self, seen: Sighting, checklist: Checklist) -> Ruling? 
     result is some(:by_expert(_, taxon)) and checklist.find_answer(name) == taxon
   }
 
+  // Whether an expert's name stands, and which, depends on the experts' answers alone.
+  claim if succeeds {
+    from_experts = from_experts_about(@all, seen)
+    standing_name(from_experts) returns _
+      and if standing_name(from_experts) is some(answer) {
+        result is some(:by_expert(expert, taxon))
+          and answer.expert == expert
+          and answer.name is some(name)
+          and checklist.find_answer(name) == taxon
+      } else {
+        result is not some(:by_expert(_, _))
+      }
+  }
+
   // Otherwise it has the walker's name just if the walker's last word on it is a name.
   claim if succeeds and result is not some(:by_expert(_, _)) {
     if @all.last_where(answer => answer.is_about(seen) and answer.expert is none) is some(last)
@@ -84,6 +98,9 @@ pub fn Answers.ruling_on(self, seen: Sighting, checklist: Checklist) -> Ruling? 
 
   about_it = @all.filter(answer => answer.is_about_one_of(seen.photos))
   from_experts = about_it.filter(answer => answer.expert is not none)
+  prove identical(from_experts[..], from_experts_about(@all, seen))
+  prove from_experts.last()
+    == @all.last_where(answer => answer.is_about(seen) and answer.expert is not none)
   if standing_name(from_experts) is some(answer)
       and answer.expert is some(expert)
       and answer.taxon(checklist) is some(taxon) {
@@ -99,9 +116,63 @@ pub fn Answers.ruling_on(self, seen: Sighting, checklist: Checklist) -> Ruling? 
   if is_expert_unsure { :unsure } else { none }
 }
 
+// Whatever the walker answers, and whether before the experts or after, an expert's name stands.
+pub proof fn the_walker_overrules_no_expert(
+  answers: Answers,
+  experts_alone: Answers,
+  seen: Sighting,
+  checklist: Checklist,
+) {
+  require identical(experts_alone.all, answers.all.filter(answer => answer.expert is not none))
+  claim if experts_alone.ruling_on(seen, checklist) returns theirs
+      and theirs is some(:by_expert(_, _))
+      and answers.ruling_on(seen, checklist) returns ruling {
+    ruling == theirs
+  }
+
+  the_walker_adds_nothing_from_experts(answers.all, seen)
+  prove identical(
+    from_experts_about(experts_alone.all, seen),
+    from_experts_about(answers.all, seen),
+  )
+}
+
+proof fn the_walker_adds_nothing_from_experts(all: [Answer], seen: Sighting) {
+  claim identical(
+    from_experts_about(all.filter(answer => answer.expert is not none), seen),
+    from_experts_about(all, seen),
+  )
+
+  if not all.is_empty() {
+    the_walker_adds_nothing_from_experts(all[..all.size - 1], seen)
+  }
+}
+
+spec fn from_experts_about(all: [Answer], seen: Sighting) -> [Answer] {
+  all.filter(answer => answer.is_about(seen)).filter(answer => answer.expert is not none)
+}
+
+// An answer changes the ruling on no sighting but the one that its picture is in.
+pub proof fn an_answer_leaves_other_sightings_alone(
+  was: Answers,
+  answer: Answer,
+  now: Answers,
+  other: Sighting,
+  checklist: Checklist,
+) {
+  require now.all == was.all + [answer], not answer.is_about(other)
+  claim if was.ruling_on(other, checklist) returns earlier
+      and now.ruling_on(other, checklist) returns ruling {
+    ruling == earlier
+  }
+}
+
 // The latest name stands, which is how a wrong one is corrected. An expert who is unsure takes back
 // their own earlier name, but nobody else's.
 fn standing_name(from_experts: [Answer]) -> Answer? {
+  claim if result is some(answer) { from_experts.has(answer) and answer.name is not none }
+  claim if from_experts.last() is some(last) and last.name is not none { result == last }
+
   var standing = List<Answer>()
   for at, answer in from_experts {
     invariant every kept in standing { from_experts.has(kept) }
