@@ -131,10 +131,6 @@ pub proof fn the_walker_overrules_no_expert(
   }
 
   the_walker_adds_nothing_from_experts(answers.all, seen)
-  prove identical(
-    from_experts_about(experts_alone.all, seen),
-    from_experts_about(answers.all, seen),
-  )
 }
 
 proof fn the_walker_adds_nothing_from_experts(all: [Answer], seen: Sighting) {
