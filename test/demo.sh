@@ -44,3 +44,8 @@ grep -q '^Total *8$' out
 "$PROGRAM" answer demo/walk IMG_0018.JPG not a butterfly --by Ann --setup demo/setup > out
 grep -q '^Total *7$' out
 grep -q '^Not butterflies: 1$' out
+
+"$PROGRAM" answer demo/walk IMG_0005.JPG Small White --setup demo/setup > out
+grep -q 'Small White (Pieris rapae) *1$' out
+grep -q "Small White,the walker's own answer,0," demo/walk/results/sightings.csv
+test "$(grep -c '<h2>' demo/walk/results/questions.html)" = 0

@@ -3,6 +3,8 @@
 set -eu
 
 "$PROGRAM" --help | grep -q 'usage: butterflies'
+"$PROGRAM" --help | grep -q 'answer WALK PHOTO NAME.*your own answer'
+"$PROGRAM" answer --help | grep -q -e '--by EXPERT.*leave it off for your own'
 
 code=0
 "$PROGRAM" count missing 2> err || code=$?
