@@ -36,3 +36,38 @@ Each of these was seen, and is allowed by README.md or NOTES.md, but could hurt.
 7. **Should an unknown column in species.csv be mentioned?** With the heading `Common_name`, a picture that both identifiers call Peacock is Unidentified, and nothing says why.
 
 These are as README.md or NOTES.md warns: two butterflies without a pause count as one, one service under two host names can name a butterfly alone, an unrelated JPEG hides a raw file of its name, and the experts get each picture's GPS position.
+
+## 2027-01-09, second review, at f842a5c
+One bug that changes the counts without warning, and one wrong message. The code is the same as above, so those findings stand, and weren't tried again.
+
+**Tried,** where the first review didn't look. All of this held up, apart from what's listed below.
+- 835 runs over 240 random walks, with two to four identifiers that fail at random, and early bedtimes. Every finished sighting matched a new exact model, no saved reply was asked for again, and a last healthy run always finished.
+- The release build over HTTPS, with trusted and untrusted certificates. 400 pictures of 10 MB took 4 s and 70 MB of memory.
+- Keys, odd urls, replies that are odd or trickle in, 26 JPEGs from real encoders with thumbnails and trailing data, and 16 kinds of Exif.
+- Odd arguments and file names, Ctrl-C, a paused process, low limits on files, and pictures changed during a run.
+- Renaming, copying, adding and deleting pictures after a correction.
+
+No real camera, service or browser was tried. The setup is as above, unless a case says otherwise.
+
+### Bugs
+1. **Renaming or copying a picture can undo a split, or move the picture across it.** It takes two pictures with the same time, as in any burst from a camera that records whole seconds. Each case below ends with exit code 0 and nothing on standard error.
+   - Input: IMG_1.JPG is a Peacock at 10:00:00. IMG_2.JPG and IMG_3.JPG are a Brimstone, both at 10:00:05, and IMG_3.JPG is the best of the three. `split` at IMG_2.JPG and `count` give 1 Peacock and 1 Brimstone. Rename IMG_3.JPG to Brimstone.JPG, or just copy it to Best/IMG_3.JPG, and `count` again.
+   - Right: still 1 Peacock and 1 Brimstone. NOTES.md says that a correction follows its pictures through renaming, and README.md that copies are one photograph. Ties do go by path, as NOTES.md says, but no owner would expect a file's name to change a butterfly's species.
+   - Seen: 2 Brimstones and no Peacock, since that picture is now in the Peacock's sighting.
+   - If the second insect is a moth that I struck out at IMG_3.JPG, then renaming IMG_2.JPG to moth.JPG strikes out the Peacock, and counts the moth as Unidentified.
+   - With just a Peacock in IMG_1.JPG and a Brimstone in IMG_2.JPG, in the same second and split apart, renaming IMG_2.JPG to Brimstone.JPG takes the total from 2 to 1.
+   - Fractions of a second prevent the first case, but not this one: save a retouched IMG_2-edit.JPG beside IMG_2.JPG, with the same time. It goes into the Peacock's sighting, and if it's the best picture there, that gives 2 Brimstones.
+2. **A message gives the wrong timeout.** This is very small.
+   - Input: `timeout_seconds` is 1, and an identifier sends status 200 and then trickles its body.
+   - Right: a message that agrees with README.md, where the default is 120 seconds.
+   - Seen: `responded with 200, but the call's timeout (10 s by default) ran out`. The timeout itself works as it's set.
+
+### For the owner to decide
+Each of these was seen, and is allowed by README.md or NOTES.md, but could hurt. All but the last have exit code 0 and no warning.
+1. **Should a pause that closes let an answer spread?** A Peacock and a struck-out moth are 15 s apart. Raising `max_pause_seconds` to 20, or adding a picture between them, takes the total from 1 to 0, though `join` refuses a struck-out sighting. The other way round, deleting the middle one of three pictures 6 s apart makes one Peacock two.
+2. **Should an identifier that's no use on any picture be mentioned?** One of two answers 422 to everything, as a service that wants another kind of request may. 20 Peacocks are all Unidentified, and the counts look finished. Correcting its url asks nothing again. If one of three always returns no candidates, all 20 are Unidentified too, though the other two score 1.
+3. **Should a picture that shows nothing outweigh those that do?** The best picture gets no candidates, and both identifiers score Peacock 1 on the other two. It's Unidentified, since two thirds is under 70%. So at the default settings, other angles can never rescue such a sighting. An empty second angle also turns a Pieris into Unidentified.
+4. **Should pictures from another day be mentioned?** One Peacock left on the card from last week, and one from today, give 2 Peacocks. Neither the table nor counts.csv has a date.
+5. **Should doubtful stretches be mentioned?** If path.csv goes Out and then Back along one line, 30 sightings on the way out are all counted on Back. If times.csv has `02:10`, `02:40` and `03:10` for an afternoon, sightings at 14:15 and 14:45 are both on the last stretch.
+6. **Should GPS data that bends the standard be read?** Seconds of 0/0, or signed fractions, give `(no position)`. `w` or `West` in place of `W` is read as east, which gives `(off the path)`.
+7. **Should one slow identifier hold back the others' next angles?** Two quick identifiers disagree about 30 best pictures, and a third takes a second for each. With `--within 4s`, 24 sightings never get a second angle or a question, though the two quick ones are idle. It does say to run count again.
