@@ -1421,12 +1421,13 @@ const lane = (51.002, 0.0)
 fn with_july_setup(scene: fn()) {
   with_setup(() => {
     use_two_identifiers()
-    browns = """
+    more_species = """
       Nymphalidae,Aphantopus,hyperantus,Ringlet,06-10..08-20,
       Nymphalidae,Maniola,jurtina,Meadow Brown,06-01..09-30,
       Nymphalidae,Pyronia,tithonus,Gatekeeper,07-01..08-31,
+      Pieridae,Gonepteryx,rhamni,Brimstone,01-01..12-31,
       """
-    write_file("setup/species.csv", "{species_csv}\n{browns}")
+    write_file("setup/species.csv", "{species_csv}\n{more_species}")
     write_file("setup/path.csv", path_csv.replace("Meadow", "Lane").replace("Wood", "Meadow"))
     scene()
   })
@@ -1439,8 +1440,12 @@ fn shoot_p(number: Int, clock: Str, sight: Str, place: (F64, F64) = lane) {
   write_file("walk/P{number}.JPG", Shot { taken: "2027:07:17 {clock}", place, picture }.jpeg())
 }
 
-fn move_photo(from: Str, to: Str) {
+fn copy_photo(from: Str, to: Str) {
   write_file("walk/{to}", read_file_bytes("walk/{from}") else panic("it's there"))
+}
+
+fn move_photo(from: Str, to: Str) {
+  copy_photo(from, to)
   remove_file("walk/{from}")
 }
 
@@ -1772,6 +1777,82 @@ test "two corrections at once take turns" {
     shoot_p(4, "11:00:00", "Ringlet")
     _ = run_command("split walk P3.JPG")
     check_concurrent("split walk P2.JPG", other, busy: ["another run"])
+  })
+}
+
+// ## A split keeps its sides
+
+// The higher its `quality`, the better the picture.
+fn shoot_img(name: Str, clock: Str, sight: Str, quality: Size) {
+  picture = "#{name}:{sight}".pad_start(50 + quality)
+  write_file("walk/{name}.JPG", Shot { taken: "2027:07:17 {clock}", place: lane, picture }.jpeg())
+}
+
+const peacock_and_brimstone = "exit 0; Lane 2; Peacock 1; Brimstone 1; Meadow 0; Total 2"
+const one_brimstone = "exit 0; Lane 1; Brimstone 1; Meadow 0; Total 1"
+
+fn split_peacock_from_brimstone() {
+  shoot_img("IMG_1", "10:00:00", "Peacock", quality: 1)
+  shoot_img("IMG_2", "10:00:05", "Brimstone", quality: 2)
+  shoot_img("IMG_3", "10:00:05", "Brimstone", quality: 3)
+  _ = run_command("split walk IMG_2.JPG")
+  expect outcome("count walk").starts_with(peacock_and_brimstone)
+}
+
+test "renaming or copying a picture doesn't move it across a split" {
+  is_copied = each(false, true)
+  with_july_setup(() => {
+    split_peacock_from_brimstone()
+    if is_copied {
+      copy_photo("IMG_3.JPG", "Best/IMG_3.JPG")
+    } else {
+      move_photo("IMG_3.JPG", "Brimstone.JPG")
+    }
+
+    expect outcome("count walk") == peacock_and_brimstone
+  })
+}
+
+test "a split within one second outlasts renaming, and can be joined again" {
+  with_july_setup(() => {
+    shoot_img("IMG_1", "10:00:00", "Peacock", quality: 1)
+    shoot_img("IMG_2", "10:00:00", "Brimstone", quality: 2)
+    _ = run_command("split walk IMG_2.JPG")
+    expect outcome("count walk").starts_with(peacock_and_brimstone)
+
+    move_photo("IMG_2.JPG", "Brimstone.JPG")
+    expect outcome("count walk") == peacock_and_brimstone
+    expect outcome("join walk IMG_1.JPG Brimstone.JPG") == one_brimstone
+    expect sightings_shown() == "Brimstone.JPG IMG_1.JPG"
+    expect outcome("undo walk") == peacock_and_brimstone
+  })
+}
+
+test "a retouched picture goes on the later side, and stays there when the originals have gone" {
+  with_july_setup(() => {
+    split_peacock_from_brimstone()
+    shoot_img("IMG_2-edit", "10:00:05", "Brimstone", quality: 4)
+    expect outcome("count walk").starts_with(peacock_and_brimstone)
+    expect sightings_shown() == "IMG_1.JPG | IMG_2-edit.JPG IMG_2.JPG IMG_3.JPG"
+
+    for name in ["IMG_2.JPG", "IMG_3.JPG"] { remove_file("walk/{name}") }
+    expect outcome("count walk") == peacock_and_brimstone and run_command("count walk").stderr == ""
+    expect outcome("undo walk") == one_brimstone
+  })
+}
+
+test "deleting the picture that a split named doesn't strike out the butterfly before it" {
+  with_july_setup(() => {
+    shoot_p(1, "10:00:00", "Peacock")
+    shoot_p(2, "10:00:04", "nothing")
+    shoot_p(3, "10:00:06", "nothing")
+    for command in ["count walk", "split walk P2.JPG", "answer walk P3.JPG not a butterfly"] {
+      _ = run_command(command)
+    }
+
+    remove_file("walk/P2.JPG")
+    expect outcome("count walk") == "{on_lane(1, "Peacock 1")}; Not butterflies: 1"
+    expect run_command("count walk").stderr == ""
   })
 }
 
