@@ -1856,6 +1856,96 @@ test "deleting the picture that a split named doesn't strike out the butterfly b
   })
 }
 
+// Five pictures are taken at four times, so ties are common, and a deletion can open a pause.
+type PictureNumber = Size where it < 5
+type Instant = Size where it < 4
+
+// A file is named by a letter and its picture's number, so the letter decides a tie.
+type Letter = a | b | c
+
+type Chore =
+  | split(PictureNumber)
+  | join(PictureNumber, PictureNumber)
+  | undo
+  | rename(PictureNumber, Letter)
+  | duplicate(PictureNumber, Letter)
+  | delete(PictureNumber)
+
+// A split that's saved, with the pictures that it put on each side, or else a join.
+type Given = split(earlier: List<Int>, later: List<Int>) | join
+
+fn shoot_numbered(file: Str, number: Int, instant: Instant) {
+  shoot("{file}.JPG", "10:00:{(6 * instant).zero_pad(2)}", lane, "{number}:Peacock")
+}
+
+fn remove_copies_of(number: Int) {
+  for letter in Letter.all {
+    file = "walk/{letter.name}{number}.JPG"
+    if read_file_bytes(file) is not none { remove_file(file) }
+  }
+}
+
+// Each sighting's pictures, by the numbers in their names, such as 3 for b3.JPG.
+fn numbers_shown() -> List<List<Int>> {
+  sightings_shown().split('|').map(seen => {
+    seen.words().map(file => file[1..2].to_int() else panic("that's its number"))
+  })
+}
+
+test "whatever is renamed, copied or deleted, the pictures that a split parted stay apart" (
+  instants: [Instant; 5],
+  chores: [Chore; 12],
+) {
+  with_july_setup(() => {
+    var files = List.filled_by(5, number => "b{number}"), given = List<Given>()
+    for number, file in files { shoot_numbered(file, number, instants[number]) }
+
+    _ = run_command("count walk --within 0s")
+    for chore in chores {
+      was = numbers_shown()
+      match chore {
+        :split(number) => if run_command("split walk {files[number]}.JPG").exit_code != 2 {
+          whole = was.first_where(seen => seen.has(number)) else panic("it was shown")
+          at = whole.find(number) else panic("it's in that one")
+          given.push(:split(whole[..at], whole[at..]))
+        }
+        :join(one, other) => {
+          run = run_command("join walk {files[one]}.JPG {files[other]}.JPG")
+          if run.exit_code != 2 { given.push(:join) }
+        }
+        :undo => expect (run_command("undo walk").exit_code != 2) == (given.pop() is not none)
+        // These also bring back a picture that was deleted.
+        :rename(number, letter) | :duplicate(number, letter) => {
+          if chore is :rename(_, _) { remove_copies_of(number) }
+          files[number] = "{letter.name}{number}"
+          shoot_numbered(files[number], number, instants[number])
+        }
+        :delete(number) => remove_copies_of(number)
+      }
+
+      run = run_command("count walk --within 0s")
+      now = numbers_shown()
+      if chore is :rename(number, _) | :duplicate(number, _) and was.any(seen => seen.has(number)) {
+        expect now.map(seen => seen.sorted()).sorted() == was.map(seen => seen.sorted()).sorted()
+      }
+
+      var skipped = 0
+      for at, correction in given {
+        :split(earlier, later) = correction else continue
+        if not now.any(seen => seen.any(number => (earlier + later).has(number))) { skipped += 1 }
+        if given[at..].has(:join) { continue }
+
+        for seen in now {
+          expect not (seen.any(number => earlier.has(number))
+            and seen.any(number => later.has(number)))
+        }
+      }
+
+      expect run.stderr.count("a split is skipped") == skipped
+    }
+  })
+}
+
 // ## The walker's own answers
 
 const own_basis = "the walker's own answer"
