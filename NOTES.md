@@ -19,6 +19,10 @@
 13. Only `undo` removes a saved correction.
 14. My answer never overrules an expert's name.
 15. My answer changes the name of no sighting but the one that its picture is in.
+16. Pictures that my split parted stay apart, until an undo or a later join brings them together.
+17. Renaming or copying a picture never changes which pictures share a sighting.
+
+The one exception to 16 and 17 is a split that was saved without its sides, as below.
 
 ## Other rules
 - Subfolders are read, apart from `results` and hidden ones. Hidden files are ignored. A link is left out and named, unless it's a JPEG that leads to a file in the walk's folder.
@@ -28,7 +32,9 @@
 - Two butterflies photographed without a pause count as one until they're split, and one that's photographed again later counts as two until they're joined. A picture with no butterfly in it is a sighting like any other until it's struck out.
 - Photographs go in time order, with ties going by their path in the walk's folder. Sightings go in the order of their first photographs.
 - Every run groups by pauses, and then applies the saved corrections in the order given. One that would change nothing is passed over without a warning. `undo` takes back the latest, even if it's being passed over or skipped.
-- A correction follows its pictures through renaming. If one is deleted or retouched, the correction is kept but skipped, and a warning has the name that the picture had when it was given. The exit code stays the same.
+- A correction follows its pictures through renaming. A retouched picture is a new one, and the old one has gone. A join is skipped if either of its pictures has gone, and a split if all those on both sides have. It's kept, and a warning has the name that the picture had when it was given. The exit code stays the same.
+- A split divides every sighting that has a picture from either of its sides, and joins none. Other pictures in it go by the time that the split's own picture has now, or if that has gone, the time that it had when the split was given.
+- A split in an older results folder was saved without its sides. It makes its picture and those after it in order a sighting, so renaming can move a picture of equal time across it, and it's skipped if its own picture has gone. Undoing it and giving it again saves its sides.
 - A split is refused at a sighting's first photograph. A join is refused within one sighting, if either sighting is struck out, or if the two photographs that it names have different dates. That's only checked when they're given, so a saved join still applies if its sighting is later struck out, or a picture's date is changed.
 - A split, join or undo is saved before the walk is counted again, so it stands even if that count fails.
 - A corrected sighting's date, place, angles and name come from the photographs that it now has. An answer stays with the picture that it named, so a split leaves it with one part, and after a join the answers about both count together, in the order given.

@@ -9,7 +9,17 @@ import ./sighting { Sighting, are_each_in_time_order, photos_in }
 // Like an answer, a correction is tied to a picture's digest. `file` is only for warnings.
 pub data Picture { file: Text, digest: Text }
 
-pub type Correction = split(Picture) | join(Picture, Picture)
+// `picture` is the one that the walker named, and `taken` is its time, in case it goes. The sides
+// have the digests of the sighting's pictures, since renaming can change their order.
+pub data Split { picture: Picture, taken: Moment, earlier: Set<Text>, later: Set<Text> }
+  where not earlier.has_any(later)
+
+pub type Correction =
+  | split_by_sides(Split)
+  | join(Picture, Picture)
+  | split_by_order(Picture)  // Only an older results folder has these.
+
+pub Correction is Json { split_by_order as "split" }
 
 // The oldest is first.
 pub data Corrections { all: List<Correction> }
@@ -24,10 +34,17 @@ spec fn Picture.is_in_one_of(self, sightings: [Sighting]) -> Bool {
   any seen in sightings { @is_in(seen) }
 }
 
+// The sighting has pictures from both of the split's sides.
+spec fn Split.is_crossed_by(self, seen: Sighting) -> Bool {
+  (any photo in seen.photos { @earlier.has(photo.digest) })
+    and any photo in seen.photos { @later.has(photo.digest) }
+}
+
 spec fn Correction.is_about(self, seen: Sighting) -> Bool {
   match self {
-    :split(picture) => picture.is_in(seen)
+    :split_by_sides(given) => any photo in seen.photos { given.names(photo.digest) }
     :join(one, other) => one.is_in(seen) or other.is_in(seen)
+    :split_by_order(picture) => picture.is_in(seen)
   }
 }
 
@@ -57,7 +74,8 @@ pub fn Corrections.applied_to(self, by_pauses: [Sighting]) -> List<Sighting> {
   sightings
 }
 
-// It does nothing if a picture has gone, or if the sightings are already as it asks.
+// It does nothing if the pictures that it needs have gone, or if the sightings are already as it
+// asks.
 fn Correction.apply(self, edit sightings: List<Sighting>) {
   claim is_permutation(photos_in(sightings), photos_in(old sightings))
   claim if are_each_in_time_order(old sightings) { are_each_in_time_order(sightings) }
@@ -65,7 +83,8 @@ fn Correction.apply(self, edit sightings: List<Sighting>) {
 
   // If its pictures are there, the sightings are then as it asks.
   claim match self {
-    :split(picture) => if picture.is_in_one_of(old sightings) {
+    :split_by_sides(given) => every seen in sightings { not given.is_crossed_by(seen) }
+    :split_by_order(picture) => if picture.is_in_one_of(old sightings) {
       any seen in sightings { seen.photos[0].digest == picture.digest }
     }
     :join(one, other) => if one.is_in_one_of(old sightings) and other.is_in_one_of(old sightings) {
@@ -74,9 +93,10 @@ fn Correction.apply(self, edit sightings: List<Sighting>) {
   }
 
   match self {
-    :split(picture) => {
+    :split_by_sides(given) => given.apply(edit sightings)
+    :split_by_order(picture) => {
       spot = picture.locate(sightings) else return
-      if spot.photo > 0 { split(edit sightings, spot) }
+      if spot.photo > 0 { split_at(edit sightings, spot) }
     }
     :join(one, other) => {
       a = one.locate(sightings)?.sighting else return
@@ -86,7 +106,33 @@ fn Correction.apply(self, edit sightings: List<Sighting>) {
   }
 }
 
-fn split(edit sightings: List<Sighting>, spot: Spot) {
+// Its pictures may be in several sightings by now, if a pause has opened or a join is skipped.
+fn Split.apply(self, edit sightings: List<Sighting>) {
+  start = @picture.locate(sightings)?.photo_in(sightings).taken else @taken
+  var parts = List<Sighting>()
+  for seen in replace(edit sightings, []) {
+    if not seen.photos.any(photo => @names(photo.digest)) {
+      parts.push(seen)
+      continue
+    }
+
+    earlier = seen.photos.filter(photo => @puts_earlier(photo, start))
+    later = seen.photos.filter(photo => not @puts_earlier(photo, start))
+    if not earlier.is_empty() { parts.push(Sighting { photos: earlier }) }
+    if not later.is_empty() { parts.push(Sighting { photos: later }) }
+  }
+
+  sightings = parts
+}
+
+fn Split.names(self, digest: Str) -> Bool { @earlier.has(digest) or @later.has(digest) }
+
+// A picture that has come since goes by `start`, which is when the split's own was taken.
+fn Split.puts_earlier(self, photo: Photo, start: Moment) -> Bool {
+  if @names(photo.digest) { @earlier.has(photo.digest) } else { photo.taken < start }
+}
+
+fn split_at(edit sightings: List<Sighting>, spot: Spot) {
   require spot.sighting < sightings.size, 0 < spot.photo < sightings[spot.sighting].photos.size
   claim is_permutation(photos_in(sightings), photos_in(old sightings))
   claim if are_each_in_time_order(old sightings) { are_each_in_time_order(sightings) }
@@ -145,13 +191,19 @@ fn Picture.locate(self, sightings: [Sighting]) -> Spot? {
   none
 }
 
-// Returns a warning for each picture that a correction needs, and that isn't among `photos`.
+// Returns a warning for each picture that a skipped correction named, and that isn't among
+// `photos`.
 pub fn Corrections.warnings(self, photos: [Photo]) -> List<Text> {
   present = Set.of(photos.map(photo => photo.digest))
   @all.flat_map(correction => {
     (kind, pictures): (Str, List<Picture>) = match correction {
-      :split(picture) => ("split", [picture])
+      :split_by_sides(given) => {
+        if present.has_any(given.earlier) or present.has_any(given.later) { return [] }
+
+        ("split", [given.picture])
+      }
       :join(one, other) => ("join", [one, other])
+      :split_by_order(picture) => ("split", [picture])
     }
 
     pictures
@@ -169,7 +221,13 @@ pub fn parse_split(file: Str, files: [Photo], sightings: [Sighting]) -> Correcti
     fail Mistake { message: "{file} is already the first photograph of its sighting" }
   }
 
-  :split(picture)
+  digests = sightings[spot.sighting].photos.map(photo => photo.digest)
+  :split_by_sides(Split {
+    picture,
+    taken: spot.photo_in(sightings).taken,
+    earlier: Set.of(digests[..spot.photo]),
+    later: Set.of(digests[spot.photo..]),
+  })
 }
 
 pub fn parse_join(

@@ -530,10 +530,13 @@ test "a damaged reply stops the count, and deleting it asks for that one again" 
   })
 }
 
-fn reply_file(identifier: Str, name: Str) -> Text {
+fn digest_of(name: Str) -> Text {
   jpeg = read_file_bytes("walk/{name}") else panic("it's there")
-  digest = photo.read(name, jpeg).digest catch _ { panic("it's a photograph") }
-  "walk/results/replies/{identifier}-{digest}.json"
+  photo.read(name, jpeg).digest catch _ { panic("it's a photograph") }
+}
+
+fn reply_file(identifier: Str, name: Str) -> Text {
+  "walk/results/replies/{identifier}-{digest_of(name)}.json"
 }
 
 // ## Pictures that change during a run
@@ -1494,9 +1497,8 @@ test "a split makes a sighting that's named like any other, and follows its pict
     expect is_refused("split walk P2.JPG", "P2.JPG is already the first")
 
     move_photo("P2.JPG", ".out of sight")
-    expect outcome("count walk") == one_ringlet
-    expect run_command("count walk").stderr
-      == "butterflies: a split is skipped, since P2.JPG has gone or been edited\n"
+    expect outcome("count walk") == "{ringlet_and_white}; sent alpha P3; sent beta P3"
+    expect run_command("count walk").stderr == ""
 
     move_photo(".out of sight", "white #2 100%.JPG")
     expect outcome("count walk") == ringlet_and_white and run_command("count walk").stderr == ""
@@ -1514,9 +1516,14 @@ test "a split may name any copy, and doesn't pass to a picture that takes its fi
     remove_file("walk/copies/2.JPG")
     expect run_command("count walk").stderr == "" and sightings_shown() == "P1.JPG | P2.JPG P3.JPG"
 
-    shoot_p(2, "10:00:06", "retouched")
+    shoot_p(2, "10:00:03", "another")
+    expect run_command("count walk").stderr == "" and sightings_shown() == "P1.JPG P2.JPG | P3.JPG"
+
+    for number in 1..=3 { shoot_p(number, "10:00:0{3 * number}", "retouched") }
     run = run_command("count walk")
-    expect run.exit_code == 0 and run.stderr.contains("copies/2.JPG has gone or been edited")
+    expect run.exit_code == 0
+    expect run.stderr
+      == "butterflies: a split is skipped, since copies/2.JPG has gone or been edited\n"
     expect sightings_shown() == "P1.JPG P2.JPG P3.JPG"
   })
 }
@@ -1853,6 +1860,75 @@ test "deleting the picture that a split named doesn't strike out the butterfly b
     remove_file("walk/P2.JPG")
     expect outcome("count walk") == "{on_lane(1, "Peacock 1")}; Not butterflies: 1"
     expect run_command("count walk").stderr == ""
+  })
+}
+
+test "a split follows its pictures when the camera's times are put right" {
+  with_july_setup(() => {
+    shoot_ringlet_and_white()
+    _ = run_command("split walk P2.JPG")
+    shoot_p(1, "11:00:00", "Ringlet")
+    shoot_p(2, "11:00:06", "Small White")
+    shoot_p(3, "11:00:08", "Small White")
+    shoot_p(4, "11:00:03", "Ringlet")
+    expect run_command("count walk").stderr == ""
+    expect sightings_shown() == "P1.JPG P4.JPG | P2.JPG P3.JPG"
+  })
+}
+
+test "a split remembers its picture's time, to a fraction of a second and in any year" {
+  taken = each("2027:07:17 10:00:00", "0000:01:01 00:00:00", "9999:12:31 23:59:59")
+  with_july_setup(() => {
+    for (name, fraction) in [("a", "1"), ("b", "255"), ("c", "254"), ("d", "255")] {
+      shot = Shot { taken, fraction, picture: "#{name}:Peacock" }
+      write_file("walk/{name}.JPG", shot.jpeg())
+      if name == "b" { _ = run_command("split walk b.JPG") }
+    }
+
+    remove_file("walk/b.JPG")
+    expect run_command("count walk").stderr == "" and sightings_shown() == "a.JPG c.JPG | d.JPG"
+  })
+}
+
+test "a split that was saved without its sides goes by the order, and needs its own picture" {
+  with_july_setup(() => {
+    shoot_ringlet_and_white()
+    older = `{"all": [{"split": {"file": "P2.JPG", "digest": "DIGEST"}}]}`
+    write_file("walk/results/corrections.json", older.replace("DIGEST", digest_of("P2.JPG")))
+    for command in ["split walk P3.JPG", "undo walk"] { _ = run_command(command) }
+    expect outcome("count walk").starts_with(ringlet_and_white)
+
+    shoot_img("A", "10:00:06", "Ringlet", quality: 0)
+    expect run_command("count walk").stderr == ""
+    expect sightings_shown() == "P1.JPG A.JPG | P2.JPG P3.JPG"
+
+    shoot_p(2, "10:00:06", "retouched")
+    expect outcome("count walk") == one_ringlet
+    expect run_command("count walk").stderr
+      == "butterflies: a split is skipped, since P2.JPG has gone or been edited\n"
+  })
+}
+
+test "an older results folder's corrections are warned of, and undone in turn" {
+  with_july_setup(() => {
+    (p1, p2) = (`"file": "P1.JPG", "digest": "226f"`, `"file": "P2.JPG", "digest": "7c6a"`)
+    corrected = `{"all": [{"split": {<1>}}, {"join": [{<1>}, {<2>}]}]}`
+    answered = `{"all": [{<1>, "expert": "Ann", "name": "Pieris rapae"}, {<2>, "expert": "Ann"}]}`
+    for (file, text) in [("corrections.json", corrected), ("answers.json", answered)] {
+      write_file("walk/results/{file}", text.replace("<1>", p1).replace("<2>", p2))
+    }
+
+    for (command, warning) in [
+      ("count walk", "a join is skipped, since P2.JPG"),
+      ("undo walk", "a split is skipped, since P1.JPG"),
+      ("undo walk", "Ann's answer isn't used, since P2.JPG"),
+    ] {
+      run = run_command(command)
+      expect (run.exit_code, counts(run)) == (0, "Lane 0; Meadow 0; Total 0")
+      expect run.stderr.contains(warning)
+    }
+
+    expect is_refused("undo walk", "nothing to undo")
   })
 }
 
