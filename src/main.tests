@@ -161,6 +161,19 @@ test "whichever copies have a position, the first of them counts, and any can be
   })
 }
 
+test "renaming a copy that has another time doesn't move its picture to another sighting" {
+  with_setup(() => {
+    shoot("1.jpg", "10:00:00", wood, "a:Peacock")
+    shoot("2.jpg", "10:00:05", wood, "b:Peacock")
+    shoot("emailed.jpg", "19:30:00", wood, "b:Peacock")
+    expect counts(run_command("count walk")).ends_with("Total 1")
+
+    move_photo("emailed.jpg", "0.jpg")
+    expect counts(run_command("count walk")).ends_with("Total 1")
+    expect sightings_shown() == "1.jpg 0.jpg"
+  })
+}
+
 test "a picture that can't be used is named, and the rest are counted" {
   with_setup(() => {
     shoot("a.jpg", "10:00:00", wood, "a")
