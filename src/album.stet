@@ -42,6 +42,7 @@ type Reading = read(Photo) | unreadable(LeftOut)
 
 pub fn read(folder: Path) -> Album {
   claim if succeeds { has_each_picture_once(result.photos, result.files) }
+  claim if succeeds { has_earliest_times(result.photos, result.files) }
 
   entries = io
     .walk(folder, enter: below => below != results.folder_name and not is_hidden(below))
@@ -83,9 +84,18 @@ spec fn has_each_picture_once(photos: [Photo], files: [Photo]) -> Bool {
     }
 }
 
+// A picture's time decides its sighting, so it mustn't depend on what its files are called.
+spec fn has_earliest_times(photos: [Photo], files: [Photo]) -> Bool {
+  every kept in photos {
+    (any file in files { file.digest == kept.digest and file.taken == kept.taken })
+      and every file in files { file.digest != kept.digest or kept.taken <= file.taken }
+  }
+}
+
 // A picture has the name and time of its first file, and the first position that any of them has.
 fn merge_copies(files: [Photo]) -> List<Photo> {
   claim has_each_picture_once(result, files)
+  claim has_earliest_times(result, files)
 
   var photos = List<Photo>()
   for file in files {
