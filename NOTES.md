@@ -2,6 +2,7 @@
 
 ## Open questions about the spec
 - **Should my own answer be enough for a species out of season?** The ticket says that my name takes the identifiers' place and gets no question. SPEC.md says that such a species is never accepted without an expert's confirmation, and the ticket doesn't lift that, so rule 3 is kept. The sighting is counted under that species' genus, its basis says that the species would be out of season, and the experts are asked to confirm it. It isn't sent to the identifiers.
+- **Is the earliest time right for copies whose times differ?** Going by the first file would let a rename move the picture to another sighting, which rule 17 forbids. But if I put a picture's time forward, I have to do it in every copy.
 
 ## Rules that must always hold
 1. Each sighting is counted exactly once, however many photographs it has, and no photograph is in two sightings.
@@ -27,7 +28,7 @@ The one exception to 16 and 17 is a split that was saved without its sides, as b
 ## Other rules
 - Subfolders are read, apart from `results` and hidden ones. Hidden files are ignored. A link is left out and named, unless it's a JPEG that leads to a file in the walk's folder.
 - A JPEG that's damaged or has no time is left out and named. So is a picture that doesn't end in .jpg, .jpeg, .jpe or .jfif, unless it has a JPEG twin as README.md describes. Those are known by their extension or their first bytes. Videos and their .thm thumbnails are ignored.
-- Copies of a picture count as one photograph, with the name and time of the first file in order, and the first position that any has. An answer or a correction may name any of the copies.
+- Copies of a picture count as one photograph, with the name of the first file in order, the earliest of their times, and the first position that any has. An answer or a correction may name any of the copies.
 - Times and dates are the camera's own. A sighting's date and time are its first photograph's, and its position is the first one that was recorded.
 - Two butterflies photographed without a pause count as one until they're split, and one that's photographed again later counts as two until they're joined. A picture with no butterfly in it is a sighting like any other until it's struck out.
 - Photographs go in time order, with ties going by their path in the walk's folder. Sightings go in the order of their first photographs.

@@ -92,7 +92,7 @@ spec fn has_earliest_times(photos: [Photo], files: [Photo]) -> Bool {
   }
 }
 
-// A picture has the name and time of its first file, and the first position that any of them has.
+// A picture has the name of its first file, and the first position that any of them has.
 fn merge_copies(files: [Photo]) -> List<Photo> {
   claim has_each_picture_once(result, files)
   claim has_earliest_times(result, files)
@@ -101,7 +101,11 @@ fn merge_copies(files: [Photo]) -> List<Photo> {
   for file in files {
     match photos.find_where(kept => kept.digest == file.digest) {
       none => photos.push(file)
-      some(first) => if photos[first].position is none { photos[first].position = file.position }
+      some(first) => {
+        edit kept = photos[first]
+        kept.taken = min(kept.taken, file.taken)
+        if kept.position is none { kept.position = file.position }
+      }
     }
   }
 
