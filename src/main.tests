@@ -1442,6 +1442,7 @@ fn with_july_setup(scene: fn()) {
       Nymphalidae,Maniola,jurtina,Meadow Brown,06-01..09-30,
       Nymphalidae,Pyronia,tithonus,Gatekeeper,07-01..08-31,
       Pieridae,Gonepteryx,rhamni,Brimstone,01-01..12-31,
+      Pieridae,Pieris,brassicae,Large White,04-01..10-31,
       """
     write_file("setup/species.csv", "{species_csv}\n{more_species}")
     write_file("setup/path.csv", path_csv.replace("Meadow", "Lane").replace("Wood", "Meadow"))
@@ -2238,6 +2239,52 @@ test "my answer is refused for a file that's in no sighting" {
     move_setup_to("mine")
     write_file("walk/IMG_3.JPG", "not a real picture\n")
     expect is_refused("answer walk IMG_3.JPG not a butterfly --setup mine", "IMG_3.JPG")
+  })
+}
+
+// ## What an expert's doubt takes back
+
+test "an expert's doubt about another sighting leaves their name standing when the two become one" {
+  way = each("join", "undo", "pause")
+  with_july_setup(() => {
+    shoot_p(1, "10:00:00", "Pieris")
+    shoot_p(2, if way == "undo" { "10:00:05" } else { "10:00:15" }, "Pieris")
+    if way == "undo" { _ = run_command("split walk P2.JPG") }
+    for answer in ["P1.JPG Large White", "P1.JPG Small White --by Ann", "P2.JPG unsure --by Ann"] {
+      _ = run_command("answer walk {answer}")
+    }
+
+    if way == "pause" { use_two_identifiers(`, "max_pause_seconds": 20`) }
+    command = if way == "join" {
+      "join walk P1.JPG P2.JPG"
+    } else if way == "undo" {
+      "undo walk"
+    } else {
+      "count walk"
+    }
+
+    expect outcome(command) == on_lane(1, "Small White 1") and bases() == ["named by Ann"]
+  })
+}
+
+test "an expert's doubt takes back just the names in the sighting as it then was" {
+  with_july_setup(() => {
+    shoot_p(1, "10:00:00", "Pieris")
+    shoot_p(2, "10:01:00", "Pieris")
+    _ = run_command("count walk")
+    for answer in [
+      "P1.JPG not a butterfly",
+      "P1.JPG Small White --by Ann",
+      "P2.JPG Large White --by Ann",
+    ] {
+      _ = run_command("answer walk {answer}")
+    }
+
+    expect outcome("answer walk P2.JPG unsure --by Ann") == on_lane(2, "Pieris 1; Small White 1")
+    expect outcome("join walk P1.JPG P2.JPG") == on_lane(1, "Small White 1")
+    expect bases() == ["named by Ann"]
+    expect outcome("answer walk P2.JPG unsure --by Ann")
+      == "exit 0; Lane 0; Meadow 0; Total 0; Not butterflies: 1"
   })
 }
 
