@@ -2288,6 +2288,74 @@ test "an expert's doubt takes back just the names in the sighting as it then was
   })
 }
 
+// Three pictures are 15 seconds apart, so the pause decides whether they're one sighting.
+type Trio = Size where it < 3
+
+table Opinion | words: Str {
+  unsure      | "unsure"
+  peacock     | "Aglais io"
+  white       | "Pieris rapae"
+}
+
+type Expert = ann | bo
+
+data Word { picture: Trio, expert: Expert, opinion: Opinion }
+
+type Regrouping = split(Trio) | join(Trio, Trio) | undo | set_pause(is_long: Bool)
+
+fn Regrouping.carry_out(self) {
+  _ = match self {
+    :split(picture) => run_command("split walk p{picture}.JPG")
+    :join(one, other) => run_command("join walk p{one}.JPG p{other}.JPG")
+    :undo => run_command("undo walk")
+    :set_pause(is_long) => {
+      use_two_identifiers(if is_long { `, "max_pause_seconds": 20` } else { "" })
+      run_command("count walk --within 0s")
+    }
+  }
+}
+
+// `sighting` has the pictures that were shown with this one when it was said.
+data Said { picture: Int, expert: Expert, opinion: Opinion, sighting: List<Int> }
+
+fn expected_name_and_basis(seen: [Int], said: [Said]) -> Text {
+  var standing = List<Said>()
+  for word in said.filter(word => seen.has(word.picture)) {
+    if word.opinion == :unsure {
+      standing.retain(name => name.expert != word.expert or not word.sighting.has(name.picture))
+    } else {
+      standing.push(word)
+    }
+  }
+
+  latest = standing.last() else return "Unidentified: too few identifiers have replied"
+  "{latest.opinion.words}: named by {latest.expert.name}"
+}
+
+test "however sightings part and merge, only a doubt about its own sighting takes back a name" (
+  rounds: [(Word, Regrouping); 10],
+) {
+  with_july_setup(() => {
+    for number in 0..3 {
+      shoot("p{number}.JPG", "10:00:{(15 * number).zero_pad(2)}", lane, "{number}:Pieris")
+    }
+
+    var said = List<Said>()
+    _ = run_command("count walk --within 0s")
+    for (word, regrouping) in rounds {
+      Word { picture, expert, opinion } = word
+      sighting = numbers_shown().first_where(seen => seen.has(picture)) else panic("it's shown")
+      said.push(Said { picture, expert, opinion, sighting })
+      _ = run_command("answer walk p{picture}.JPG {opinion.words} --by {expert.name}")
+      regrouping.carry_out()
+
+      rows = saved("sightings.csv").lines()[1..].map(row => row.split(',').list())
+      expect rows.map(row => "{row[3]}: {row[5]}")
+        == numbers_shown().map(seen => expected_name_and_basis(seen, said))
+    }
+  })
+}
+
 // ## Waiting for another angle
 
 // Only the first sighting has another angle, which meets this fault.
