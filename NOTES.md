@@ -22,8 +22,9 @@
 15. My answer changes the name of no sighting but the one that its picture is in.
 16. Pictures that my split parted stay apart, until an undo or a later join brings them together.
 17. Renaming or copying a picture never changes which pictures share a sighting.
+18. An expert's `unsure` about one sighting never cancels the name that they gave to another.
 
-The one exception to 16 and 17 is a split that was saved without its sides, as below.
+The only exceptions to 16, 17 and 18 are the splits and answers in an older results folder, as below.
 
 ## Other rules
 - Subfolders are read, apart from `results` and hidden ones. Hidden files are ignored. A link is left out and named, unless it's a JPEG that leads to a file in the walk's folder.
@@ -59,7 +60,9 @@ The one exception to 16 and 17 is a split that was saved without its sides, as b
 - A sighting is hard if it's out of season, or no species has enough support. One that too few identifiers replied about, that's waiting for another angle, or that my answer settles, isn't.
 - An angle that has failed in two runs ends a sighting's wait, but doesn't lead on to the next angle.
 - Out-of-season sightings are asked about first, then the vaguest names, then the earliest. An expert's answer makes room for the next question, and so does one of mine that settles its sighting.
-- An expert's name overrides mine and the identifiers', and the latest expert's name stands. An expert's `unsure` closes the question, even about a species out of season that I named, and takes back only that expert's own name.
+- An expert's name overrides mine and the identifiers', and the latest expert's name stands. An expert's `unsure` closes the question, even about a species out of season that I named, and takes back only that expert's own names.
+- An expert's `unsure` takes back a name only while the two answers' pictures are in one sighting, and only if they were when it was given. One in an older results folder was saved without its sighting, so for that it's enough that they are now.
+- An expert's `unsure` is refused while corrections.json is damaged, since its sighting can't be known.
 - An answer without `--by` is my own, and one with it is an expert's, whatever name follows. Of mine about a sighting, the latest stands. My `unsure` leaves the sighting as if I had never answered, so it neither closes a question nor reopens one that an expert closed.
 - My name overrides the identifiers, and its sighting isn't sent to them and has no missing replies. It settles the sighting, with the basis `the walker's own answer`, unless it's a species out of season.
 - The question about a species out of season that I named says that the walker named it, and doesn't show the identifiers' replies.

@@ -11,7 +11,15 @@ import ./verdict { Ruling }
 // An answer is tied to a picture's digest, so it survives renaming, and can't pass to another
 // picture that takes the same file name. `expert` is none if the answer is the walker's own, and
 // `name` is none if it's unsure.
-pub data Answer { file: Text, digest: Text, expert: Text?, name: Text? }
+pub data Answer {
+  file: Text,
+  digest: Text,
+  expert: Text?,
+  name: Text?,
+  // If an expert is unsure, the digests of the pictures that the sighting had then. An older
+  // results folder doesn't have them.
+  sighting: List<Text>? = none,
+}
 
 // The oldest is first, and none is ever removed.
 pub data Answers { all: List<Answer> = [] }
@@ -44,6 +52,15 @@ pub fn parse(file: Str, reply: Str, expert: Str?, photos: [Photo], checklist: Ch
 
   taxon = checklist.find_answer(reply) else fail Mistake { message: "{reply} isn't in species.csv" }
   Answer { file, digest: photo.digest, expert, name: taxon.name() }
+}
+
+pub fn Answer.is_an_experts_doubt(self) -> Bool { @expert is not none and @name is none }
+
+// Notes which pictures share this answer's sighting, since others may join them later.
+pub fn Answer.note_sighting(edit self, sightings: [Sighting]) {
+  seen = sightings.first_where(seen => @is_about_one_of(seen.photos))
+    else panic("every picture is in a sighting")
+  @sighting = seen.photos.map(photo => photo.digest)
 }
 
 // An expert's name comes first, and then the walker's latest answer, unless that's unsure.
@@ -163,22 +180,25 @@ pub proof fn an_answer_leaves_other_sightings_alone(
   }
 }
 
-// The latest name stands, which is how a wrong one is corrected. An expert who is unsure takes back
-// their own earlier name, but nobody else's.
+// The latest name that hasn't been taken back stands, which is how a wrong one is corrected.
 fn standing_name(from_experts: [Answer]) -> Answer? {
   claim if result is some(answer) { from_experts.has(answer) and answer.name is not none }
   claim if from_experts.last() is some(last) and last.name is not none { result == last }
 
-  var standing = List<Answer>()
-  for at, answer in from_experts {
-    invariant every kept in standing { from_experts.has(kept) }
-    invariant standing.last() == from_experts[..at].last()
-
-    standing.retain(earlier => earlier.expert_key() != answer.expert_key())
-    standing.push(answer)
+  for at, answer in reverse from_experts {
+    if answer.name is not none
+        and not from_experts[at + 1..].any(later => later.takes_back(answer)) {
+      return answer
+    }
   }
 
-  standing.last_where(answer => answer.name is not none)
+  none
+}
+
+// An expert who is unsure takes back their own earlier names for that sighting, but nobody else's.
+fn Answer.takes_back(self, earlier: Answer) -> Bool {
+  was_in_its_sighting = @sighting?.has(earlier.digest) else true
+  @name is none and was_in_its_sighting and @expert_key() == earlier.expert_key()
 }
 
 fn Answer.expert_key(self) -> Text? { @expert.map(expert => unicode.name_key(expert)) }

@@ -237,15 +237,18 @@ fn run(chosen: Options) -> u8 {
     }
     :answer(folder, photo, words, answering) => {
       walk = Walk.open(folder.path(), chosen.setup_folder())
-      walk.results.add_answer(
-        answers.parse(
-          photo,
-          words.join(" "),
-          answering.expert,
-          walk.album.files,
-          walk.setup.checklist,
-        )
+      var answer = answers.parse(
+        photo,
+        words.join(" "),
+        answering.expert,
+        walk.album.files,
+        walk.setup.checklist,
       )
+      if answer.is_an_experts_doubt() {
+        answer.note_sighting(walk.sightings(walk.results.saved_corrections()))
+      }
+
+      walk.results.add_answer(answer)
       walk.count_again()
     }
     :split(folder, photo) => {

@@ -1605,7 +1605,7 @@ test "after a join the answers about both count together, in the order given" {
     ("P1.JPG Pieris --by Ann;P3.JPG Aglais --by Bo", "Aglais (genus)"),
     ("P3.JPG Aglais --by Bo;P1.JPG Pieris --by Ann", "Pieris (genus)"),
     ("P1.JPG Pieris --by Ann;P3.JPG unsure --by Bo", "Pieris (genus)"),
-    ("P1.JPG Pieris --by Ann;P3.JPG unsure --by Ann", "Unidentified"),
+    ("P1.JPG Pieris --by Ann;P3.JPG unsure --by Ann", "Pieris (genus)"),
     ("P3.JPG Aglais;P1.JPG Pieris", "Pieris (genus)"),
     ("P1.JPG Pieris;P3.JPG unsure", "Unidentified"),
     ("P1.JPG Pieris --by Ann;P3.JPG Aglais", "Pieris (genus)"),
@@ -2285,6 +2285,38 @@ test "an expert's doubt takes back just the names in the sighting as it then was
     expect bases() == ["named by Ann"]
     expect outcome("answer walk P2.JPG unsure --by Ann")
       == "exit 0; Lane 0; Meadow 0; Total 0; Not butterflies: 1"
+  })
+}
+
+test "a doubt that was saved without its sighting takes back a name in any that it's now in" {
+  with_july_setup(() => {
+    shoot_p(1, "10:00:00", "Pieris")
+    shoot_p(2, "10:01:00", "Pieris")
+    older = `{"all": [NAME, DOUBT]}`
+      .replace(
+        "NAME",
+        `{"file": "P1.JPG", "digest": "<1>", "expert": "Ann", "name": "Pieris rapae"}`,
+      )
+      .replace("DOUBT", `{"file": "P2.JPG", "digest": "<2>", "expert": "Ann"}`)
+    write_file(
+      "walk/results/answers.json",
+      older.replace("<1>", digest_of("P1.JPG")).replace("<2>", digest_of("P2.JPG")),
+    )
+    _ = run_command("answer walk P1.JPG Large White")
+    expect outcome("count walk").starts_with(on_lane(2, "Pieris 1; Small White 1"))
+    expect outcome("join walk P1.JPG P2.JPG") == on_lane(1, "Large White 1")
+  })
+}
+
+test "an expert's doubt is the only answer that isn't saved while the corrections are damaged" {
+  (answer, is_saved) =
+    each(("unsure --by Ann", false), ("Ringlet --by Ann", true), ("unsure", true))
+  with_july_setup(() => {
+    shoot_p(1, "10:00:00", "Ringlet")
+    write_file("walk/results/corrections.json", "damaged")
+    run = run_command("answer walk P1.JPG {answer}")
+    expect run.exit_code == 2 and run.stderr.contains("corrections.json is damaged")
+    expect (read_file("walk/results/answers.json") is not none) == is_saved
   })
 }
 
