@@ -32,7 +32,8 @@ test "what follows any scientific name either narrows the species or leaves only
 
   doubts = [
     "or napi", "OR Pieris napi", "/ napi", "/napi", "x napi", "× napi", "?", "(?)", "agg.", "agg",
-    "(agg.)", "complex", "species group", "s.l.", "sensu lato",
+    "(agg.)", "complex", "species group", "s.l.", "sensu lato", "aggregate", "aggr.", "cf.",
+    "s. l.", "s.lat.", "s. lat.", "species-group", "species-complex", "vel rapae",
   ]
   for doubt in doubts { expect nearest("{binomial} {doubt}") == genus }
 }

@@ -1259,6 +1259,14 @@ test "experts see each identifier's own reply beside its name" {
   })
 }
 
+test "a doubtful name is counted under its genus, and gets a question" {
+  with_july_setup(() => {
+    shoot_p(1, "10:00:00", "Pieris napi aggregate")
+    expect outcome("count walk")
+      == "{on_lane(1, "Pieris 1")}; sent alpha P1; sent beta P1; asks P1.JPG"
+  })
+}
+
 test "experts aren't asked to stand in for identifiers that are down" {
   with_setup(() => {
     shoot_hard_walk()
