@@ -38,6 +38,57 @@ test "what follows any scientific name either narrows the species or leaves only
   for doubt in doubts { expect nearest("{binomial} {doubt}") == genus }
 }
 
+const readme: Str = embed "../README.md"
+
+// The marks that README.md promises, each of which it has in backticks.
+fn marks_in_readme() -> List<Text> {
+  listing = readme.cut_text("The marks are ").1 else panic("README.md gives the marks of doubt")
+  listing.cut('\n').0
+    .split('`')
+    .list()
+    .chunks(2)
+    .filter_map(pair => pair.get(1).map(mark => "{mark}"))
+}
+
+// Some of these begin or end as a mark does, or have one inside them.
+table Harmless | words: Str {
+  nothing      | ""
+  subspecies   | "ssp. orientalis"
+  form         | "f. aggregata"
+  initial      | "L."
+  short_name   | "Lat."
+  author       | "(Velez & Moore, 1857)"
+  strictly     | "s. str."
+}
+
+type Style = as_listed | capitals | parentheses | no_final_dot | wide_spaces
+
+fn Style.applied_to(self, mark: Str) -> Text {
+  match self {
+    :as_listed => mark
+    :capitals => mark.upper_ascii()
+    :parentheses => "({mark})"
+    :no_final_dot => mark.trim_suffix(".")
+    :wide_spaces => mark.replace(" ", "  ")
+  }
+}
+
+test "every mark that README.md gives leaves only the genus, wherever and however it's written" (
+  before: Harmless,
+  after: Harmless,
+  style: Style,
+) {
+  expect nearest("Pieris napi {style.applied_to(before.words)} {after.words}") == "Pieris napi"
+  for mark in marks_in_readme() {
+    expect nearest("Pieris napi {before.words} {style.applied_to(mark)} {after.words}") == "Pieris"
+  }
+}
+
+test "README.md gives every mark of doubt" {
+  listed = marks_in_readme().map(mark => mark.trim_suffix("."))
+  expect words_of_doubt.all(word => listed.has(word))
+}
+
 test "each species keeps every period of its own season" {
   listed =
     parse("family,genus,species,season\nA,B,c,04-01..05-01; 07-01..08-01\nA,B,d,11-01..02-01")
