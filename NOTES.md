@@ -45,7 +45,7 @@ The only exceptions to 16, 17 and 18 are the splits and answers in an older resu
 - Another angle is also tried when the identifiers agree but aren't sure enough. It isn't when fewer than two could be reached, or when they agree on a species out of season.
 - A species out of season is counted under its genus, even if the checklist has no other species in that genus.
 - Other columns in species.csv are ignored, including a misspelled `other_names`.
-- Names match in any case. A subspecies supports its species. An unlisted species supports its genus, and so does a doubtful one, such as "Pieris rapae or napi" or "Pieris napi agg.". Any other unlisted name supports nothing.
+- Names match in any case. A subspecies supports its species. An unlisted species supports its genus. So does a listed one with a mark of doubt after it, even if that's really an author's initials, as in "S. L. Smith". A common name with anything after it supports nothing, and nor does any other unlisted name.
 - An identifier's scores for a picture are scaled down if they add up to more than 1. One that returns no candidates still counts in the average, and one that declines or fails doesn't.
 - Scores are read to six decimal places. Exactly the needed support is enough, and so may be up to a billionth less, which allows for rounding.
 - Bedtime is a length of time from the start of the run. Time that the computer spends asleep counts, and setting its clock back adds none. Reading the photographs and writing the reports always finish.

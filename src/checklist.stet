@@ -89,7 +89,7 @@ pub fn Checklist.find_nearest(self, name: Str) -> InTree? {
   if words.size > 2
       and @find(words[..2].join(" ")) is some(:species(family, genus, species))
       and key_of(words[1]) == key_of(species) {
-    is_doubtful = words[2..].any(word => shows_doubt(word))
+    is_doubtful = shows_doubt(words[2..])
     return if is_doubtful { :genus(family, genus) } else { :species(family, genus, species) }
   }
 
@@ -97,13 +97,18 @@ pub fn Checklist.find_nearest(self, name: Str) -> InTree? {
   if group is :species(_, _, _) { none } else { group }
 }
 
-const words_of_doubt = ["or", "x", "×", "agg", "complex", "group", "s.l", "lato"]
+// Each word is without the `punctuation` around it, so "s l" is for "s. l.".
+const words_of_doubt = [
+  "or", "vel", "x", "×", "cf", "agg", "aggr", "aggregate", "complex", "group", "species-complex",
+  "species-group", "s.l", "s l", "s.lat", "s lat", "lato",
+]
 
 const punctuation = ascii_set("().")
 
-// Whether a word after a species' name says that it may be another, as in "Pieris rapae or napi".
-fn shows_doubt(word: Str) -> Bool {
-  word.has('/') or word.has('?') or words_of_doubt.has(word.trim_chars(punctuation).lower_ascii())
+// Whether the words after a species' name say that it may be another, as in "Pieris rapae or napi".
+fn shows_doubt(words: [Str]) -> Bool {
+  ending = " {words.map(word => word.trim_chars(punctuation).lower_ascii()).join(" ")} "
+  ending.has('/') or ending.has('?') or words_of_doubt.any(doubt => ending.contains(" {doubt} "))
 }
 
 // Only a species has a common name. It's empty if none is listed.

@@ -85,7 +85,7 @@ test "every mark that README.md gives leaves only the genus, wherever and howeve
 }
 
 test "README.md gives every mark of doubt" {
-  listed = marks_in_readme().map(mark => mark.trim_suffix("."))
+  listed = marks_in_readme().map(mark => mark.trim_suffix(".").replace(". ", " "))
   expect words_of_doubt.all(word => listed.has(word))
 }
 
