@@ -2455,6 +2455,64 @@ test "answer leaves a sighting waiting, or names it" {
   })
 }
 
+// ## An identifier that names nothing
+
+fn named_nothing(identifier: Str, pictures: Int) -> Text {
+  advice = "Once it's put right, it needs a new name in settings.json to be asked again"
+  "butterflies: {identifier}: named nothing in {pictures} pictures. {advice}\n"
+}
+
+test "I'm told of an identifier that declines every picture, and a new name has it asked again" {
+  with_setup(() => {
+    use_two_identifiers()
+    shoot_many(20, "Peacock")
+    set_peer("beta", :status(422))
+    run = run_command("count walk")
+    expect (run.exit_code, counts(run)) == (0, "Meadow 0; Wood 20; Unidentified 20; Total 20")
+    expect run.stderr == named_nothing("beta", 20)
+
+    set_peer("beta", :ok)
+    write_file("setup/settings.json", settings_json(identifiers: 2).replace(`"beta"`, `"delta"`))
+    mended = run_command("count walk")
+    expect (counts(mended), mended.stderr)
+      == ("Meadow 0; Wood 20; Peacock (Aglais io) 20; Total 20", "")
+  })
+}
+
+test "saved replies that name nothing are mentioned while five of them are used" {
+  with_july_setup(() => {
+    for number in 1..=5 {
+      shoot_p(number, "10:0{number}:00", if number < 5 { "Peacock|422" } else { "Peacock|nothing" })
+    }
+
+    first = run_command("count walk")
+    expect (first.exit_code, counts(first)) == (0, "Lane 5; Unidentified 5; Meadow 0; Total 5")
+    expect first.stderr == named_nothing("beta", 5)
+    expect count_again() == (first, [])
+
+    run = run_command("answer walk P1.JPG Peacock")
+    expect counts(run) == "Lane 5; Peacock (Aglais io) 1; Unidentified 4; Meadow 0; Total 5"
+    expect (run.exit_code, run.stderr) == (0, "")
+  })
+}
+
+test "every command that counts mentions it, and other angles count as pictures" {
+  with_setup(() => {
+    use_two_identifiers()
+    for number in 0..3 { shoot_angles(number, ["Peacock|422", "Peacock|nothing"]) }
+    for (command, pictures) in [
+      ("count walk", 6),
+      ("split walk 00b.jpg", 6),
+      ("answer walk 00a.jpg Peacock", 5),
+      ("join walk 00b.jpg 01a.jpg", 5),
+      ("undo walk", 5),
+    ] {
+      run = run_command(command)
+      expect (run.exit_code, run.stderr) == (0, named_nothing("beta", pictures))
+    }
+  })
+}
+
 // ## Settings
 
 // With no value, the setting is left out, which tries its default.
