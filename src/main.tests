@@ -2513,6 +2513,56 @@ test "every command that counts mentions it, and other angles count as pictures"
   })
 }
 
+table Blank     | sight: Str {
+  too_large     | "413"
+  declined      | "422"
+  no_candidates | "nothing"
+  no_reply      | "500"
+}
+
+type Position = Size where it < 8
+
+// One identifier's replies. It has a candidate for at most one picture, and that may be unlisted.
+data Useless { blanks: [Blank; 8], exception: Position?, is_listed: Bool }
+
+fn Useless.sight(self, picture: Int) -> Str {
+  if @exception != picture { return @blanks[picture].sight }
+  if @is_listed { "Peacock" } else { "Silver Y" }
+}
+
+test "an identifier is mentioned just if five or more of its replies are used, and none has a name" (
+  services: [Useless; 3],
+  answered: [Position; 3],
+) {
+  with_setup(() => {
+    var used = List.filled_by(8, picture => picture)
+    for picture in used {
+      shoot_angles(picture, [services.map(service => service.sight(picture)).join("|")])
+    }
+
+    var run = run_command("count walk")
+    for picture in answered {
+      var expected = List<Text>()
+      for desk, service in services {
+        replies = used.map(number => service.sight(number)).filter(sight => sight != "500")
+        if replies.size >= 5 and not replies.has("Peacock") and not replies.has("Silver Y") {
+          expected.push(named_nothing(identifier_names[desk], replies.size))
+        }
+      }
+
+      expect run.stderr.lines()
+          .filter(line => line.contains("named nothing"))
+          .map(line => "{line}\n")
+        == expected
+      is_missing = used.any(number => services.any(service => service.sight(number) == "500"))
+      expect run.exit_code == if is_missing { 1 } else { 0 }
+
+      run = run_command("answer walk {label_of(picture, 0)}.jpg Peacock")
+      used.retain(number => number != picture)
+    }
+  })
+}
+
 // ## Settings
 
 // With no value, the setting is left out, which tries its default.
