@@ -57,6 +57,7 @@ The only exceptions to 16, 17 and 18 are the splits and answers in an older resu
 - A picture that changes or goes during a run isn't sent, and its replies are missing. If the experts' page needs it, the page is saved without it, and the picture is named.
 - Two identifiers can't share a name or a url. Urls count as the same if they differ only in the scheme, a standard port, the host's case or final dot, or a final slash.
 - Replies and failures are saved under the identifier's name, so changing its url doesn't ask again, and renaming it does.
+- For the warning that an identifier named nothing, a reply is used if its picture is one that this count tried, so those about a sighting that an answer has named aren't. A failure isn't a reply, and any candidate is a name, even one that's unlisted or scores 0.
 - A sighting is hard if it's out of season, or no species has enough support. One that too few identifiers replied about, that's waiting for another angle, or that my answer settles, isn't.
 - An angle that has failed in two runs ends a sighting's wait, but doesn't lead on to the next angle.
 - Out-of-season sightings are asked about first, then the vaguest names, then the earliest. An expert's answer makes room for the next question, and so does one of mine that settles its sighting.

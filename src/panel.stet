@@ -57,10 +57,33 @@ pub fn Panel.survey(self, sightings: [Sighting]) -> Findings {
     var troubles = List<Text>()
     for desk, service in @setup.identifiers {
       for trouble in Desks.troubles(desk) { troubles.push("{service.name}: {trouble}") }
+      if uselessness(records, desk) is some(trouble) { troubles.push("{service.name}: {trouble}") }
     }
 
     Findings { records, troubles }
   }
+}
+
+// With fewer than this, it may be the pictures that are at fault.
+const min_blank_replies = 5
+
+// Returns a warning if the identifier has no candidate in any reply that the records use.
+fn uselessness(records: [Record], desk: Int) -> Text? {
+  var blanks = 0
+  for record in records {
+    for round in record.inquiry.rounds {
+      match round.replies[desk] {
+        some(:declined | :candidates([])) => blanks += 1
+        some(:candidates(_)) => return none
+        none => {}
+      }
+    }
+  }
+
+  if blanks < min_blank_replies { return none }
+
+  advice = "Once it's put right, it needs a new name in settings.json to be asked again"
+  "named nothing in {blanks} pictures. {advice}"
 }
 
 // Returns the records as the saved replies leave them.
