@@ -1,7 +1,6 @@
 # Notes
 
 ## Open questions about the spec
-- **Should my own answer be enough for a species out of season?** The ticket says that my name takes the identifiers' place and gets no question. SPEC.md says that such a species is never accepted without an expert's confirmation, and the ticket doesn't lift that, so rule 3 is kept. The sighting is counted under that species' genus, its basis says that the species would be out of season, and the experts are asked to confirm it. It isn't sent to the identifiers.
 - **Is the earliest time right for copies whose times differ?** Going by the first file would let a rename move the picture to another sighting, which rule 17 forbids. But if I put a picture's time forward, I have to do it in every copy.
 
 ## Rules that must always hold
