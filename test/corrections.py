@@ -1,7 +1,7 @@
 #!/usr/bin/env python3
 """corrections.py [PHOTOGRAPHS]
 
-Corrects a walk with the built program: one whose files have odd names, and then a very large one.
+Corrects a walk with the built program: one whose files have odd names, and then very large ones.
 """
 import datetime
 import hashlib
@@ -22,6 +22,7 @@ import pretend
 
 PHOTOGRAPHS = int(sys.argv[1]) if len(sys.argv) > 1 else 3000
 MAX_SECONDS = 60  # Each command takes about a second.
+START = datetime.datetime(2026, 7, 18)
 ODD_NAMES = [
     b"-x.jpg", b"white #2 100%.JPG", b"a b/c?d=%41.jpg", b"<i>\"&'.jpg", b"http:\\x.jpg",
     b"two\nlines.jpg", "é🦋.jpg".encode(), b"caf\xe9/\xff.jpg", b" ..;/x .jpg",
@@ -32,16 +33,16 @@ def shoot(walk, names):
     """They're two seconds apart, so they make one sighting."""
     drawing = pretend.drawing(random.Random(1))
     for number, name in enumerate(names):
-        taken = datetime.datetime(2026, 7, 18) + datetime.timedelta(seconds=2 * number)
+        taken = START + datetime.timedelta(seconds=2 * number)
         metadata = pretend.segment(0xE1, pretend.exif(taken, 51.252, -0.31))
         (walk / name).parent.mkdir(parents=True, exist_ok=True)
         (walk / name).write_bytes(b"\xff\xd8" + metadata + drawing + b"%d\xff\xd9" % number)
 
 
-def run(command, walk, *photos):
+def run(command, walk, *photos, options=()):
     """No identifier is asked, so the counts are unfinished."""
     start = time.monotonic()
-    options = ["--setup", EXAMPLE / "setup"] + (["--within", "0s"] if command == "count" else [])
+    options = [*options, "--setup", EXAMPLE / "setup"] + (["--within", "0s"] if command == "count" else [])
     done = subprocess.run(
         [os.environ["PROGRAM"], command, *options, "--", walk, *photos],
         capture_output=True,
@@ -72,6 +73,11 @@ def shown(walk):
     return sightings
 
 
+def digest_of(file):
+    jpeg = file.read_bytes()
+    return hashlib.sha256(jpeg[jpeg.index(b"\xff\xda") : -2]).hexdigest()
+
+
 def odd_names():
     walk, moved = pathlib.Path("odd"), pathlib.Path("moved #1")
     names = [os.fsdecode(name) for name in ODD_NAMES]
@@ -92,12 +98,8 @@ def very_large():
     shoot(walk, names)
     print(f"count: {run('count', walk):.1f} s")
 
-    # Giving thousands of commands would take too long, so they're written as the program saves them.
-    digests = {}
-    for name in names:
-        jpeg = (walk / name).read_bytes()
-        digests[name] = hashlib.sha256(jpeg[jpeg.index(b"\xff\xda") : -2]).hexdigest()
-    pictures = [{"file": name, "digest": digests[name]} for name in names]
+    # Giving thousands of commands would take too long, so they're written as an older folder has them.
+    pictures = [{"file": name, "digest": digest_of(walk / name)} for name in names]
     splits = [{"split": picture} for picture in pictures[1:-1]]
     joins = [{"join": [picture, pictures[0]]} for picture in pictures[2:-2:2]]
     (walk / "results/corrections.json").write_text(json.dumps({"all": splits + joins}))
@@ -110,5 +112,38 @@ def very_large():
     assert len(shown(walk)) == PHOTOGRAPHS // 2 + 2
 
 
+def halved():
+    """One long sighting is halved again and again, and then loses every second photograph."""
+    walk, names = pathlib.Path("halved"), [f"{number}.jpg" for number in range(PHOTOGRAPHS)]
+    shoot(walk, names)
+    middle = PHOTOGRAPHS // 2
+    print(f"first split: {run('split', walk, names[middle]):.1f} s")
+    print(f"unsure: {run('answer', walk, names[0], 'unsure', options=['--by', 'Ann']):.1f} s")
+
+    # The rest of the splits are written as the program saved that one.
+    file, digests = walk / "results/corrections.json", [digest_of(walk / name) for name in names]
+    splits, parts = [], [(0, PHOTOGRAPHS)]
+    for start, end in parts:
+        if end - start >= 4:
+            at = (start + end) // 2
+            taken = START + datetime.timedelta(seconds=2 * at)
+            splits.append({"split_by_sides": {
+                "picture": {"file": names[at], "digest": digests[at]},
+                "taken": f"{taken.isoformat()}.000Z",
+                "earlier": digests[start:at],
+                "later": digests[at:end],
+            }})
+            parts += [(start, at), (at, end)]
+    assert json.loads(file.read_text()) == {"all": splits[:1]}
+    file.write_text(json.dumps({"all": splits}))
+
+    for name in names[::2]:
+        (walk / name).unlink()
+    print(f"{len(splits)} splits: {run('count', walk):.1f} s")
+    left = [(start, end) for start, end in sorted(parts) if end - start < 4]
+    assert shown(walk) == [names[start | 1 : end : 2] for start, end in left]
+
+
 odd_names()
 very_large()
+halved()
