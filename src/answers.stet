@@ -58,9 +58,18 @@ pub fn Answer.is_an_experts_doubt(self) -> Bool { @expert is not none and @name 
 
 // Notes which pictures share this answer's sighting, since others may join them later.
 pub fn Answer.note_sighting(edit self, sightings: [Sighting]) {
+  claim @has_its_sighting_from(sightings)
+  claim self == Answer { ..old self, sighting: @sighting }
+
   seen = sightings.first_where(seen => @is_about_one_of(seen.photos))
     else panic("every picture is in a sighting")
   @sighting = seen.photos.map(photo => photo.digest)
+}
+
+pub spec fn Answer.has_its_sighting_from(self, sightings: [Sighting]) -> Bool {
+  @sighting is some(digests) and any seen in sightings {
+    @is_about(seen) and digests == seen.photos.map(photo => photo.digest)
+  }
 }
 
 // An expert's name comes first, and then the walker's latest answer, unless that's unsure.
@@ -184,6 +193,17 @@ pub proof fn an_answer_leaves_other_sightings_alone(
 fn standing_name(from_experts: [Answer]) -> Answer? {
   claim if result is some(answer) { from_experts.has(answer) and answer.name is not none }
   claim if from_experts.last() is some(last) and last.name is not none { result == last }
+
+  // Doubts about other sightings never cancel a name, however many follow it.
+  claim every at, named in from_experts {
+    if named.name is not none and every since in at + 1..from_experts.size {
+      from_experts[since].name is none
+        and from_experts[since].sighting is some(digests)
+        and not digests.has(named.digest)
+    } {
+      result == named
+    }
+  }
 
   for at, answer in reverse from_experts {
     if answer.name is not none

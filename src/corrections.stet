@@ -34,15 +34,41 @@ spec fn Picture.is_in_one_of(self, sightings: [Sighting]) -> Bool {
   any seen in sightings { @is_in(seen) }
 }
 
-// The sighting has pictures from both of the split's sides.
-spec fn Split.is_crossed_by(self, seen: Sighting) -> Bool {
-  (any photo in seen.photos { @earlier.has(photo.digest) })
-    and any photo in seen.photos { @later.has(photo.digest) }
+spec fn Split.is_about(self, seen: Sighting) -> Bool {
+  any photo in seen.photos { @earlier.has(photo.digest) or @later.has(photo.digest) }
+}
+
+// No sighting has pictures from both of the split's sides.
+spec fn Split.is_kept_in(self, sightings: [Sighting]) -> Bool {
+  every seen in sightings {
+    (every photo in seen.photos { not @earlier.has(photo.digest) })
+      or every photo in seen.photos { not @later.has(photo.digest) }
+  }
+}
+
+// The pictures that a split parted are apart, unless there's been a join since.
+pub spec fn are_splits_kept_in(sightings: [Sighting], all: [Correction]) -> Bool {
+  every at, correction in all {
+    if correction is :split_by_sides(given)
+        and every since in at..all.size { all[since] is not :join(_, _) } {
+      given.is_kept_in(sightings)
+    }
+  }
+}
+
+spec fn is_part_of(part: Sighting, whole: Sighting) -> Bool {
+  every photo in part.photos { whole.photos.has(photo) }
+}
+
+spec fn are_parts_of(parts: [Sighting], wholes: [Sighting]) -> Bool {
+  every part in parts {
+    any whole in wholes { is_part_of(part, whole) }
+  }
 }
 
 spec fn Correction.is_about(self, seen: Sighting) -> Bool {
   match self {
-    :split_by_sides(given) => any photo in seen.photos { given.names(photo.digest) }
+    :split_by_sides(given) => given.is_about(seen)
     :join(one, other) => one.is_in(seen) or other.is_in(seen)
     :split_by_order(picture) => picture.is_in(seen)
   }
@@ -63,10 +89,16 @@ pub fn Corrections.applied_to(self, by_pauses: [Sighting]) -> List<Sighting> {
   // A sighting is changed only by a correction that names one of its pictures.
   claim every seen in by_pauses { result.has(seen) or @all.any(given => given.is_about(seen)) }
 
+  claim are_splits_kept_in(result, @all)
+
   var sightings = copy by_pauses
   if @all.is_empty() { return sightings }
 
-  for correction in @all { correction.apply(edit sightings) }
+  for at, correction in @all {
+    invariant are_splits_kept_in(sightings, @all[..at])
+
+    correction.apply(edit sightings)
+  }
 
   spec unsorted = sightings
   sightings.sort_by(seen => seen.photos[0].order())
@@ -81,9 +113,12 @@ fn Correction.apply(self, edit sightings: List<Sighting>) {
   claim if are_each_in_time_order(old sightings) { are_each_in_time_order(sightings) }
   claim every seen in old sightings { sightings.has(seen) or @is_about(seen) }
 
+  // Only a join brings pictures together.
+  claim self is :join(_, _) or are_parts_of(sightings, old sightings)
+
   // If its pictures are there, the sightings are then as it asks.
   claim match self {
-    :split_by_sides(given) => every seen in sightings { not given.is_crossed_by(seen) }
+    :split_by_sides(given) => given.is_kept_in(sightings)
     :split_by_order(picture) => if picture.is_in_one_of(old sightings) {
       any seen in sightings { seen.photos[0].digest == picture.digest }
     }
@@ -108,21 +143,43 @@ fn Correction.apply(self, edit sightings: List<Sighting>) {
 
 // Its pictures may be in several sightings by now, if a pause has opened or a join is skipped.
 fn Split.apply(self, edit sightings: List<Sighting>) {
+  claim is_permutation(photos_in(sightings), photos_in(old sightings))
+  claim if are_each_in_time_order(old sightings) { are_each_in_time_order(sightings) }
+  claim every seen in old sightings { sightings.has(seen) or @is_about(seen) }
+  claim are_parts_of(sightings, old sightings)
+  claim @is_kept_in(sightings)
+
   start = @picture.locate(sightings)?.photo_in(sightings).taken else @taken
-  var parts = List<Sighting>()
-  for seen in replace(edit sightings, []) {
-    if not seen.photos.any(photo => @names(photo.digest)) {
-      parts.push(seen)
-      continue
+  wholes = replace(edit sightings, [])
+  for at, seen in take wholes {
+    spec done = (old sightings)[..at]
+
+    invariant is_permutation(photos_in(sightings), photos_in(done))
+    invariant if are_each_in_time_order(old sightings) { are_each_in_time_order(sightings) }
+    invariant every whole in done { sightings.has(whole) or @is_about(whole) }
+    invariant are_parts_of(sightings, old sightings)
+    invariant @is_kept_in(sightings)
+
+    if seen.photos.any(photo => @names(photo.digest)) {
+      sightings.append(@divide(seen, start))
+    } else {
+      sightings.push(seen)
     }
-
-    earlier = seen.photos.filter(photo => @puts_earlier(photo, start))
-    later = seen.photos.filter(photo => not @puts_earlier(photo, start))
-    if not earlier.is_empty() { parts.push(Sighting { photos: earlier }) }
-    if not later.is_empty() { parts.push(Sighting { photos: later }) }
   }
+}
 
-  sightings = parts
+// Returns the sides that aren't empty.
+fn Split.divide(self, seen: Sighting, start: Moment) -> List<Sighting> {
+  claim is_permutation(photos_in(result), seen.photos)
+  claim if are_each_in_time_order([seen]) { are_each_in_time_order(result) }
+  claim every part in result { is_part_of(part, seen) }
+  claim @is_kept_in(result)
+
+  earlier = seen.photos.filter(photo => @puts_earlier(photo, start))
+  later = seen.photos.filter(photo => not @puts_earlier(photo, start))
+  if earlier.is_empty() or later.is_empty() { return [seen] }
+
+  [Sighting { photos: earlier }, Sighting { photos: later }]
 }
 
 fn Split.names(self, digest: Str) -> Bool { @earlier.has(digest) or @later.has(digest) }
@@ -137,6 +194,7 @@ fn split_at(edit sightings: List<Sighting>, spot: Spot) {
   claim is_permutation(photos_in(sightings), photos_in(old sightings))
   claim if are_each_in_time_order(old sightings) { are_each_in_time_order(sightings) }
   claim every index, seen in old sightings { index == spot.sighting or sightings.has(seen) }
+  claim are_parts_of(sightings, old sightings)
   claim sightings.last() is some(later)
     and later.photos == (old sightings)[spot.sighting].photos[spot.photo..]
 
@@ -216,6 +274,20 @@ pub fn Corrections.warnings(self, photos: [Photo]) -> List<Text> {
 
 // `files` has every copy of each picture, and `sightings` has the earlier corrections in it.
 pub fn parse_split(file: Str, files: [Photo], sightings: [Sighting]) -> Correction {
+  // Every picture of the sighting is given a side, and the later one begins at that file's.
+  claim if succeeds {
+    result is :split_by_sides(given)
+      and (any photo in files { photo.name == file and photo.digest == given.picture.digest })
+      and given.picture.locate(sightings) is some(first)
+      and every at, photo in sightings[first.sighting].photos {
+        if at < first.photo {
+          given.earlier.has(photo.digest)
+        } else {
+          given.later.has(photo.digest)
+        }
+      }
+  }
+
   (picture, spot) = find(file, files, sightings)
   if spot.photo == 0 {
     fail Mistake { message: "{file} is already the first photograph of its sighting" }

@@ -77,6 +77,7 @@ spec fn Walk.is_grouped_into(self, sightings: [Sighting], corrected: Corrections
   max_pause = Duration.from_seconds(@setup.settings.max_pause_seconds)
   is_permutation(photos, @album.photos)
     and sighting.are_each_in_time_order(sightings)
+    and corrections.are_splits_kept_in(sightings, corrected.all)
     and (any sighting.group(grouped, pause) returned by_pauses {
       identical(grouped, @album.photos[..])
         and pause == max_pause
@@ -229,6 +230,13 @@ fn run(chosen: Options) -> u8 {
   claim if chosen.command is not :undo(_) { Results.undo_correction never called }
   claim Results.undo_correction.calls.size <= 1
   claim if chosen.command is not :answer(_, _, _, _) { Results.add_answer never called }
+
+  // An expert's doubt is saved with the pictures of its own sighting, as the walk then has it.
+  claim before Results.add_answer(_, answer) {
+    answer.expert is none
+      or answer.name is not none
+      or any Walk.sightings returned sightings { answer.has_its_sighting_from(sightings) }
+  }
 
   match chosen.command {
     :count(folder, counting) => {
