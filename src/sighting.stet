@@ -107,8 +107,8 @@ pub proof fn reordered(a: [Sighting], b: [Sighting]) {
   // A photograph's count is a sum over the sightings, and their order doesn't change a sum.
   prove every photo: Photo { photos_in(a).count_of(photo) == photos_in(b).count_of(photo) } by {
     counted_by_sighting(a, photo)
-    counted_by_sighting(b, photo)
-    permutation_sum(a, b, seen => seen.photos.count_of(photo))
+    counted_by_sighting(b, photo)  // The same goes for the other order.
+    permutation_sum(a, b, seen => seen.photos.count_of(photo))  // So the two sums are equal.
   }
 }
 
