@@ -43,7 +43,7 @@ The only exceptions to 9, 10 and 11 are the splits and answers in an older resul
 - For the warning that an identifier named nothing, a reply is used if its picture is one that this count tried, so those about a sighting that an answer has named aren't. A failure isn't a reply, and any candidate is a name, even one that's unlisted or scores 0.
 
 ### Failures and outages
-- A call that may work later is tried three times. After five outages with no reply between them, that identifier is left alone for the rest of the run. Pictures that failed there in an earlier run have five of their own, which stop only those pictures. So one that's down is sent at most twelve at the default `at_once`.
+- A call that may work later is tried up to three times. After five outages with no reply between them, that identifier is left alone for the rest of the run. Pictures that failed there in an earlier run have five of their own, which stop only those pictures. So one that's down is sent at most twelve at the default `at_once`.
 - Status 400 or 500, or a reply that can't be read, is a failure but not an outage. A connection that can't be made is an outage but not a failure, since the picture was never sent, so it doesn't end a sighting's wait either.
 - A picture that has gone `timeout_seconds` with no usable reply has failed, even if bedtime then cuts off a retry.
 - Each identifier's queue goes by the fewest failed runs, then best pictures before other angles, then the walk's order. While another angle may still come, failed pictures leave one of the `at_once` places free, unless there's only one.
