@@ -5,74 +5,22 @@ import json
 import system
 import tasks
 import server/scenarios {
-  Behavior, CommandResult, FakeResponse, PeerRequest, Peers, check_concurrent, checkpoint,
-  main_host, move_clock, remove_file, peer_address, read_file, read_file_bytes, run_command,
-  set_peer, set_peer_behavior, start_command, wait, write_file,
+  Behavior, CommandResult, Peers, check_concurrent, checkpoint, main_host, move_clock, remove_file,
+  peer_address, read_file, read_file_bytes, run_command, set_peer, set_peer_behavior, start_command,
+  wait, write_file,
 }
 import ./camera { Shot }
 import ./photo
 import ./samples { path_csv, species_csv }
+import ./scenes/fake_identifiers {
+  Identifiers, break_everywhere, identifier_names, pictures_seen_by,
+}
 
 with scenarios
+with Peers = Identifiers {}
 
 const meadow = (51.002, 0.0)
 const wood = (51.01, 0.005)
-
-// ## The fake identifiers
-
-const identifier_names = ["alpha", "beta", "gamma"]
-
-// A test's picture spells out what they see in it, as in "#7:Peacock" if they agree, or else
-// "#7:Peacock|Peacock|Small White". In place of a name, a number is a status to answer with, and
-// "slow" is a Peacock that takes a minute, "hang" takes a day, "nothing" has no candidates, and
-// "torn" can't choose between two whites. `asked` has an entry such as "alpha 7" for each call, and
-// `faults` has what such a call gets instead of its picture's own answer.
-shared type Identifiers {
-  asked: List<Text> = [],
-  times: List<Moment> = [],
-  faults: Map<Text, Text> = Map(),
-}
-
-fn Identifiers.break_on(edit self, identifier: Str, label: Str, fault: Str) {
-  @faults["{identifier} {label}"] = fault
-}
-
-fn Identifiers.mend(edit self) { @faults = Map() }
-
-const torn_reply =
-  `{"candidates": [{"name": "Pieris rapae", "score": 0.4}, {"name": "Pieris napi", "score": 0.5}]}`
-
-Identifiers is Peers {
-  fn respond(edit self, request: PeerRequest) -> FakeResponse {
-    expect request.route == ["POST"] and request.header("content-type") == "image/jpeg"
-    file = request.binary_body else panic("a JPEG isn't text")
-    picture = file[..file.size - 2].cut_last('#').1?.utf8() else panic("the picture has a #")
-    (label, sights) = picture.cut(':')
-    @asked.push("{request.peer} {label}")
-    @times.push(request.at)
-
-    names = (sights else "").split('|').list()
-    own = names[(identifier_names.find(request.peer) else panic("that's a peer")) % names.size]
-    name: Text = @faults.get("{request.peer} {label}") else own
-    if name.to_int() is some(status) { return FakeResponse { status, delay_ms: 1000 } }
-    if name == "hang" { return FakeResponse { delay_ms: 86_400_000 } }
-    if name == "nothing" {
-      return FakeResponse { body: `{"candidates": []}`, delay_ms: 1000 }
-    }
-
-    if name == "torn" { return FakeResponse { body: torn_reply, delay_ms: 1000 } }
-
-    (seen, delay_ms) = if name == "slow" { ("Peacock", 60_000) } else { (name, 1000) }
-    body = `{"candidates": [{"name": NAME, "score": 0.9}]}`.replace("NAME", json.quote(seen))
-    FakeResponse { body, delay_ms }
-  }
-}
-
-with Peers = Identifiers {}
-
-fn pictures_seen_by(identifier: Str) -> Text {
-  Peers.asked.filter_map(call => call.strip_prefix("{identifier} ")?.trim()).join(" ")
-}
 
 // ## Running the tool
 
@@ -780,10 +728,6 @@ fn shoot_angles(number: Int, sights: [Str]) {
     detail = " ".repeat(100 - 10 * angle - sight.size)
     shoot("{label}.jpg", "10:{number.zero_pad(2)}:0{3 * angle}", wood, "{detail}#{label}:{sight}")
   }
-}
-
-fn break_everywhere(label: Str, fault: Str) {
-  for name in identifier_names { Peers.break_on(name, label, fault) }
 }
 
 // Returns the run, and its calls.
