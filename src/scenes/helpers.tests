@@ -1,0 +1,122 @@
+// The tests in this folder run the real main on a simulated machine, with a file for each subject.
+// These are the helpers that they share.
+import json
+import server/scenarios {
+  Peers, peer_address, read_file, read_file_bytes, remove_file, run_command, write_file,
+}
+import ../camera { Shot }
+import ../main
+import ../samples { path_csv, species_csv }
+import ./fake_identifiers { Identifiers, identifier_names }
+
+with scenarios
+with Peers = Identifiers {}
+
+// ## The setup
+
+// The path goes through Meadow, and then Wood.
+pub const meadow = (51.002, 0.0)
+pub const wood = (51.01, 0.005)
+
+const more_species = """
+  Nymphalidae,Aphantopus,hyperantus,Ringlet,06-10..08-20,
+  Nymphalidae,Maniola,jurtina,Meadow Brown,06-01..09-30,
+  Nymphalidae,Pyronia,tithonus,Gatekeeper,07-01..08-31,
+  Pieridae,Gonepteryx,rhamni,Brimstone,01-01..12-31,
+  Pieridae,Pieris,brassicae,Large White,04-01..10-31,
+  """
+
+// Runs the scene with a setup folder that lists this many of alpha, beta and gamma.
+pub fn with_setup(identifiers: Size = 3, scene: fn()) {
+  services = identifier_names[..identifiers].map(name => {
+    "\{\"name\": {json.quote(name)}, \"url\": {json.quote(peer_address(name))}\}"
+  })
+
+  settings = "\{\"identifiers\": [{services.join(", ")}]\}"
+  species = "{species_csv}\n{more_species}"
+  files: [(Str, [u8])] = [
+    ("setup/settings.json", settings),
+    ("setup/species.csv", species),
+    ("setup/path.csv", path_csv),
+  ]
+  scenarios.run(main.main, autostart: false, files: files, scene)
+}
+
+// ## Taking pictures
+
+// On this date, the Orange-tip and the Brown Hairstreak are the only species out of season.
+const walk_date = "2027:07:17"
+
+// Puts a photograph in the walk's folder.
+// - `clock` is a time such as "10:31:07" or "10:31:07.25".
+// - `sight` is what the identifiers see, as fake_identifiers.tests describes. With none, they give
+//   a name that isn't listed.
+// - The higher its `quality`, the better the picture. Of equals, the earliest is tried first.
+// - `label` is what the identifiers know it by, which is otherwise the file without its extension.
+//   Two files with the same label, sight and quality are copies of one picture.
+pub fn shoot(
+  file: Str,
+  clock: Str,
+  sight: Str = "",
+  quality: Size = 0,
+  place: (F64, F64)? = wood,
+  date: Str = walk_date,
+  label: Str? = none,
+) {
+  (seconds, fraction) = clock.cut('.')
+  picture = "#{label else file.cut_last('.').0}:{sight}".pad_start(100 + quality)
+  shot = Shot { taken: "{date} {seconds}", fraction: fraction else "", place, picture }
+  write_file("walk/{file}", shot.jpeg())
+}
+
+pub fn copy_photo(from: Str, to: Str) {
+  write_file("walk/{to}", read_file_bytes("walk/{from}") else panic("it's there"))
+}
+
+pub fn move_photo(from: Str, to: Str) {
+  copy_photo(from, to)
+  remove_file("walk/{from}")
+}
+
+// ## Running the tool
+
+// `calls` has those that the identifiers got during the run, such as "alpha P1".
+pub data Run { exit_code: Int, stdout: Text, stderr: Text, calls: List<Text> = [] }
+
+pub fn butterflies(arguments: Str) -> Run {
+  earlier = Peers.asked.size
+  ended = run_command(arguments)
+  Run {
+    exit_code: ended.exit_code,
+    stdout: ended.stdout,
+    stderr: ended.stderr,
+    calls: Peers.asked[earlier..],
+  }
+}
+
+// What's printed before the questions, on one line, and without the spaces that line it up.
+pub fn Run.counts(self) -> Text {
+  @stdout.cut_text("\nQuestions for experts").0
+    .lines()
+    .filter(line => not line.is_empty())
+    .map(line => line.words().list().join(" "))
+    .join("; ")
+}
+
+// ## Reading the results folder
+
+pub fn saved(name: Str) -> Text {
+  (read_file("walk/results/{name}") else panic("{name} was saved")).trim_prefix("\u{feff}")
+}
+
+// Every piece of `text` that's between these two.
+pub fn between(text: Str, start: Str, end: Str) -> List<Text> {
+  text.split_text(start).list()[1..].map(rest => rest.cut_text(end).0)
+}
+
+// The files on sightings.html, as in "a.jpg b.jpg | c.jpg" for two sightings.
+pub fn sightings_shown() -> Text {
+  between(saved("sightings.html"), "<section>", "</section>")
+    .map(section => between(section, "<figcaption>", "<br>").join(" "))
+    .join(" | ")
+}
