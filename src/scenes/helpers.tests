@@ -42,6 +42,25 @@ pub fn with_setup(identifiers: Size = 3, scene: fn()) {
   scenarios.run(main.main, autostart: false, files: files, scene)
 }
 
+// Changes settings.json. With no value, the setting is left out, which tries its default.
+pub fn choose(setting: Str, value: Int?) { put_setting([setting], value) }
+
+pub fn choose_for_beta(setting: Str, value: Int?) {
+  put_setting(["identifiers", "1", setting], value)
+}
+
+fn put_setting(path: [Str], value: Int?) {
+  var settings = json.Tree.read_json(text_of("setup/settings.json")) else panic("it's JSON")
+  match value {
+    some(number) => expect settings.put_at(path, json.from_int(number))
+    none => _ = settings.remove_at(path)
+  }
+
+  write_file("setup/settings.json", settings.json())
+}
+
+pub fn text_of(file: Str) -> Text { read_file(file) else panic("{file} is there") }
+
 // ## Taking pictures
 
 // On this date, the Orange-tip and the Brown Hairstreak are the only species out of season.
@@ -67,6 +86,23 @@ pub fn shoot(
   picture = "#{label else file.cut_last('.').0}:{sight}".pad_start(100 + quality)
   shot = Shot { taken: "{date} {seconds}", fraction: fraction else "", place, picture }
   write_file("walk/{file}", shot.jpeg())
+}
+
+// A picture's label in a numbered sighting, such as "07b" for the second angle of sighting 7.
+pub fn label_of(number: Int, angle: Int) -> Text { "{number.zero_pad(2)}{"abc"[angle..angle + 1]}" }
+
+// Shoots an angle for each sight, beginning with the best, at `number` minutes past ten. The files
+// are named after their labels, as in 07b.jpg.
+pub fn shoot_sighting(number: Int, sights: [Str]) {
+  for angle, sight in sights {
+    clock = "10:{number.zero_pad(2)}:0{3 * angle}"
+    shoot("{label_of(number, angle)}.jpg", clock, sight, quality: sights.size - 1 - angle)
+  }
+}
+
+// Shoots 00a.jpg, 01a.jpg and so on, each of which is a sighting by itself.
+pub fn shoot_sightings(count: Int, sight: Str) {
+  for number in 0..count { shoot_sighting(number, [sight]) }
 }
 
 pub fn copy_photo(from: Str, to: Str) {
@@ -105,9 +141,7 @@ pub fn Run.counts(self) -> Text {
 
 // ## Reading the results folder
 
-pub fn saved(name: Str) -> Text {
-  (read_file("walk/results/{name}") else panic("{name} was saved")).trim_prefix("\u{feff}")
-}
+pub fn saved(name: Str) -> Text { text_of("walk/results/{name}").trim_prefix("\u{feff}") }
 
 // Every piece of `text` that's between these two.
 pub fn between(text: Str, start: Str, end: Str) -> List<Text> {
@@ -120,3 +154,6 @@ pub fn sightings_shown() -> Text {
     .map(section => between(section, "<figcaption>", "<br>").join(" "))
     .join(" | ")
 }
+
+// The file names that head the questions on the experts' page.
+pub fn questions_asked() -> List<Text> { between(saved("questions.html"), "<h2>", "<") }
