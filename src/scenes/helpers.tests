@@ -6,6 +6,7 @@ import server/scenarios {
 }
 import ../camera { Shot }
 import ../main
+import ../photo
 import ../samples { path_csv, species_csv }
 import ./fake_identifiers { Identifiers, identifier_names }
 
@@ -61,6 +62,10 @@ fn put_setting(path: [Str], value: Int?) {
 
 pub fn text_of(file: Str) -> Text { read_file(file) else panic("{file} is there") }
 
+pub fn replace_in(file: Str, from: Str, to: Str) {
+  write_file(file, text_of(file).replace(from, to))
+}
+
 // ## Taking pictures
 
 // On this date, the Orange-tip and the Brown Hairstreak are the only species out of season.
@@ -105,6 +110,14 @@ pub fn shoot_sightings(count: Int, sight: Str) {
   for number in 0..count { shoot_sighting(number, [sight]) }
 }
 
+// The Small White takes both its angles to settle.
+pub fn shoot_mixed_walk() {
+  disputed_white = "Small White|Small White|Green-veined White"
+  shoot("1.jpg", "10:00:00", disputed_white, quality: 1, place: meadow)
+  shoot("2.jpg", "10:00:05", "Small White", place: meadow)
+  shoot("3.jpg", "10:30:00", "Peacock")
+}
+
 pub fn copy_photo(from: Str, to: Str) {
   write_file("walk/{to}", read_file_bytes("walk/{from}") else panic("it's there"))
 }
@@ -142,6 +155,12 @@ pub fn Run.counts(self) -> Text {
 // ## Reading the results folder
 
 pub fn saved(name: Str) -> Text { text_of("walk/results/{name}").trim_prefix("\u{feff}") }
+
+// What a picture is known by in the results folder.
+pub fn digest_of(file: Str) -> Text {
+  jpeg = read_file_bytes("walk/{file}") else panic("it's there")
+  photo.read(file, jpeg).digest catch _ { panic("it's a photograph") }
+}
 
 // Every piece of `text` that's between these two.
 pub fn between(text: Str, start: Str, end: Str) -> List<Text> {
