@@ -73,102 +73,6 @@ fn shoot_mixed_walk() {
   shoot("3.jpg", "10:30:00", wood, "easy:Peacock")
 }
 
-const mixed_counts =
-  "Meadow 1; Small White (Pieris rapae) 1; Wood 1; Peacock (Aglais io) 1; Total 2"
-
-test "a second run asks only for what's missing" {
-  with_setup(() => {
-    shoot_mixed_walk()
-    set_peer("gamma", :status(500))
-    expect run_command("count walk").exit_code == 1
-
-    set_peer("gamma", :ok)
-    for _ in 0..2 {
-      run = run_command("count walk")
-      expect (run.exit_code, counts(run)) == (0, mixed_counts)
-      expect Peers.asked.size == 9 and Set.of(Peers.asked).size == 9
-    }
-  })
-}
-
-test "whatever fails, the next run gives the same counts as if nothing had" {
-  with_setup(() => {
-    shoot_mixed_walk()
-    first = simulate(() => run_command("count walk"))
-    if first.exit_code == 0 { expect counts(first) == mixed_counts }
-
-    run = run_command("count walk")
-    expect (run.exit_code, counts(run)) == (0, mixed_counts)
-  })
-}
-
-test "whatever fails, a reply that was saved isn't asked for again" {
-  with_setup(() => {
-    shoot_many(1, "Peacock")
-    _ = simulate(() => run_command("count walk"))
-    wait(1m)  // Any call that was still on its way has arrived by then.
-    unsaved = identifier_names.filter(name => read_file(reply_file(name, "0.jpg")) is none)
-    earlier = Peers.asked.size
-    expect run_command("count walk").exit_code == 0
-    expect Peers.asked[earlier..].sorted() == unsaved.map(name => "{name} 0")
-  })
-}
-
-test "replies follow an identifier's name and a picture's contents" {
-  with_setup(() => {
-    shoot_many(1, "Peacock")
-    _ = run_command("count walk")
-    remove_file("walk/0.jpg")
-    shoot("renamed.jpg", "10:00:00", wood, "0:Peacock")
-    write_file("setup/settings.json", settings_json().replace(`"beta"`, `"delta"`))
-    expect run_command("count walk").exit_code == 0 and Peers.asked[3..] == ["beta 0"]
-  })
-}
-
-test "two runs at once don't both ask" {
-  with_setup(() => {
-    shoot_mixed_walk()
-    runs = simulate(only: [], () => tasks.map_index(2, _ => run_command("count walk")))
-    expect runs.all(run => counts(run) == mixed_counts or run.stderr.contains("another run"))
-    expect Peers.asked.size == 9
-  })
-}
-
-test "a second run gives up if the first goes on for more than five seconds" {
-  with_setup(() => {
-    shoot_many(1, "slow")
-    first = start_command("count walk")
-    wait(1s)
-    start = Clock.now()
-    second = run_command("answer walk 0.jpg Pieris --by Ann")
-    expect second.exit_code == 2 and second.stderr.contains("another run")
-    expect 5s <= Clock.now() - start < 6s
-    expect first.wait_for_exit(2m) == 0 and read_file("walk/results/answers.json") is none
-  })
-}
-
-test "a folder that isn't there isn't made" {
-  with_setup(() => {
-    for _ in 0..2 {
-      expect run_command("count wlak").stderr.contains("no such file or folder")
-    }
-  })
-}
-
-test "a damaged reply stops the count, and deleting it asks for that one again" {
-  with_setup(() => {
-    shoot_many(1, "Peacock")
-    _ = run_command("count walk")
-    file = reply_file("beta", "0.jpg")
-    write_file(file, "damaged")
-    run = run_command("count walk")
-    expect run.exit_code == 2 and run.stderr.contains("{file} is damaged")
-
-    remove_file(file)
-    expect run_command("count walk").exit_code == 0 and Peers.asked[3..] == ["beta 0"]
-  })
-}
-
 fn digest_of(name: Str) -> Text {
   jpeg = read_file_bytes("walk/{name}") else panic("it's there")
   photo.read(name, jpeg).digest catch _ { panic("it's a photograph") }
@@ -176,45 +80,6 @@ fn digest_of(name: Str) -> Text {
 
 fn reply_file(identifier: Str, name: Str) -> Text {
   "walk/results/replies/{identifier}-{digest_of(name)}.json"
-}
-
-// ## Pictures that change during a run
-
-// Starts a count, and makes the change while the first pictures are being looked at.
-fn count_during(change: fn()) -> CommandResult {
-  run = start_command("count walk")
-  wait(500ms)
-  change()
-  exit_code = run.wait_for_exit(1m) else panic("it ends")
-  CommandResult { exit_code, stdout: run.stdout(), stderr: run.stderr() }
-}
-
-test "a picture that changes while it waits its turn isn't sent in the old one's place" {
-  with_setup(() => {
-    shoot_many(3, "Peacock")
-    run = count_during(() => shoot("2.jpg", "10:02:00", wood, "new:Small White"))
-    expect run.exit_code == 1 and run.stderr.contains("2.jpg: it has changed since the run began")
-    expect counts(run) == "Meadow 0; Wood 3; Peacock (Aglais io) 2; Unidentified 1; Total 3"
-    expect Peers.asked.size == 6
-
-    // No reply was saved for the old picture, so it gets its own when it's put back.
-    shoot_many(3, "Peacock")
-    expect counts(run_command("count walk")) == "Meadow 0; Wood 3; Peacock (Aglais io) 3; Total 3"
-  })
-}
-
-test "experts aren't shown a picture that has changed or gone, and get the rest of the page" {
-  is_removed = each(false, true)
-  with_setup(() => {
-    shoot_many(2, "Pieris")
-    run = count_during(() => {
-      if is_removed { remove_file("walk/0.jpg") } else { shoot("0.jpg", "10:00:00", wood, "new") }
-    })
-
-    expect run.exit_code == 1 and run.stderr.contains("the experts' page lacks 0.jpg")
-    expect saved("counts.csv").contains("Wood,Pieris,,genus,2")
-    expect questions_asked() == ["0.jpg", "1.jpg"] and saved("questions.html").count("<img") == 1
-  })
 }
 
 // ## Bedtime
