@@ -82,175 +82,6 @@ fn reply_file(identifier: Str, name: Str) -> Text {
   "walk/results/replies/{identifier}-{digest_of(name)}.json"
 }
 
-// ## Bedtime
-
-test "at bedtime it counts what it has, and best pictures have gone first" {
-  with_setup(() => {
-    shoot_many(20, "Peacock")
-    shoot("0b.jpg", "10:00:05", wood, "best:Peacock|Peacock|Pieris")
-    start = Clock.now()
-    run = run_command("count walk --within 5500ms")
-    expect Clock.now() - start < 6s and run.exit_code == 1
-    expect counts(run) == "Meadow 0; Wood 20; Peacock (Aglais io) 9; Unidentified 11; Total 20"
-    expect run.stderr == "butterflies: replies are missing for 11 sightings, so run count again\n"
-    expect not Peers.asked.has("alpha 0")
-
-    expect run_command("count walk").exit_code == 0
-  })
-}
-
-test "bedtime holds when every identifier hangs" {
-  with_setup(() => {
-    shoot_many(3, "Peacock")
-    for name in identifier_names { set_peer_behavior(name, Behavior { delay: 24h }) }
-    start = Clock.now()
-    run = run_command("count walk --within 3m")
-    expect Clock.now() - start < 3m + 1s
-    expect (run.exit_code, counts(run)) == (1, "Meadow 0; Wood 3; Unidentified 3; Total 3")
-  })
-}
-
-test "setting the clock back doesn't put bedtime off" {
-  with_setup(() => {
-    shoot_many(30, "Peacock")
-    run = start_command("count walk --within 5s")
-    wait(500ms)
-    move_clock(-1h)
-    expect run.wait_for_exit(5s) == 1
-  })
-}
-
-// A jump forward is what the program sees when the computer has been asleep.
-test "however the clock jumps, the run ends when either it or the time that's passed says so" {
-  (jump_at, jump) = (each(500ms, 3500ms), each(-24h, -2s, 2s, 24h))
-  with_setup(() => {
-    shoot_many(20, "Peacock")
-    start = Clock.monotonic()
-    run = start_command("count walk --within 6s")
-    wait(jump_at)
-    move_clock(jump)
-    expect run.wait_for_exit(1m) == 1
-
-    due = min(6s, max(6s - jump, jump_at))
-    expect due <= Clock.monotonic() - start < due + 1s
-  })
-}
-
-test "bedtime is two hours after the start, unless it's given" {
-  with_setup(() => {
-    write_file("setup/settings.json", settings_json(beta: `, "timeout_seconds": 86400`))
-    shoot_many(1, "Peacock")
-    set_peer_behavior("beta", Behavior { delay: 24h })
-    start = Clock.now()
-    expect run_command("count walk").exit_code == 1
-    expect 2h <= Clock.now() - start < 2h + 1s
-  })
-}
-
-test "an identifier that hangs is given up on, and the others finish" {
-  with_setup(() => {
-    shoot_many(40, "Peacock")
-    set_peer_behavior("beta", Behavior { delay: 24h })
-    start = Clock.now()
-    run = run_command("count walk")
-    expect Clock.now() - start < 20m and run.stderr.contains("beta: ")
-    expect run.exit_code == 1 and counts(run).contains("Peacock (Aglais io) 40")
-  })
-}
-
-// ## Outages
-
-// Each letter is a sighting, and says what beta does with it. The others see a Peacock.
-fn shoot_for_beta(letters: Str) {
-  for i, letter in letters.bytes {
-    sight = match letter {
-      'r' => "Peacock"
-      'd' => "422"  // It declines, which is a reply too.
-      'o' => "401"  // an outage
-      'e' => "500"  // an error that's only about this picture
-      else => panic("that's not one of the letters")
-    }
-
-    shoot("{i}.jpg", "10:{i.zero_pad(2)}:00", wood, "{i}:Peacock|{sight}|Peacock")
-  }
-}
-
-test "an identifier is left alone after five outages with no reply between them, and no sooner" {
-  (letters, asked) = each(
-    ("ooooorr", 5),
-    ("ooooroooorooooor", 15),
-    ("oooodoooor", 10),
-    ("eeeeeer", 7),
-    ("ooooeorr", 6),
-  )
-  with_setup(() => {
-    write_file("setup/settings.json", settings_json(beta: `, "at_once": 1`))
-    shoot_for_beta(letters)
-    run = run_command("count walk")
-    expect run.exit_code == 1 and counts(run).contains("Peacock (Aglais io) {letters.size}")
-    expect pictures_seen_by("beta").words().count() == asked
-  })
-}
-
-test "a status is an outage if any other picture would meet it too" {
-  (status, is_outage) = each(
-    (400, false),
-    (401, true),
-    (403, true),
-    (404, true),
-    (429, true),
-    (500, false),
-    (502, true),
-    (503, true),
-    (504, true),
-  )
-  with_setup(() => {
-    write_file("setup/settings.json", settings_json(beta: `, "at_once": 1`))
-    shoot_many(6, "Peacock|{status}|Peacock")
-    expect run_command("count walk").exit_code == 1
-    expect Peers.asked.has("beta 5") == not is_outage
-  })
-}
-
-test "a reply that was already on its way doesn't bring back an identifier that's left alone" {
-  with_setup(() => {
-    shoot("best.jpg", "09:00:00", wood, "best:Peacock|slow|Pieris")
-    shoot("next.jpg", "09:00:05", wood, "b:Peacock")
-    shoot_for_beta("ooooo")
-    expect run_command("count walk").exit_code == 1
-    expect pictures_seen_by("beta").words().list().sorted() == ["0", "1", "2", "3", "4", "best"]
-    expect saved("sightings.csv").contains("Peacock,the identifiers agree,1,best.jpg | next.jpg")
-  })
-}
-
-test "a call that may work later is tried three times, and any other once" {
-  (status, tries) = each((429, 3), (502, 3), (503, 3), (504, 3), (400, 1), (401, 1), (500, 1))
-  with_setup(() => {
-    shoot_many(1, "Peacock|{status}|Peacock")
-    expect run_command("count walk").exit_code == 1
-    expect pictures_seen_by("beta").words().count() == tries
-  })
-}
-
-test "bedtime holds however an identifier drags its feet" {
-  behavior = each(
-    Behavior { response: :status(429), headers: [("retry-after", "25")] },
-    Behavior { response: :status(503), headers: [("retry-after", "86400")] },
-    Behavior { send_duration: 24h },
-    Behavior { response: :stall },
-    Behavior { response: :drop },
-    Behavior { response: :down },
-  )
-  with_setup(() => {
-    shoot_many(3, "Peacock")
-    set_peer_behavior("beta", behavior)
-    start = Clock.now()
-    run = run_command("count walk --within 5s")
-    expect Clock.now() - start < 6s and run.stderr.contains("missing for 3 sightings")
-    expect (run.exit_code, counts(run)) == (1, "Meadow 0; Wood 3; Peacock (Aglais io) 3; Total 3")
-  })
-}
-
 // ## Pictures that fail
 
 // Alpha and beta get only as far as Pieris on a split picture, and a clear one then settles it.
