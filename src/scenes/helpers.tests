@@ -68,6 +68,10 @@ pub fn replace_in(file: Str, from: Str, to: Str) {
 
 // ## Taking pictures
 
+// Alpha and beta get only as far as Pieris on a disputed picture, and a clear one then settles it.
+pub const disputed = "Pieris rapae|torn"
+pub const clear = "Pieris rapae"
+
 // On this date, the Orange-tip and the Brown Hairstreak are the only species out of season.
 const walk_date = "2027:07:17"
 
