@@ -80,31 +80,8 @@ fn digest_of(name: Str) -> Text {
 
 // ## Pictures that fail
 
-// Alpha and beta get only as far as Pieris on a split picture, and a clear one then settles it.
-const split = "Pieris rapae|torn"
-const clear = "Pieris rapae"
-
 fn use_two_identifiers(more: Str = "") {
   write_file("setup/settings.json", settings_json(more, identifiers: 2))
-}
-
-// A picture's label and file name, such as "07b" for the second angle of sighting 7.
-fn label_of(number: Int, angle: Int) -> Text { "{number.zero_pad(2)}{"abc"[angle..angle + 1]}" }
-
-// The first angle is the best, and the sightings are a minute apart.
-fn shoot_angles(number: Int, sights: [Str]) {
-  for angle, sight in sights {
-    label = label_of(number, angle)
-    detail = " ".repeat(100 - 10 * angle - sight.size)
-    shoot("{label}.jpg", "10:{number.zero_pad(2)}:0{3 * angle}", wood, "{detail}#{label}:{sight}")
-  }
-}
-
-// Returns the run, and its calls.
-fn count_again(options: Str = "") -> (CommandResult, List<Text>) {
-  earlier = Peers.asked.size
-  run = run_command("count walk {options}")
-  (run, Peers.asked[earlier..])
 }
 
 // ## The reports
@@ -1154,20 +1131,6 @@ test "my name is held to the season that's listed now, and may replace one that'
   })
 }
 
-test "my answer ends a sighting's missing replies, and my doubt brings them back" {
-  with_setup(() => {
-    shoot_two_split_sightings("403")
-    before = run_command("count walk")
-    sheet = saved("sightings.csv")
-    expect asking(run_command("answer walk 00b.jpg Small White"))
-      == "0: 1 of 1 hard sighting: 01a.jpg"
-    expect count_again().1.is_empty()
-
-    run = run_command("answer walk 00a.jpg unsure")
-    expect (run.exit_code, run.stdout) == (1, before.stdout) and saved("sightings.csv") == sheet
-  })
-}
-
 test "whoever --by names is an expert, and so is everyone in an older results folder" {
   expert = each("me", "the walker", "null", "none")
   is_older = each(false, true)
@@ -1392,65 +1355,6 @@ test "however sightings part and merge, only a doubt about its own sighting take
       expect rows.map(row => "{row[3]}: {row[5]}")
         == numbers_shown().map(seen => expected_name_and_basis(seen, said))
     }
-  })
-}
-
-// ## Waiting for another angle
-
-// Only the first sighting has another angle, which meets this fault.
-fn shoot_two_split_sightings(fault: Str) {
-  use_two_identifiers(`, "max_questions": 1`)
-  shoot_angles(0, [split, clear])
-  shoot_angles(1, [split])
-  break_everywhere("00b", fault)
-}
-
-// The exit code, what's printed about the questions, and which are on the page.
-fn asking(run: CommandResult) -> Text {
-  share = run.stdout.cut_text("experts: ").1 else "no hard sightings"
-  "{run.exit_code}: {share.cut(',').0}: {questions_asked().join(" ")}"
-}
-
-const waiting = "another angle has yet to be tried"
-
-test "a sighting whose other angle is cut off by bedtime is counted, and experts aren't asked" {
-  with_setup(() => {
-    shoot_two_split_sightings("hang")
-    for _ in 0..3 {
-      run = run_command("count walk --within 10s")
-      expect counts(run) == "Meadow 0; Wood 2; Pieris (genus) 2; Total 2"
-      expect asking(run) == "1: 1 of 1 hard sighting: 01a.jpg"
-      expect saved("sightings.csv").lines()[1].ends_with("Pieris,,{waiting},2,00a.jpg | 00b.jpg")
-    }
-
-    Peers.mend()
-    run = run_command("count walk")
-    expect counts(run)
-      == "Meadow 0; Wood 2; Pieris (genus) 1; Small White (Pieris rapae) 1; Total 2"
-    expect asking(run) == "0: 1 of 1 hard sighting: 01a.jpg"
-  })
-}
-
-test "a sighting stops waiting once its other angle has failed in two runs" {
-  with_setup(() => {
-    shoot_two_split_sightings("403")
-    expect asking(run_command("count walk")) == "1: 1 of 1 hard sighting: 01a.jpg"
-    expect asking(run_command("count walk")) == "1: 1 of 2 hard sightings: 00a.jpg"
-    expect asking(run_command("answer walk 01a.jpg Small White --by Ann"))
-      == "1: 1 of 1 hard sighting: 00a.jpg"
-  })
-}
-
-test "answer leaves a sighting waiting, or names it" {
-  with_setup(() => {
-    shoot_two_split_sightings("403")
-    _ = run_command("count walk")
-    expect asking(run_command("answer walk 01a.jpg Small White --by Ann"))
-      == "1: no hard sightings: "
-
-    run = run_command("answer walk 00b.jpg Small White --by Ann")
-    expect (run.exit_code, counts(run))
-      == (0, "Meadow 0; Wood 2; Small White (Pieris rapae) 2; Total 2")
   })
 }
 

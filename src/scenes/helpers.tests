@@ -156,6 +156,14 @@ pub fn Run.counts(self) -> Text {
     .join("; ")
 }
 
+// The exit code, the counts, what was sent, and what the experts' page now asks about, as in
+// "exit 0; Meadow 0; Wood 1; Pieris (genus) 1; Total 1; sent alpha P1; sent beta P1; asks P1.JPG".
+pub fn Run.summary(self) -> Text {
+  sent = @calls.sorted().map(call => "; sent {call}")
+  asked = questions_asked().map(file => "; asks {file}")
+  "exit {@exit_code}; {@counts()}{sent.join("")}{asked.join("")}"
+}
+
 // ## Reading the results folder
 
 pub fn saved(name: Str) -> Text { text_of("walk/results/{name}").trim_prefix("\u{feff}") }
