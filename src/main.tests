@@ -1,7 +1,5 @@
 // These tests run the real main on a simulated machine.
-import codec
 import json
-import system
 import tasks
 import server/scenarios {
   Behavior, CommandResult, Peers, check_concurrent, checkpoint, main_host, move_clock, remove_file,
@@ -67,12 +65,6 @@ fn shoot_many(count: Int, sight: Str) {
 
 // ## Running it again
 
-fn shoot_mixed_walk() {
-  shoot("1.jpg", "10:00:00", meadow, "top:Small White|Small White|Green-veined White")
-  shoot("2.jpg", "10:00:05", meadow, "under:Small White")
-  shoot("3.jpg", "10:30:00", wood, "easy:Peacock")
-}
-
 fn digest_of(name: Str) -> Text {
   jpeg = read_file_bytes("walk/{name}") else panic("it's there")
   photo.read(name, jpeg).digest catch _ { panic("it's a photograph") }
@@ -90,40 +82,6 @@ fn saved(name: Str) -> Text {
   (read_file("walk/results/{name}") else panic("{name} was saved")).trim_prefix("\u{feff}")
 }
 
-test "the counts and the sightings behind them are saved for a spreadsheet" {
-  with_setup(() => {
-    shoot_mixed_walk()
-    shoot("4.jpg", "10:31:00", wood, "early:Brown Hairstreak")
-    shoot("5.jpg", "10:32:00", wood, "vague:Small White|Pieris napi|Orange-tip")
-    shoot("6.jpg", "10:33:00", wood, "again:Inachis io")
-    expect run_command("count walk").exit_code == 0
-    expect saved("counts.csv").lines() == [
-      "stretch,name,common_name,rank,count",
-      "Meadow,Pieris rapae,Small White,species,1",
-      "Wood,Thecla,,genus,1",
-      "Wood,Aglais io,Peacock,species,2",
-      "Wood,Pieridae,,family,1",
-    ]
-    expect saved("sightings.csv").lines()[..5] == [
-      "date,time,stretch,name,common_name,basis,missing_replies,photographs",
-      "2027-06-05,10:00:00,Meadow,Pieris rapae,Small White,the identifiers agree,0,1.jpg | 2.jpg",
-      "2027-06-05,10:30:00,Wood,Aglais io,Peacock,the identifiers agree,0,3.jpg",
-      "2027-06-05,10:31:00,Wood,Thecla,,Brown Hairstreak (Thecla betulae) would be out of season,0,4.jpg",
-      "2027-06-05,10:32:00,Wood,Pieridae,,no species has enough support,0,5.jpg",
-    ]
-  })
-}
-
-test "the experts' page is saved even if nobody reads the table" {
-  with_setup(() => {
-    shoot_many(1, "Pieris")
-    run = start_command("count walk")
-    run.close_output()
-    expect run.wait_for_exit(1m) == 2
-    expect read_file("walk/results/questions.html") is not none and questions_asked() == ["0.jpg"]
-  })
-}
-
 // Every piece of `text` that's between these two.
 fn between(text: Str, start: Str, end: Str) -> List<Text> {
   text.split_text(start).list()[1..].map(rest => rest.cut_text(end).0)
@@ -134,58 +92,6 @@ fn sightings_shown() -> Text {
   between(saved("sightings.html"), "<section>", "</section>")
     .map(section => between(section, "<figcaption>", "<br>").join(" "))
     .join(" | ")
-}
-
-test "sightings.html has each sighting, and all its photographs in time order" {
-  with_setup(() => {
-    shoot("a.jpg", "10:30:00", wood, "late:Pieris")
-    shoot("e.jpg", "10:00:00", meadow, "e:Peacock")
-    for name in ["d", "c/1", "c"] { shoot("{name}.jpg", "10:00:04", meadow, "{name}:Peacock") }
-    shoot("b.jpg", "10:00:09", meadow, "the best:Peacock")
-    shoot("copy of b.jpg", "10:00:09", meadow, "the best:Peacock")
-    expect run_command("count walk").exit_code == 0
-    expect sightings_shown() == "e.jpg c.jpg c/1.jpg d.jpg b.jpg | a.jpg"
-
-    page = saved("sightings.html")
-    expect between(page, "<h2>", "</h2>") == ["Peacock (Aglais io)", "Pieris (genus)"]
-    expect between(page, "<p>", "</p>") == [
-      "Meadow, 2027-06-05 at 10:00:00: the identifiers agree",
-      "Wood, 2027-06-05 at 10:30:00: no species has enough support",
-    ]
-    expect between(page, "<br>", "<").join(" ")
-      == "10:00:00 10:00:04 10:00:04 10:00:04 10:00:09 10:30:00"
-    expect page.count(`loading="lazy"`) == 6 and not page.contains("data:")
-
-    _ = run_command("answer walk a.jpg Small White --by <Ann>")
-    expect saved("sightings.html").contains("10:30:00: named by &lt;Ann&gt;")
-  })
-}
-
-test "sightings.html leads to a photograph whatever it's called, from the results folder" {
-  (name, address) = each(
-    ("white #2 100%.JPG", "../white%20%232%20100%25.JPG"),
-    ("a b/c?d=%41.jpg", "../a%20b/c%3Fd%3D%2541.jpg"),
-    (`<i>"&'.jpg`, "../%3Ci%3E%22%26%27.jpg"),
-    (`http:\é.jpg`, "../http%3A%5C%C3%A9.jpg"),
-    (system.decode_file_name(concat(["caf", [0xe9], ".jpg"])), "../caf%E9.jpg"),
-  )
-  with_setup(() => {
-    shoot(name, "10:00:00", wood, "a:Peacock")
-    expect run_command("count walk").exit_code == 0
-    page = saved("sightings.html")
-    expect between(page, `<img src="`, `"`) == [address]
-    expect between(page, `<a href="`, `"`) == [address] and not page.contains("<i>")
-  })
-}
-
-test "sightings.html is made again when the last photograph has gone" {
-  with_setup(() => {
-    shoot_many(1, "Peacock")
-    _ = run_command("count walk")
-    remove_file("walk/0.jpg")
-    _ = run_command("count walk")
-    expect sightings_shown() == "" and saved("sightings.html").contains("no sightings")
-  })
 }
 
 // ## Experts
@@ -202,53 +108,6 @@ fn shoot_hard_walk() {
   shoot("odd.jpg", "10:02:00", wood, "odd:<b>Silver Y</b>")
   shoot("early.jpg", "10:03:00", wood, "early:Brown Hairstreak")
   shoot("under.jpg", "10:03:05", wood, "blur:Thecla")
-}
-
-test "experts get only the hardest few, with the pictures and what the identifiers said" {
-  with_setup(() => {
-    shoot_hard_walk()
-    run = run_command("count walk")
-    expect run.exit_code == 0 and run.stdout.contains("2 of 3 hard sightings")
-    expect questions_asked() == ["early.jpg", "odd.jpg"]
-
-    page = saved("questions.html")
-    expect page.contains("20 July to 30 September") and page.contains("beta: Brown Hairstreak 90%")
-    expect page.contains("&lt;b&gt;Silver Y") and page.count("<img") == 3
-    expect page.contains(codec.base64(read_file_bytes("walk/under.jpg") else panic("it's there")))
-  })
-}
-
-test "experts see each identifier's own reply beside its name" {
-  with_setup(() => {
-    shoot_many(1, "Pieris|422|Pieridae")
-    shoot("b.jpg", "10:00:05", wood, "b:500|Peacock|Pieris")
-    _ = run_command("count walk")
-    said = saved("questions.html").split_text("<li>").list()[1..].map(rest => rest.cut('<').0)
-    expect said == [
-      "alpha: Pieris 90%",
-      "beta: declined the picture",
-      "gamma: Pieridae 90%",
-      "alpha: no reply",
-      "beta: Peacock 90%",
-      "gamma: Pieris 90%",
-    ]
-  })
-}
-
-test "a doubtful name is counted under its genus, and gets a question" {
-  with_july_setup(() => {
-    shoot_p(1, "10:00:00", "Pieris napi aggregate")
-    expect outcome("count walk")
-      == "{on_lane(1, "Pieris 1")}; sent alpha P1; sent beta P1; asks P1.JPG"
-  })
-}
-
-test "experts aren't asked to stand in for identifiers that are down" {
-  with_setup(() => {
-    shoot_hard_walk()
-    for name in ["alpha", "beta"] { set_peer(name, :status(503)) }
-    expect run_command("count walk").exit_code == 1 and questions_asked().is_empty()
-  })
 }
 
 test "an expert's confirmation accepts a species out of season, and makes room for a question" {

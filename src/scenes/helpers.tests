@@ -122,6 +122,16 @@ pub fn shoot_mixed_walk() {
   shoot("3.jpg", "10:30:00", "Peacock")
 }
 
+// Three of its four sightings are hard, and there's room for two questions.
+pub fn shoot_hard_walk() {
+  choose("max_questions", 2)
+  shoot("easy.jpg", "10:00:00", "Peacock")
+  shoot("white.jpg", "10:01:00", "Small White|Pieris napi")
+  shoot("odd.jpg", "10:02:00", "<b>Silver Y</b>")
+  shoot("early.jpg", "10:03:00", "Brown Hairstreak", quality: 1)
+  shoot("under.jpg", "10:03:05", "Thecla")
+}
+
 pub fn copy_photo(from: Str, to: Str) {
   write_file("walk/{to}", read_file_bytes("walk/{from}") else panic("it's there"))
 }
@@ -162,6 +172,11 @@ pub fn Run.summary(self) -> Text {
   sent = @calls.sorted().map(call => "; sent {call}")
   asked = questions_asked().map(file => "; asks {file}")
   "exit {@exit_code}; {@counts()}{sent.join("")}{asked.join("")}"
+}
+
+// How the summary begins when the counts are finished, and every sighting is in Wood.
+pub fn all_in_wood(total: Int, lines: Str) -> Text {
+  "exit 0; Meadow 0; Wood {total}; {lines}; Total {total}"
 }
 
 // ## Reading the results folder
