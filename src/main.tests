@@ -344,71 +344,6 @@ fn shoot_ringlet_and_white() {
 const one_ringlet = "exit 0; Lane 1; Ringlet 1; Meadow 0; Total 1"
 const ringlet_and_white = "exit 0; Lane 2; Ringlet 1; Small White 1; Meadow 0; Total 2"
 
-test "a split makes a sighting that's named like any other, and follows its picture" {
-  with_july_setup(() => {
-    shoot_ringlet_and_white()
-    expect outcome("count walk") == "{one_ringlet}; sent alpha P1; sent beta P1"
-    expect outcome("split walk P2.JPG")
-      == "exit 1; Lane 2; Ringlet 1; Unidentified 1; Meadow 0; Total 2"
-    expect outcome("count walk") == "{ringlet_and_white}; sent alpha P2; sent beta P2"
-    expect is_refused("split walk P2.JPG", "P2.JPG is already the first")
-
-    move_photo("P2.JPG", ".out of sight")
-    expect outcome("count walk") == "{ringlet_and_white}; sent alpha P3; sent beta P3"
-    expect run_command("count walk").stderr == ""
-
-    move_photo(".out of sight", "white #2 100%.JPG")
-    expect outcome("count walk") == ringlet_and_white and run_command("count walk").stderr == ""
-    expect sightings_shown() == "P1.JPG | white #2 100%.JPG P3.JPG"
-    expect saved("sightings.html").contains(`src="../white%20%232%20100%25.JPG"`)
-  })
-}
-
-test "a split may name any copy, and doesn't pass to a picture that takes its file name" {
-  with_july_setup(() => {
-    shoot_ringlet_and_white()
-    move_photo("P2.JPG", "copies/2.JPG")
-    shoot_ringlet_and_white()
-    _ = run_command("split walk copies/2.JPG")
-    remove_file("walk/copies/2.JPG")
-    expect run_command("count walk").stderr == "" and sightings_shown() == "P1.JPG | P2.JPG P3.JPG"
-
-    shoot_p(2, "10:00:03", "another")
-    expect run_command("count walk").stderr == "" and sightings_shown() == "P1.JPG P2.JPG | P3.JPG"
-
-    for number in 1..=3 { shoot_p(number, "10:00:0{3 * number}", "retouched") }
-    run = run_command("count walk")
-    expect run.exit_code == 0
-    expect run.stderr
-      == "butterflies: a split is skipped, since copies/2.JPG has gone or been edited\n"
-    expect sightings_shown() == "P1.JPG P2.JPG P3.JPG"
-  })
-}
-
-test "a split is applied to new photographs, and passed over while the pauses make it anyway" {
-  with_july_setup(() => {
-    shoot_ringlet_and_white()
-    _ = run_command("split walk P2.JPG")
-    use_two_identifiers(`, "max_pause_seconds": 1`)
-    expect run_command("count walk").stderr == ""
-    expect sightings_shown() == "P1.JPG | P2.JPG | P3.JPG"
-
-    use_two_identifiers()
-    shoot_p(4, "10:00:03", "Ringlet")
-    shoot_p(5, "10:00:15", "Small White")
-    expect outcome("count walk") == ringlet_and_white
-    expect sightings_shown() == "P1.JPG P4.JPG | P2.JPG P3.JPG P5.JPG"
-  })
-}
-
-test "a split is refused for a file that's in no sighting" {
-  with_july_setup(() => {
-    write_file("walk/notes.txt", "sunny\n")
-    expect is_refused("split walk IMG_9.JPG", "IMG_9.JPG")
-    expect is_refused("split walk notes.txt", "notes.txt")
-  })
-}
-
 fn shoot_ringlet_twice() {
   shoot_p(1, "10:00:00", "Ringlet")
   shoot_p(2, "10:00:20", "Small White")
@@ -652,101 +587,6 @@ fn shoot_img(name: Str, clock: Str, sight: Str, quality: Size) {
   write_file("walk/{name}.JPG", Shot { taken: "2027:07:17 {clock}", place: lane, picture }.jpeg())
 }
 
-const peacock_and_brimstone = "exit 0; Lane 2; Peacock 1; Brimstone 1; Meadow 0; Total 2"
-const one_brimstone = "exit 0; Lane 1; Brimstone 1; Meadow 0; Total 1"
-
-fn split_peacock_from_brimstone() {
-  shoot_img("IMG_1", "10:00:00", "Peacock", quality: 1)
-  shoot_img("IMG_2", "10:00:05", "Brimstone", quality: 2)
-  shoot_img("IMG_3", "10:00:05", "Brimstone", quality: 3)
-  _ = run_command("split walk IMG_2.JPG")
-  expect outcome("count walk").starts_with(peacock_and_brimstone)
-}
-
-test "renaming or copying a picture doesn't move it across a split" {
-  is_copied = each(false, true)
-  with_july_setup(() => {
-    split_peacock_from_brimstone()
-    if is_copied {
-      copy_photo("IMG_3.JPG", "Best/IMG_3.JPG")
-    } else {
-      move_photo("IMG_3.JPG", "Brimstone.JPG")
-    }
-
-    expect outcome("count walk") == peacock_and_brimstone
-  })
-}
-
-test "a split within one second outlasts renaming, and can be joined again" {
-  with_july_setup(() => {
-    shoot_img("IMG_1", "10:00:00", "Peacock", quality: 1)
-    shoot_img("IMG_2", "10:00:00", "Brimstone", quality: 2)
-    _ = run_command("split walk IMG_2.JPG")
-    expect outcome("count walk").starts_with(peacock_and_brimstone)
-
-    move_photo("IMG_2.JPG", "Brimstone.JPG")
-    expect outcome("count walk") == peacock_and_brimstone
-    expect outcome("join walk IMG_1.JPG Brimstone.JPG") == one_brimstone
-    expect sightings_shown() == "Brimstone.JPG IMG_1.JPG"
-    expect outcome("undo walk") == peacock_and_brimstone
-  })
-}
-
-test "a retouched picture goes on the later side, and stays there when the originals have gone" {
-  with_july_setup(() => {
-    split_peacock_from_brimstone()
-    shoot_img("IMG_2-edit", "10:00:05", "Brimstone", quality: 4)
-    expect outcome("count walk").starts_with(peacock_and_brimstone)
-    expect sightings_shown() == "IMG_1.JPG | IMG_2-edit.JPG IMG_2.JPG IMG_3.JPG"
-
-    for name in ["IMG_2.JPG", "IMG_3.JPG"] { remove_file("walk/{name}") }
-    expect outcome("count walk") == peacock_and_brimstone and run_command("count walk").stderr == ""
-    expect outcome("undo walk") == one_brimstone
-  })
-}
-
-test "deleting the picture that a split named doesn't strike out the butterfly before it" {
-  with_july_setup(() => {
-    shoot_p(1, "10:00:00", "Peacock")
-    shoot_p(2, "10:00:04", "nothing")
-    shoot_p(3, "10:00:06", "nothing")
-    for command in ["count walk", "split walk P2.JPG", "answer walk P3.JPG not a butterfly"] {
-      _ = run_command(command)
-    }
-
-    remove_file("walk/P2.JPG")
-    expect outcome("count walk") == "{on_lane(1, "Peacock 1")}; Not butterflies: 1"
-    expect run_command("count walk").stderr == ""
-  })
-}
-
-test "a split follows its pictures when the camera's times are put right" {
-  with_july_setup(() => {
-    shoot_ringlet_and_white()
-    _ = run_command("split walk P2.JPG")
-    shoot_p(1, "11:00:00", "Ringlet")
-    shoot_p(2, "11:00:06", "Small White")
-    shoot_p(3, "11:00:08", "Small White")
-    shoot_p(4, "11:00:03", "Ringlet")
-    expect run_command("count walk").stderr == ""
-    expect sightings_shown() == "P1.JPG P4.JPG | P2.JPG P3.JPG"
-  })
-}
-
-test "a split remembers its picture's time, to a fraction of a second and in any year" {
-  taken = each("2027:07:17 10:00:00", "0000:01:01 00:00:00", "9999:12:31 23:59:59")
-  with_july_setup(() => {
-    for (name, fraction) in [("a", "1"), ("b", "255"), ("c", "254"), ("d", "255")] {
-      shot = Shot { taken, fraction, picture: "#{name}:Peacock" }
-      write_file("walk/{name}.JPG", shot.jpeg())
-      if name == "b" { _ = run_command("split walk b.JPG") }
-    }
-
-    remove_file("walk/b.JPG")
-    expect run_command("count walk").stderr == "" and sightings_shown() == "a.JPG c.JPG | d.JPG"
-  })
-}
-
 test "a split that was saved without its sides goes by the order, and needs its own picture" {
   with_july_setup(() => {
     shoot_ringlet_and_white()
@@ -789,93 +629,10 @@ test "an older results folder's corrections are warned of, and undone in turn" {
   })
 }
 
-// Five pictures are taken at four times, so ties are common, and a deletion can open a pause.
-type PictureNumber = Size where it < 5
-type Instant = Size where it < 4
-
-// A file is named by a letter and its picture's number, so the letter decides a tie.
-type Letter = a | b | c
-
-type Chore =
-  | split(PictureNumber)
-  | join(PictureNumber, PictureNumber)
-  | undo
-  | rename(PictureNumber, Letter)
-  | duplicate(PictureNumber, Letter)
-  | delete(PictureNumber)
-
-// A split that's saved, with the pictures that it put on each side, or else a join.
-type Given = split(earlier: List<Int>, later: List<Int>) | join
-
-fn shoot_numbered(file: Str, number: Int, instant: Instant) {
-  shoot("{file}.JPG", "10:00:{(6 * instant).zero_pad(2)}", lane, "{number}:Peacock")
-}
-
-fn remove_copies_of(number: Int) {
-  for letter in Letter.all {
-    file = "walk/{letter.name}{number}.JPG"
-    if read_file_bytes(file) is not none { remove_file(file) }
-  }
-}
-
 // Each sighting's pictures, by the numbers in their names, such as 3 for b3.JPG.
 fn numbers_shown() -> List<List<Int>> {
   sightings_shown().split('|').map(seen => {
     seen.words().map(file => file[1..2].to_int() else panic("that's its number"))
-  })
-}
-
-test "whatever is renamed, copied or deleted, the pictures that a split parted stay apart" (
-  instants: [Instant; 5],
-  chores: [Chore; 12],
-) {
-  with_july_setup(() => {
-    var files = List.filled_by(5, number => "b{number}"), given = List<Given>()
-    for number, file in files { shoot_numbered(file, number, instants[number]) }
-
-    _ = run_command("count walk --within 0s")
-    for chore in chores {
-      was = numbers_shown()
-      match chore {
-        :split(number) => if run_command("split walk {files[number]}.JPG").exit_code != 2 {
-          whole = was.first_where(seen => seen.has(number)) else panic("it was shown")
-          at = whole.find(number) else panic("it's in that one")
-          given.push(:split(whole[..at], whole[at..]))
-        }
-        :join(one, other) => {
-          run = run_command("join walk {files[one]}.JPG {files[other]}.JPG")
-          if run.exit_code != 2 { given.push(:join) }
-        }
-        :undo => expect (run_command("undo walk").exit_code != 2) == (given.pop() is not none)
-        // These also bring back a picture that was deleted.
-        :rename(number, letter) | :duplicate(number, letter) => {
-          if chore is :rename(_, _) { remove_copies_of(number) }
-          files[number] = "{letter.name}{number}"
-          shoot_numbered(files[number], number, instants[number])
-        }
-        :delete(number) => remove_copies_of(number)
-      }
-
-      run = run_command("count walk --within 0s")
-      now = numbers_shown()
-      if chore is :rename(number, _) | :duplicate(number, _) and was.any(seen => seen.has(number)) {
-        expect now.map(seen => seen.sorted()).sorted() == was.map(seen => seen.sorted()).sorted()
-      }
-
-      var skipped = 0
-      for at, correction in given {
-        :split(earlier, later) = correction else continue
-        if not now.any(seen => seen.any(number => (earlier + later).has(number))) { skipped += 1 }
-        if given[at..].has(:join) { continue }
-
-        for seen in now {
-          expect not (seen.any(number => earlier.has(number))
-            and seen.any(number => later.has(number)))
-        }
-      }
-
-      expect run.stderr.count("a split is skipped") == skipped
-    }
   })
 }
 

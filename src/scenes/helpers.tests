@@ -114,6 +114,17 @@ pub fn shoot_sightings(count: Int, sight: Str) {
   for number in 0..count { shoot_sighting(number, [sight]) }
 }
 
+pub fn copy_photo(from: Str, to: Str) {
+  write_file("walk/{to}", read_file_bytes("walk/{from}") else panic("it's there"))
+}
+
+pub fn move_photo(from: Str, to: Str) {
+  copy_photo(from, to)
+  remove_file("walk/{from}")
+}
+
+// ## Walks that several subjects use
+
 // The Small White takes both its angles to settle.
 pub fn shoot_mixed_walk() {
   disputed_white = "Small White|Small White|Green-veined White"
@@ -132,14 +143,14 @@ pub fn shoot_hard_walk() {
   shoot("under.jpg", "10:03:05", "Thecla")
 }
 
-pub fn copy_photo(from: Str, to: Str) {
-  write_file("walk/{to}", read_file_bytes("walk/{from}") else panic("it's there"))
+pub fn shoot_ringlet_and_white() {
+  shoot("P1.JPG", "10:00:00", "Ringlet")
+  shoot("P2.JPG", "10:00:06", "Small White")
+  shoot("P3.JPG", "10:00:08", "Small White")
 }
 
-pub fn move_photo(from: Str, to: Str) {
-  copy_photo(from, to)
-  remove_file("walk/{from}")
-}
+pub const one_ringlet = "exit 0; Meadow 0; Wood 1; Ringlet (Aphantopus hyperantus) 1; Total 1"
+pub const ringlet_and_white = "exit 0; Meadow 0; Wood 2; Ringlet (Aphantopus hyperantus) 1; Small White (Pieris rapae) 1; Total 2"
 
 // ## Running the tool
 
@@ -179,6 +190,16 @@ pub fn all_in_wood(total: Int, lines: Str) -> Text {
   "exit 0; Meadow 0; Wood {total}; {lines}; Total {total}"
 }
 
+// Whether the command ends with 2 for this reason, prints no counts, and saves nothing.
+pub fn is_refused(command: Str, reason: Str) -> Bool {
+  files = ["corrections.json", "answers.json", "counts.csv", "sightings.csv", "sightings.html"]
+  before = files.map(name => read_file("walk/results/{name}"))
+  run = butterflies(command)
+  (run.exit_code, run.stdout) == (2, "")
+    and run.stderr.contains(reason)
+    and files.map(name => read_file("walk/results/{name}")) == before
+}
+
 // ## Reading the results folder
 
 pub fn saved(name: Str) -> Text { text_of("walk/results/{name}").trim_prefix("\u{feff}") }
@@ -199,6 +220,13 @@ pub fn sightings_shown() -> Text {
   between(saved("sightings.html"), "<section>", "</section>")
     .map(section => between(section, "<figcaption>", "<br>").join(" "))
     .join(" | ")
+}
+
+// Each sighting's pictures, by the numbers in their names, such as 3 for b3.JPG.
+pub fn numbers_shown() -> List<List<Int>> {
+  sightings_shown().split('|').map(seen => {
+    seen.words().map(file => file[1..2].to_int() else panic("that's its number"))
+  })
 }
 
 // The file names that head the questions on the experts' page.
