@@ -350,54 +350,6 @@ fn shoot_ringlet_twice() {
   shoot_p(3, "10:00:40", "Ringlet", place: wood)
 }
 
-const ringlet_twice = "exit 0; Lane 2; Ringlet 1; Small White 1; Meadow 1; Ringlet 1; Total 3"
-
-test "a join makes two sightings one, and leaves the one between them, until it's undone" {
-  with_july_setup(() => {
-    shoot_ringlet_twice()
-    expect outcome("count walk").starts_with(ringlet_twice)
-    expect outcome("join walk P3.JPG P1.JPG") == ringlet_and_white
-    expect sightings_shown() == "P1.JPG P3.JPG | P2.JPG"
-    expect outcome("undo walk") == ringlet_twice
-    expect is_refused("undo walk", "nothing to undo")
-  })
-}
-
-test "a join is skipped while either picture has gone, and each that has is named" {
-  gone = each("P1.JPG", "P3.JPG", "P1.JPG P3.JPG").words().list()
-  with_july_setup(() => {
-    shoot_ringlet_twice()
-    _ = run_command("join walk P1.JPG P3.JPG")
-    for name in gone { move_photo(name, ".hidden/{name}") }
-    run = run_command("count walk")
-    expect run.exit_code == 0 and counts(run).ends_with("Total {3 - gone.size}")
-    expect between(run.stderr, "a join is skipped, since ", " has gone").join(" ") == gone.join(" ")
-
-    for name in gone { move_photo(".hidden/{name}", name) }
-    expect outcome("count walk").starts_with(ringlet_and_white)
-  })
-}
-
-test "after a join the answers about both count together, in the order given" {
-  (answers, name) = each(
-    ("P1.JPG Pieris --by Ann;P3.JPG Aglais --by Bo", "Aglais (genus)"),
-    ("P3.JPG Aglais --by Bo;P1.JPG Pieris --by Ann", "Pieris (genus)"),
-    ("P1.JPG Pieris --by Ann;P3.JPG unsure --by Bo", "Pieris (genus)"),
-    ("P1.JPG Pieris --by Ann;P3.JPG unsure --by Ann", "Pieris (genus)"),
-    ("P3.JPG Aglais;P1.JPG Pieris", "Pieris (genus)"),
-    ("P1.JPG Pieris;P3.JPG unsure", "Unidentified"),
-    ("P1.JPG Pieris --by Ann;P3.JPG Aglais", "Pieris (genus)"),
-    ("P1.JPG Pieris;P3.JPG unsure --by Ann", "Pieris (genus)"),
-  )
-  with_july_setup(() => {
-    shoot_p(1, "10:00:00", "Ringlet")
-    shoot_p(3, "10:00:40", "Ringlet")
-    for answer in answers.split(';') { _ = run_command("answer walk {answer}") }
-    expect counts(run_command("join walk P1.JPG P3.JPG")) == "Lane 1; {name} 1; Meadow 0; Total 1"
-    expect Peers.asked.is_empty()
-  })
-}
-
 test "a joined sighting can be struck out as a whole, and stays joined" {
   with_july_setup(() => {
     shoot_ringlet_twice()
@@ -426,61 +378,11 @@ test "a split takes a part out of a sighting that's struck out" {
   })
 }
 
-test "a join that makes no sense is refused" {
-  (photos, reason) = each(
-    ("P1.JPG P1.JPG", "already in one sighting"),
-    ("P1.JPG P3.JPG", "already in one sighting"),
-    ("P2.JPG copy.JPG", "already in one sighting"),
-    ("P1.JPG june.JPG", "different dates"),
-    ("P1.JPG nope.JPG", "nope.JPG isn't one of"),
-    ("nope.JPG P1.JPG", "nope.JPG isn't one of"),
-  )
-  with_july_setup(() => {
-    shoot_ringlet_twice()
-    move_photo("P2.JPG", "copy.JPG")
-    shoot_ringlet_twice()
-    shoot("june.JPG", "10:00:00", lane, "june:Peacock")
-    _ = run_command("join walk P1.JPG P3.JPG")
-    expect is_refused("join walk {photos}", reason)
-  })
-}
-
-test "it's the dates of the two photographs that a join goes by" {
-  with_july_setup(() => {
-    shoot_p(1, "23:59:58", "Ringlet")
-    for (name, clock) in [("a", "00:00:02"), ("b", "00:10:00")] {
-      write_file("walk/{name}.JPG", Shot { taken: "2027:07:18 {clock}", picture: name }.jpeg())
-    }
-
-    expect is_refused("join walk P1.JPG b.JPG", "different dates")
-    expect run_command("join walk a.JPG b.JPG").exit_code == 1
-    expect sightings_shown() == "P1.JPG a.JPG b.JPG"
-  })
-}
-
-test "a saved join still applies when a picture's date is changed" {
-  with_july_setup(() => {
-    shoot("a.jpg", "10:00:00", lane, "a:Peacock")
-    shoot("b.jpg", "11:00:00", lane, "b:Peacock")
-    _ = run_command("join walk a.jpg b.jpg")
-    write_file("walk/b.jpg", Shot { taken: "2027:06:04 11:00:00", picture: "#b:Peacock" }.jpeg())
-    expect run_command("count walk").stderr == "" and sightings_shown() == "b.jpg a.jpg"
-  })
-}
-
 fn move_setup_to(folder: Str) {
   for name in ["settings.json", "species.csv", "path.csv"] {
     write_file("{folder}/{name}", read_file("setup/{name}") else panic("it's there"))
     remove_file("setup/{name}")
   }
-}
-
-test "a join of two files that are in no sighting names the first" {
-  with_setup(() => {
-    move_setup_to("mine")
-    for name in ["IMG_1.JPG", "IMG_2.JPG"] { write_file("walk/{name}", "not a real picture\n") }
-    expect is_refused("join walk IMG_1.JPG IMG_2.JPG --setup mine", "IMG_1.JPG isn't one of")
-  })
 }
 
 test "an expert's confirmation stays with its own part of a split, and undo leaves it alone" {
@@ -496,86 +398,6 @@ test "an expert's confirmation stays with its own part of a split, and undo leav
     expect outcome("count walk")
       == "exit 0; Lane 2; Anthocharis 1; Orange-tip 1; Meadow 0; Total 2; sent alpha P2; sent beta P2; asks P2.JPG"
     expect outcome("undo walk") == confirmed and saved("answers.json") == answers
-  })
-}
-
-test "undo goes back a correction at a time, including one that's being skipped" {
-  with_july_setup(() => {
-    shoot_ringlet_and_white()
-    for command in ["split walk P2.JPG", "split walk P3.JPG", "join walk P1.JPG P3.JPG"] {
-      _ = run_command(command)
-    }
-
-    expect sightings_shown() == "P1.JPG P3.JPG | P2.JPG"
-    move_photo("P1.JPG", ".P1.JPG")
-    expect not run_command("undo walk").stderr.contains("skipped")
-    move_photo(".P1.JPG", "P1.JPG")
-    expect run_command("count walk").exit_code == 0
-    expect sightings_shown() == "P1.JPG | P2.JPG | P3.JPG"
-    for shown in ["P1.JPG | P2.JPG P3.JPG", "P1.JPG P2.JPG P3.JPG"] {
-      expect run_command("undo walk --setup setup").exit_code == 0 and sightings_shown() == shown
-    }
-  })
-}
-
-test "there's nothing to undo in a new walk, and an answer isn't a correction" {
-  with_july_setup(() => {
-    write_file("walk/notes.txt", "sunny\n")
-    expect is_refused("undo walk", "nothing to undo")
-    expect run_command("count walk")
-      == CommandResult { stdout: "Lane    0\nMeadow  0\nTotal   0\n" }
-
-    shoot_p(1, "10:00:00", "Ringlet")
-    _ = run_command("answer walk P1.JPG Ringlet --by Ann")
-    expect is_refused("undo walk", "nothing to undo")
-  })
-}
-
-test "undo says that it has been done, if the count after it fails" {
-  with_july_setup(() => {
-    shoot_ringlet_and_white()
-    _ = run_command("split walk P2.JPG")
-    write_file("walk/results/answers.json", "damaged")
-    run = run_command("undo walk")
-    expect run.exit_code == 2 and run.stderr.contains("the latest correction was taken back")
-    expect run.stderr.contains("answers.json is damaged")
-    expect is_refused("undo walk", "nothing to undo")
-  })
-}
-
-test "corrections that can't be read stop every command, and aren't overwritten" {
-  command = each("count walk", "split walk P2.JPG", "join walk P1.JPG P4.JPG", "undo walk")
-  damage = each("", "\{\}", `{"all": [{"merge": []}]}`)
-  with_july_setup(() => {
-    shoot_ringlet_and_white()
-    shoot_p(4, "11:00:00", "Ringlet")
-    write_file("walk/results/corrections.json", damage)
-    expect is_refused(command, "corrections.json is damaged")
-  })
-}
-
-test "whatever fails, a correction is saved or undone whole, and the earlier ones are kept" {
-  (command, done) = each(
-    ("join walk P1.JPG P3.JPG", "P1.JPG P3.JPG | P2.JPG"),
-    ("undo walk", "P1.JPG | P2.JPG P3.JPG"),
-  )
-  with_july_setup(() => {
-    shoot_ringlet_and_white()
-    for name in ["P2.JPG", "P3.JPG"] { _ = run_command("split walk {name}") }
-    run = simulate(() => run_command(command))
-    expect run_command("count walk --within 0s").exit_code == 1
-    expect sightings_shown() == done
-      or (run.exit_code != 1 and sightings_shown() == "P1.JPG | P2.JPG | P3.JPG")
-  })
-}
-
-test "two corrections at once take turns" {
-  other = each("join walk P1.JPG P4.JPG", "undo walk")
-  with_july_setup(() => {
-    shoot_ringlet_and_white()
-    shoot_p(4, "11:00:00", "Ringlet")
-    _ = run_command("split walk P3.JPG")
-    check_concurrent("split walk P2.JPG", other, busy: ["another run"])
   })
 }
 

@@ -66,6 +66,13 @@ pub fn replace_in(file: Str, from: Str, to: Str) {
   write_file(file, text_of(file).replace(from, to))
 }
 
+pub fn move_setup_to(folder: Str) {
+  for name in ["settings.json", "species.csv", "path.csv"] {
+    write_file("{folder}/{name}", text_of("setup/{name}"))
+    remove_file("setup/{name}")
+  }
+}
+
 // ## Taking pictures
 
 // Alpha and beta get only as far as Pieris on a disputed picture, and a clear one then settles it.
@@ -151,6 +158,13 @@ pub fn shoot_ringlet_and_white() {
 
 pub const one_ringlet = "exit 0; Meadow 0; Wood 1; Ringlet (Aphantopus hyperantus) 1; Total 1"
 pub const ringlet_and_white = "exit 0; Meadow 0; Wood 2; Ringlet (Aphantopus hyperantus) 1; Small White (Pieris rapae) 1; Total 2"
+
+// The Ringlet is seen again in another stretch, after the Small White.
+pub fn shoot_ringlet_twice() {
+  shoot("P1.JPG", "10:00:00", "Ringlet")
+  shoot("P2.JPG", "10:00:20", "Small White")
+  shoot("P3.JPG", "10:00:40", "Ringlet", place: meadow)
+}
 
 // ## Running the tool
 
