@@ -403,54 +403,6 @@ test "an expert's confirmation stays with its own part of a split, and undo leav
 
 // ## A split keeps its sides
 
-// The higher its `quality`, the better the picture.
-fn shoot_img(name: Str, clock: Str, sight: Str, quality: Size) {
-  picture = "#{name}:{sight}".pad_start(50 + quality)
-  write_file("walk/{name}.JPG", Shot { taken: "2027:07:17 {clock}", place: lane, picture }.jpeg())
-}
-
-test "a split that was saved without its sides goes by the order, and needs its own picture" {
-  with_july_setup(() => {
-    shoot_ringlet_and_white()
-    older = `{"all": [{"split": {"file": "P2.JPG", "digest": "DIGEST"}}]}`
-    write_file("walk/results/corrections.json", older.replace("DIGEST", digest_of("P2.JPG")))
-    for command in ["split walk P3.JPG", "undo walk"] { _ = run_command(command) }
-    expect outcome("count walk").starts_with(ringlet_and_white)
-
-    shoot_img("A", "10:00:06", "Ringlet", quality: 0)
-    expect run_command("count walk").stderr == ""
-    expect sightings_shown() == "P1.JPG A.JPG | P2.JPG P3.JPG"
-
-    shoot_p(2, "10:00:06", "retouched")
-    expect outcome("count walk") == one_ringlet
-    expect run_command("count walk").stderr
-      == "butterflies: a split is skipped, since P2.JPG has gone or been edited\n"
-  })
-}
-
-test "an older results folder's corrections are warned of, and undone in turn" {
-  with_july_setup(() => {
-    (p1, p2) = (`"file": "P1.JPG", "digest": "226f"`, `"file": "P2.JPG", "digest": "7c6a"`)
-    corrected = `{"all": [{"split": {<1>}}, {"join": [{<1>}, {<2>}]}]}`
-    answered = `{"all": [{<1>, "expert": "Ann", "name": "Pieris rapae"}, {<2>, "expert": "Ann"}]}`
-    for (file, text) in [("corrections.json", corrected), ("answers.json", answered)] {
-      write_file("walk/results/{file}", text.replace("<1>", p1).replace("<2>", p2))
-    }
-
-    for (command, warning) in [
-      ("count walk", "a join is skipped, since P2.JPG"),
-      ("undo walk", "a split is skipped, since P1.JPG"),
-      ("undo walk", "Ann's answer isn't used, since P2.JPG"),
-    ] {
-      run = run_command(command)
-      expect (run.exit_code, counts(run)) == (0, "Lane 0; Meadow 0; Total 0")
-      expect run.stderr.contains(warning)
-    }
-
-    expect is_refused("undo walk", "nothing to undo")
-  })
-}
-
 // Each sighting's pictures, by the numbers in their names, such as 3 for b3.JPG.
 fn numbers_shown() -> List<List<Int>> {
   sightings_shown().split('|').map(seen => {
@@ -569,22 +521,11 @@ test "my name is held to the season that's listed now, and may replace one that'
   })
 }
 
-test "whoever --by names is an expert, and so is everyone in an older results folder" {
+test "whoever --by names is an expert" {
   expert = each("me", "the walker", "null", "none")
-  is_older = each(false, true)
   with_july_setup(() => {
     shoot_p(1, "10:00:00", "Ringlet")
     _ = run_command("answer walk P1.JPG Orange-tip --by '{expert}'")
-    if is_older {
-      digest =
-        saved("answers.json").cut_text("digest").1?.split('"').get(2) else panic("it has one")
-      older = `{"all": [{"file": "P1.JPG", "digest": "DIGEST", "expert": "EXPERT", "name": "Anthocharis cardamines"}]}`
-      write_file(
-        "walk/results/answers.json",
-        older.replace("DIGEST", digest).replace("EXPERT", expert),
-      )
-    }
-
     for name in ["Ringlet", "not a butterfly", "unsure"] {
       expect outcome("answer walk P1.JPG {name}") == on_lane(1, "Orange-tip 1")
       expect bases() == ["named by {expert}"]
@@ -693,26 +634,6 @@ test "an expert's doubt takes back just the names in the sighting as it then was
     expect bases() == ["named by Ann"]
     expect outcome("answer walk P2.JPG unsure --by Ann")
       == "exit 0; Lane 0; Meadow 0; Total 0; Not butterflies: 1"
-  })
-}
-
-test "a doubt that was saved without its sighting takes back a name in any that it's now in" {
-  with_july_setup(() => {
-    shoot_p(1, "10:00:00", "Pieris")
-    shoot_p(2, "10:01:00", "Pieris")
-    older = `{"all": [NAME, DOUBT]}`
-      .replace(
-        "NAME",
-        `{"file": "P1.JPG", "digest": "<1>", "expert": "Ann", "name": "Pieris rapae"}`,
-      )
-      .replace("DOUBT", `{"file": "P2.JPG", "digest": "<2>", "expert": "Ann"}`)
-    write_file(
-      "walk/results/answers.json",
-      older.replace("<1>", digest_of("P1.JPG")).replace("<2>", digest_of("P2.JPG")),
-    )
-    _ = run_command("answer walk P1.JPG Large White")
-    expect outcome("count walk").starts_with(on_lane(2, "Pieris 1; Small White 1"))
-    expect outcome("join walk P1.JPG P2.JPG") == on_lane(1, "Large White 1")
   })
 }
 

@@ -243,5 +243,13 @@ pub fn numbers_shown() -> List<List<Int>> {
   })
 }
 
+// Each sighting's basis in sightings.csv, which has to be the one on sightings.html too.
+pub fn bases() -> List<Text> {
+  listed: List<Text> = saved("sightings.csv").lines()[1..].map(row => "{row.split(',').list()[5]}")
+  shown = between(saved("sightings.html"), "<p>", "</p>")
+  expect shown.map(line => line.cut_text(": ").1?.replace("&#39;", "'") else "") == listed
+  listed
+}
+
 // The file names that head the questions on the experts' page.
 pub fn questions_asked() -> List<Text> { between(saved("questions.html"), "<h2>", "<") }
