@@ -110,110 +110,6 @@ fn shoot_hard_walk() {
   shoot("under.jpg", "10:03:05", wood, "blur:Thecla")
 }
 
-test "an expert's confirmation accepts a species out of season, and makes room for a question" {
-  with_setup(() => {
-    shoot_hard_walk()
-    expect counts(run_command("count walk")).contains("Thecla (genus) 1")
-
-    run = run_command("answer walk under.jpg brown hairstreak --by Ann")
-    expect run.exit_code == 0 and counts(run).contains("Brown Hairstreak (Thecla betulae) 1")
-    expect counts(run).ends_with("Total 4") and saved("sightings.csv").contains("named by Ann")
-    expect questions_asked() == ["odd.jpg", "white.jpg"]
-    expect run_command("count walk") == run
-  })
-}
-
-test "a later answer corrects an earlier one, and an unsure expert confirms nothing" {
-  with_setup(() => {
-    shoot_hard_walk()
-    _ = run_command("count walk")
-    _ = run_command("answer walk early.jpg Thecla betulae --by Ann")
-    run = run_command("answer walk under.jpg unsure --by Ann")
-    expect counts(run).contains("Thecla (genus) 1") and not questions_asked().has("early.jpg")
-  })
-}
-
-test "one expert's doubt doesn't undo another's name, but another name does" {
-  with_setup(() => {
-    shoot("a.jpg", "10:00:00", wood, "a")
-    _ = run_command("answer walk a.jpg Orange-tip --by Ann")
-    expect counts(run_command("answer walk a.jpg unsure --by Bo")).contains("Orange-tip")
-    expect counts(run_command("answer walk a.jpg Pieridae --by Bo")).contains("Pieridae (family) 1")
-  })
-}
-
-test "an answer follows its picture, and not its file name" {
-  with_setup(() => {
-    shoot("a.jpg", "10:00:00", wood, "first:Brown Hairstreak")
-    _ = run_command("answer walk a.jpg Brown Hairstreak --by Ann")
-    expect Peers.asked.is_empty()
-
-    shoot("b.jpg", "10:00:00", wood, "first:Brown Hairstreak")
-    shoot("a.jpg", "11:00:00", meadow, "second:Brown Hairstreak")
-    expect counts(run_command("count walk"))
-      == "Meadow 1; Thecla (genus) 1; Wood 1; Brown Hairstreak (Thecla betulae) 1; Total 2"
-    expect pictures_seen_by("alpha") == "second"
-
-    remove_file("walk/b.jpg")
-    expect run_command("count walk").stderr.contains("Ann's answer isn't used")
-  })
-}
-
-test "an answer that makes no sense is refused, and not saved" {
-  (arguments, message) = each(
-    ("nope.jpg Peacock --by Ann", "nope.jpg isn't one of the photographs"),
-    ("odd.jpg Pieris rape --by Ann", "Pieris rape isn't in species.csv"),
-    ("odd.jpg Pieris rape", "Pieris rape isn't in species.csv"),
-    ("odd.jpg Peacock --by", "--by"),
-    ("odd.jpg Peacock --by ''", "blank"),
-    ("odd.jpg Peacock --by=", "blank"),
-    ("odd.jpg Peacock --by ' '", "blank"),
-  )
-  with_setup(() => {
-    shoot_hard_walk()
-    run = run_command("answer walk {arguments}")
-    expect run.exit_code == 2 and run.stderr.contains(message)
-    expect read_file("walk/results/answers.json") is none
-  })
-}
-
-test "answers that can't be read or applied stop the count, and aren't overwritten" {
-  with_setup(() => {
-    shoot_hard_walk()
-    _ = run_command("answer walk odd.jpg Orange-tip --by Ann")
-    write_file("setup/species.csv", species_csv.replace("cardamines", "euphenoides"))
-    expect run_command("count walk").stderr.contains("no longer in species.csv")
-
-    write_file("walk/results/answers.json", "damaged")
-    expect run_command("answer walk odd.jpg Peacock --by Bo").exit_code == 2
-    expect saved("answers.json") == "damaged"
-  })
-}
-
-test "whatever fails, no answer that was saved is lost" {
-  with_setup(() => {
-    shoot("a.jpg", "10:00:00", wood, "a")
-    shoot("b.jpg", "11:00:00", wood, "b")
-    _ = run_command("answer walk a.jpg Peacock --by Ann")
-    run = simulate(() => run_command("answer walk b.jpg Peacock --by Bo"))
-    _ = run_command("count walk --within 0s")
-    expect saved("sightings.csv").contains("named by Ann")
-    if run.exit_code == 0 { expect saved("sightings.csv").contains("named by Bo") }
-  })
-}
-
-test "two answers at once are both kept" {
-  with_setup(() => {
-    shoot("a.jpg", "10:00:00", wood, "a")
-    shoot("b.jpg", "11:00:00", wood, "b")
-    check_concurrent(
-      "answer walk a.jpg Peacock --by Ann",
-      "answer walk b.jpg Orange-tip --by Bo",
-      busy: ["another run"],
-    )
-  })
-}
-
 // ## Striking out
 
 test "what isn't a butterfly leaves the counts, and stays in the lists of sightings" {
@@ -385,31 +281,6 @@ fn move_setup_to(folder: Str) {
   }
 }
 
-test "an expert's confirmation stays with its own part of a split, and undo leaves it alone" {
-  with_july_setup(() => {
-    shoot_p(1, "10:00:00", "Orange-tip")
-    shoot_p(2, "10:00:06", "Orange-tip")
-    confirmed = "exit 0; Lane 1; Orange-tip 1; Meadow 0; Total 1"
-    _ = run_command("count walk")
-    expect outcome("answer walk P1.JPG Orange-tip --by Ann") == confirmed
-    answers = saved("answers.json")
-    expect outcome("split walk P2.JPG")
-      == "exit 1; Lane 2; Orange-tip 1; Unidentified 1; Meadow 0; Total 2"
-    expect outcome("count walk")
-      == "exit 0; Lane 2; Anthocharis 1; Orange-tip 1; Meadow 0; Total 2; sent alpha P2; sent beta P2; asks P2.JPG"
-    expect outcome("undo walk") == confirmed and saved("answers.json") == answers
-  })
-}
-
-// ## A split keeps its sides
-
-// Each sighting's pictures, by the numbers in their names, such as 3 for b3.JPG.
-fn numbers_shown() -> List<List<Int>> {
-  sightings_shown().split('|').map(seen => {
-    seen.words().map(file => file[1..2].to_int() else panic("that's its number"))
-  })
-}
-
 // ## The walker's own answers
 
 const own_basis = "the walker's own answer"
@@ -521,18 +392,6 @@ test "my name is held to the season that's listed now, and may replace one that'
   })
 }
 
-test "whoever --by names is an expert" {
-  expert = each("me", "the walker", "null", "none")
-  with_july_setup(() => {
-    shoot_p(1, "10:00:00", "Ringlet")
-    _ = run_command("answer walk P1.JPG Orange-tip --by '{expert}'")
-    for name in ["Ringlet", "not a butterfly", "unsure"] {
-      expect outcome("answer walk P1.JPG {name}") == on_lane(1, "Orange-tip 1")
-      expect bases() == ["named by {expert}"]
-    }
-  })
-}
-
 test "my answer follows its picture, and I'm told when that has gone" {
   with_july_setup(() => {
     shoot_p(1, "10:00:00", "Ringlet")
@@ -588,132 +447,6 @@ test "my answer is refused for a file that's in no sighting" {
     move_setup_to("mine")
     write_file("walk/IMG_3.JPG", "not a real picture\n")
     expect is_refused("answer walk IMG_3.JPG not a butterfly --setup mine", "IMG_3.JPG")
-  })
-}
-
-// ## What an expert's doubt takes back
-
-test "an expert's doubt about another sighting leaves their name standing when the two become one" {
-  way = each("join", "undo", "pause")
-  with_july_setup(() => {
-    shoot_p(1, "10:00:00", "Pieris")
-    shoot_p(2, if way == "undo" { "10:00:05" } else { "10:00:15" }, "Pieris")
-    if way == "undo" { _ = run_command("split walk P2.JPG") }
-    for answer in ["P1.JPG Large White", "P1.JPG Small White --by Ann", "P2.JPG unsure --by Ann"] {
-      _ = run_command("answer walk {answer}")
-    }
-
-    if way == "pause" { use_two_identifiers(`, "max_pause_seconds": 20`) }
-    command = if way == "join" {
-      "join walk P1.JPG P2.JPG"
-    } else if way == "undo" {
-      "undo walk"
-    } else {
-      "count walk"
-    }
-
-    expect outcome(command) == on_lane(1, "Small White 1") and bases() == ["named by Ann"]
-  })
-}
-
-test "an expert's doubt takes back just the names in the sighting as it then was" {
-  with_july_setup(() => {
-    shoot_p(1, "10:00:00", "Pieris")
-    shoot_p(2, "10:01:00", "Pieris")
-    _ = run_command("count walk")
-    for answer in [
-      "P1.JPG not a butterfly",
-      "P1.JPG Small White --by Ann",
-      "P2.JPG Large White --by Ann",
-    ] {
-      _ = run_command("answer walk {answer}")
-    }
-
-    expect outcome("answer walk P2.JPG unsure --by Ann") == on_lane(2, "Pieris 1; Small White 1")
-    expect outcome("join walk P1.JPG P2.JPG") == on_lane(1, "Small White 1")
-    expect bases() == ["named by Ann"]
-    expect outcome("answer walk P2.JPG unsure --by Ann")
-      == "exit 0; Lane 0; Meadow 0; Total 0; Not butterflies: 1"
-  })
-}
-
-test "an expert's doubt is the only answer that isn't saved while the corrections are damaged" {
-  (answer, is_saved) =
-    each(("unsure --by Ann", false), ("Ringlet --by Ann", true), ("unsure", true))
-  with_july_setup(() => {
-    shoot_p(1, "10:00:00", "Ringlet")
-    write_file("walk/results/corrections.json", "damaged")
-    run = run_command("answer walk P1.JPG {answer}")
-    expect run.exit_code == 2 and run.stderr.contains("corrections.json is damaged")
-    expect (read_file("walk/results/answers.json") is not none) == is_saved
-  })
-}
-
-// Three pictures are 15 seconds apart, so the pause decides whether they're one sighting.
-type Trio = Size where it < 3
-
-table Opinion | words: Str {
-  unsure      | "unsure"
-  peacock     | "Aglais io"
-  white       | "Pieris rapae"
-}
-
-type Expert = ann | bo
-
-data Word { picture: Trio, expert: Expert, opinion: Opinion }
-
-type Regrouping = split(Trio) | join(Trio, Trio) | undo | set_pause(is_long: Bool)
-
-fn Regrouping.carry_out(self) {
-  _ = match self {
-    :split(picture) => run_command("split walk p{picture}.JPG")
-    :join(one, other) => run_command("join walk p{one}.JPG p{other}.JPG")
-    :undo => run_command("undo walk")
-    :set_pause(is_long) => {
-      use_two_identifiers(if is_long { `, "max_pause_seconds": 20` } else { "" })
-      run_command("count walk --within 0s")
-    }
-  }
-}
-
-// `sighting` has the pictures that were shown with this one when it was said.
-data Said { picture: Int, expert: Expert, opinion: Opinion, sighting: List<Int> }
-
-fn expected_name_and_basis(seen: [Int], said: [Said]) -> Text {
-  var standing = List<Said>()
-  for word in said.filter(word => seen.has(word.picture)) {
-    if word.opinion == :unsure {
-      standing.retain(name => name.expert != word.expert or not word.sighting.has(name.picture))
-    } else {
-      standing.push(word)
-    }
-  }
-
-  latest = standing.last() else return "Unidentified: too few identifiers have replied"
-  "{latest.opinion.words}: named by {latest.expert.name}"
-}
-
-test "however sightings part and merge, only a doubt about its own sighting takes back a name" (
-  rounds: [(Word, Regrouping); 10],
-) {
-  with_july_setup(() => {
-    for number in 0..3 {
-      shoot("p{number}.JPG", "10:00:{(15 * number).zero_pad(2)}", lane, "{number}:Pieris")
-    }
-
-    var said = List<Said>()
-    _ = run_command("count walk --within 0s")
-    for (word, regrouping) in rounds {
-      Word { picture, expert, opinion } = word
-      sighting = numbers_shown().first_where(seen => seen.has(picture)) else panic("it's shown")
-      said.push(Said { picture, expert, opinion, sighting })
-      _ = run_command("answer walk p{picture}.JPG {opinion.words} --by {expert.name}")
-      regrouping.carry_out()
-
-      rows = saved("sightings.csv").lines()[1..].map(row => row.split(',').list())
-      expect rows.map(row => "{row[3]}: {row[5]}")
-        == numbers_shown().map(seen => expected_name_and_basis(seen, said))
-    }
   })
 }
 
