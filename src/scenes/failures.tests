@@ -200,7 +200,7 @@ test "a damaged record of failures stops the count until it's deleted" {
     file = failures_file("beta", "00a.jpg")
     write_file(file, "damaged")
     run = butterflies("count walk")
-    expect run.exit_code == 2 and run.stderr.contains("{file} is damaged")
+    expect run.exit_code == 2 and run.stderr.contains("{file} is damaged, so delete it: ")
 
     remove_file(file)
     expect butterflies("count walk").exit_code == 0

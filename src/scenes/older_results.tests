@@ -1,9 +1,10 @@
-// Results folders that earlier versions wrote.
+// Results folders that this version and earlier ones wrote.
+import json
 import server/scenarios { Peers, remove_file, write_file }
 import ./fake_identifiers { Identifiers }
 import ./helpers {
   all_in_wood, bases, between, butterflies, digest_of, is_refused, one_ringlet, ringlet_and_white,
-  shoot, shoot_ringlet_and_white, sightings_shown, with_setup,
+  saved, shoot, shoot_ringlet_and_white, sightings_shown, with_setup,
 }
 
 with scenarios
@@ -88,5 +89,54 @@ test "everyone in an older results folder is an expert, whatever they're called"
         == all_in_wood(1, "Orange-tip (Anthocharis cardamines) 1")
       expect bases() == ["named by {expert}"]
     }
+  })
+}
+
+test "a split with its sides, an expert's doubt with its sighting and my answer are read back" {
+  with_setup(() => {
+    shoot("P1.JPG", "10:00:00")
+    shoot("P2.JPG", "10:00:05")
+    (p1, p2) = (digest_of("P1.JPG"), digest_of("P2.JPG"))
+    sides =
+      "\"taken\": \"2027-07-17T10:00:05.000Z\", \"earlier\": [\"{p1}\"], \"later\": [\"{p2}\"]"
+    split = `{"split_by_sides": {"picture": {<P2.JPG>}, SIDES}}`.replace("SIDES", sides)
+    doubt = `{<P1.JPG>, "expert": "Ann", "sighting": ["DIGEST"]}`.replace("DIGEST", p1)
+    write_saved("corrections.json", [split])
+    write_saved("answers.json", [doubt, `{<P2.JPG>, "name": "Not a butterfly"}`])
+    expect butterflies("count walk --within 0s").counts()
+      == "Meadow 0; Wood 1; Unidentified 1; Total 1; Not butterflies: 1"
+
+    for file in ["P1.JPG", "P2.JPG"] { remove_file("walk/{file}") }
+    for (command, warning) in [
+      ("count walk", "a split is skipped, since P2.JPG"),
+      ("undo walk", "the walker's answer isn't used, since P2.JPG"),
+    ] {
+      run = butterflies(command)
+      expect (run.exit_code, run.counts()) == (0, "Meadow 0; Wood 0; Total 0")
+      expect run.stderr.contains(warning)
+    }
+  })
+}
+
+test "each kind of answer is saved in its own form, and the earlier ones stay as they were" {
+  with_setup(() => {
+    shoot("P1.JPG", "10:00:00")
+    shoot("P2.JPG", "10:01:00")
+    edited_by_hand = `{<P2.JPG>, "expert": "Cy", "name": "Pieris", "sighting": []}`
+    write_saved("answers.json", [ann_doubts_p2, edited_by_hand])
+    for answer in ["Small White --by Ann", "unsure --by Bo", "Peacock", "unsure"] {
+      _ = butterflies("answer walk P1.JPG {answer}")
+    }
+
+    written = saved("answers.json")
+    write_saved("answers.json", [
+      ann_doubts_p2,
+      edited_by_hand,
+      ann_names_p1,
+      `{<P1.JPG>, "expert": "Bo", "sighting": ["DIGEST"]}`.replace("DIGEST", digest_of("P1.JPG")),
+      `{<P1.JPG>, "name": "Aglais io"}`,
+      `{<P1.JPG>}`,
+    ])
+    expect written == json.pretty(saved("answers.json"))
   })
 }

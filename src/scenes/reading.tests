@@ -1,9 +1,9 @@
 // Which files of a walk's folder are counted, and where.
 import file_details
-import server/scenarios { Peers, main_host, write_file }
+import server/scenarios { Peers, main_host, remove_file, write_file }
 import ./fake_identifiers { Identifiers, pictures_seen_by }
 import ./helpers {
-  butterflies, meadow, move_photo, saved, shoot, sightings_shown, with_setup, wood,
+  butterflies, is_refused, meadow, move_photo, saved, shoot, sightings_shown, with_setup, wood,
 }
 
 with scenarios
@@ -198,6 +198,23 @@ test "pictures in results and in hidden folders aren't counted" {
   })
 }
 
+test "hidden files, results and a video's thumbnail go unmentioned, but a misnamed picture doesn't" {
+  with_setup(() => {
+    for name in ["._IMG_1.JPG", ".trash/IMG_2.JPG", "results/IMG_3.JPG"] {
+      write_file("walk/{name}", "not a real picture\n")
+    }
+
+    write_file("walk/MVI_4.THM", "GIF89a not a real picture\n")
+    quiet = butterflies("count walk")
+    expect (quiet.exit_code, quiet.counts(), quiet.stderr) == (0, "Meadow 0; Wood 0; Total 0", "")
+
+    write_file("walk/wings.dat", "GIF89a not a real picture\n")
+    run = butterflies("count walk")
+    expect (run.exit_code, run.stdout) == (1, quiet.stdout)
+    expect run.stderr.contains("wings.dat: it looks like a picture")
+  })
+}
+
 // ## Places
 
 test "without GPS, times.csv places the sightings" {
@@ -207,5 +224,21 @@ test "without GPS, times.csv places the sightings" {
 
     write_file("walk/times.csv", "stretch,start\nLane,10:00\nPond,10:15")
     expect butterflies("count walk").counts() == "Lane 0; Pond 1; Unidentified 1; Total 1"
+  })
+}
+
+test "times.csv needs no path.csv, and a stretch that's walked twice is listed once" {
+  with_setup(() => {
+    remove_file("setup/path.csv")
+    write_file("walk/times.csv", "stretch,start\nWood,10:00\nMeadow,10:10\n,10:20\nWood,10:30\n")
+    run = butterflies("count walk")
+    expect (run.exit_code, run.stdout) == (0, "Wood    0\nMeadow  0\nTotal   0\n")
+  })
+}
+
+test "times.csv is refused if it goes by a 12-hour clock" {
+  with_setup(() => {
+    write_file("walk/times.csv", "stretch,start\nLane,12:50\nWood,01:10\n")
+    expect is_refused("count walk", "24-hour clock")
   })
 }

@@ -71,7 +71,8 @@ test "a damaged reply stops the count, and deleting it asks for that one again" 
     file = reply_file("beta", "00a.jpg")
     write_file(file, "damaged")
     run = butterflies("count walk")
-    expect run.exit_code == 2 and run.stderr.contains("{file} is damaged")
+    expect run.exit_code == 2
+      and run.stderr.contains("{file} is damaged, so delete it to ask again: ")
 
     remove_file(file)
     expect butterflies("count walk").exit_code == 0 and Peers.asked[3..] == ["beta 00a"]

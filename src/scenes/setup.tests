@@ -47,6 +47,7 @@ test "one service can't be listed twice by spelling its url another way" {
     ("https://a.example:443/id", true),
     ("https://a.example/id/", true),
     ("http://a.example/id", true),
+    ("http://A.example/id/", true),
     ("https://a.example:8443/id", false),
     ("https://a.example/id2", false),
     ("https://a.example/id?model=2", false),

@@ -42,13 +42,15 @@ test "there's nothing to undo in a new walk, and an answer isn't a correction" {
 }
 
 test "undo says that it has been done, if the count after it fails" {
+  correction = each("split walk P2.JPG", "join walk P1.JPG P4.JPG")
   with_setup(identifiers: 2, () => {
     shoot_ringlet_and_white()
-    _ = butterflies("split walk P2.JPG")
+    shoot("P4.JPG", "11:00:00", "Ringlet")
+    _ = butterflies(correction)
     write_file("walk/results/answers.json", "damaged")
     run = butterflies("undo walk")
     expect run.exit_code == 2 and run.stderr.contains("the latest correction was taken back")
-    expect run.stderr.contains("answers.json is damaged")
+    expect run.stdout == "" and run.stderr.contains("answers.json is damaged: ")
     expect is_refused("undo walk", "nothing to undo")
   })
 }
@@ -60,7 +62,7 @@ test "corrections that can't be read stop every command, and aren't overwritten"
     shoot_ringlet_and_white()
     shoot("P4.JPG", "11:00:00", "Ringlet")
     write_file("walk/results/corrections.json", damage)
-    expect is_refused(command, "corrections.json is damaged")
+    expect is_refused(command, "corrections.json is damaged: ")
   })
 }
 
