@@ -233,9 +233,18 @@ fn Answer.taxon(self, checklist: Checklist) -> Taxon? {
   taxon
 }
 
-pub fn Answer.author(self) -> Str { @expert else "the walker" }
+// Returns a warning for each answer whose picture isn't among `photos`.
+pub fn Answers.warnings(self, photos: [Photo]) -> List<Text> {
+  @all.filter_map(answer => {
+    if answer.is_about_one_of(photos) { return none }
 
-pub fn Answer.is_about_one_of(self, photos: [Photo]) -> Bool {
+    "{answer.author()}'s answer isn't used, since {answer.file} has gone or been edited"
+  })
+}
+
+fn Answer.author(self) -> Str { @expert else "the walker" }
+
+fn Answer.is_about_one_of(self, photos: [Photo]) -> Bool {
   photos.any(photo => photo.digest == @digest)
 }
 

@@ -11,14 +11,14 @@ import io
 import system
 import web { Http }
 import ./album { Album }
-import ./answers
+import ./answers { Answers }
 import ./bedtime { Bedtime }
 import ./census { Record }
 import ./corrections { Corrections }
 import ./gallery
 import ./identifier { Identifier }
 import ./options { Options }
-import ./panel { Panel }
+import ./panel { Findings, Panel }
 import ./questions
 import ./report
 import ./results { Results }
@@ -93,6 +93,8 @@ spec fn Walk.is_grouped_into(self, sightings: [Sighting], corrected: Corrections
     }
 }
 
+// ## Counting
+
 // Returns the exit code.
 fn Walk.count(self, bedtime: Bedtime) -> u8 {
   claim before Walk.publish_counts(_, records) { @is_recorded_in(records) }
@@ -128,50 +130,17 @@ fn Walk.count(self, bedtime: Bedtime) -> u8 {
     }
   }
 
-  for file in @album.left_out { warn("left out {file}") }
-
-  answered = @results.saved_answers()
-  for answer in answered.all {
-    if not answer.is_about_one_of(@album.photos) {
-      warn("{answer.author()}'s answer isn't used, since {answer.file} has gone or been edited")
-    }
-  }
-
-  corrected = @results.saved_corrections()
-  for warning in corrected.warnings(@album.photos) { warn(warning) }
-
-  identifiers = Panel {
-    walk: @folder,
-    setup: @setup,
-    results: @results,
-    answers: answered,
-    bedtime,
-  }
-
-  findings = identifiers.survey(@sightings(corrected))
+  (answered, corrected) = @read_with_warnings()
+  findings = @survey(answered, corrected, bedtime)
   prove every record in findings.records {
     if record.verdict.basis == :unsettled { not record.inquiry.has_untried_angle() }
   }
 
   counts = @publish_counts(findings.records)
   page = @publish_questions(findings.records)
-
-  io.write_stdout(counts)
-  hard = findings.records.count(record => record.is_hard())
-  if hard > 0 {
-    share = "{page.questions} of {hard.with_noun("hard sighting", "hard sightings")}"
-    io.write_stdout("\nQuestions for experts: {share}, in {@results.folder}/questions.html\n")
-  }
-
-  for file in page.left_out { warn("the experts' page lacks {file}") }
-  for trouble in findings.troubles { warn(trouble) }
-  waiting = findings.records.count(record => record.inquiry.missing_replies() > 0)
-  if waiting > 0 {
-    warn("replies are missing for {waiting.with_noun("sighting", "sightings")}, so run count again")
-  }
-
-  is_finished = @album.left_out.is_empty() and page.left_out.is_empty() and waiting == 0
-  if is_finished { finished } else { unfinished }
+  @print(counts, page, findings.records)
+  warn_of_gaps(page, findings)
+  @exit_code(page, findings)
 }
 
 // No identifier is asked.
@@ -188,6 +157,24 @@ spec fn Walk.is_recorded_in(self, records: [Record]) -> Bool {
           and record.is_struck_out_only_if_answered(answered)
       }
     }
+}
+
+// Returns the saved answers and corrections, having warned of all that the count can't use.
+fn Walk.read_with_warnings(self) -> (Answers, Corrections) {
+  for file in @album.left_out { warn("left out {file}") }
+
+  answered = @results.saved_answers()
+  for warning in answered.warnings(@album.photos) { warn(warning) }
+
+  corrected = @results.saved_corrections()
+  for warning in corrected.warnings(@album.photos) { warn(warning) }
+
+  (answered, corrected)
+}
+
+fn Walk.survey(self, answered: Answers, corrected: Corrections, bedtime: Bedtime) -> Findings {
+  panel = Panel { walk: @folder, setup: @setup, results: @results, answers: answered, bedtime }
+  panel.survey(@sightings(corrected))
 }
 
 // Returns the table to print.
@@ -224,6 +211,36 @@ fn Walk.publish_questions(self, records: [Record]) -> questions.Page {
   asked = census.questions(records, @setup.settings.max_questions)
   questions.save(asked, @folder, @setup, @results)
 }
+
+fn Walk.print(self, counts: Str, page: questions.Page, records: [Record]) {
+  io.write_stdout(counts)
+  hard = records.count(record => record.is_hard())
+  if hard > 0 {
+    share = "{page.questions} of {hard.with_noun("hard sighting", "hard sightings")}"
+    io.write_stdout("\nQuestions for experts: {share}, in {@results.folder}/questions.html\n")
+  }
+}
+
+fn warn_of_gaps(page: questions.Page, findings: Findings) {
+  for file in page.left_out { warn("the experts' page lacks {file}") }
+  for trouble in findings.troubles { warn(trouble) }
+
+  lacking = findings.sightings_lacking_replies()
+  if lacking > 0 {
+    warn("replies are missing for {lacking.with_noun("sighting", "sightings")}, so run count again")
+  }
+}
+
+fn Walk.exit_code(self, page: questions.Page, findings: Findings) -> u8 {
+  has_every_picture = @album.left_out.is_empty() and page.left_out.is_empty()
+  if has_every_picture and findings.sightings_lacking_replies() == 0 {
+    finished
+  } else {
+    unfinished
+  }
+}
+
+// ## The commands
 
 fn run(chosen: Options) -> u8 {
   // Only undo removes a saved correction. It removes one, and never touches the answers.

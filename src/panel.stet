@@ -26,6 +26,10 @@ pub data Panel {
 // had any.
 pub data Findings { records: List<Record>, troubles: List<Text> }
 
+pub fn Findings.sightings_lacking_replies(self) -> Int {
+  @records.count(record => record.inquiry.missing_replies() > 0)
+}
+
 // The saved replies are looked through first, to find every call that's due. Those all join the
 // queues before any is sent.
 pub fn Panel.survey(self, sightings: [Sighting]) -> Findings {
