@@ -71,6 +71,8 @@ fn Walk.sightings(self, corrected: Corrections) -> List<Sighting> {
   corrected.applied_to(sighting.group(@album.photos, max_pause))
 }
 
+fn Walk.corrected_sightings(self) -> List<Sighting> { @sightings(@results.saved_corrections()) }
+
 // Each photograph is in exactly one sighting, and only a correction overrules the pauses.
 spec fn Walk.is_grouped_into(self, sightings: [Sighting], corrected: Corrections) -> Bool {
   photos = sighting.photos_in(sightings)
@@ -142,9 +144,6 @@ fn Walk.count(self, bedtime: Bedtime) -> u8 {
   warn_of_gaps(page, findings)
   @exit_code(page, findings)
 }
-
-// No identifier is asked.
-fn Walk.count_again(self) -> u8 { @count(Bedtime.after(0s)) }
 
 // Each photograph is in exactly one record, and each record is a whole sighting, soundly decided.
 spec fn Walk.is_recorded_in(self, records: [Record]) -> Bool {
@@ -242,6 +241,24 @@ fn Walk.exit_code(self, page: questions.Page, findings: Findings) -> u8 {
 
 // ## The commands
 
+fn Walk.answer(self, photo: Str, reply: Str, expert: Str?) {
+  var answer = answers.parse(photo, reply, expert, @album.files, @setup.checklist)
+  if answer.is_an_experts_doubt() { answer.note_sighting(@corrected_sightings()) }
+  @results.add_answer(answer)
+}
+
+fn Walk.split(self, photo: Str) {
+  @results.add_correction(corrections.parse_split(photo, @album.files, @corrected_sightings()))
+}
+
+fn Walk.join(self, photo: Str, other: Str) {
+  sightings = @corrected_sightings()
+  answered = @results.saved_answers()
+  join = corrections.parse_join(photo, other, @album.files, sightings, answered, @setup.checklist)
+  @results.add_correction(join)
+}
+
+// Every command ends by counting the walk. Returns the exit code.
 fn run(chosen: Options) -> u8 {
   // Only undo removes a saved correction. It removes one, and never touches the answers.
   claim if chosen.command is not :undo(_) { Results.undo_correction never called }
@@ -255,56 +272,23 @@ fn run(chosen: Options) -> u8 {
       or any Walk.sightings returned sightings { answer.has_its_sighting_from(sightings) }
   }
 
+  bedtime = Bedtime.after(chosen.command.time_for_asking())
+  walk = Walk.open(chosen.command.walk_folder(), chosen.setup_folder())
   match chosen.command {
-    :count(folder, counting) => {
-      bedtime = Bedtime.after(counting.within)
-      Walk.open(folder.path(), chosen.setup_folder()).count(bedtime)
-    }
-    :answer(folder, photo, words, answering) => {
-      walk = Walk.open(folder.path(), chosen.setup_folder())
-      var answer = answers.parse(
-        photo,
-        words.join(" "),
-        answering.expert,
-        walk.album.files,
-        walk.setup.checklist,
-      )
-      if answer.is_an_experts_doubt() {
-        answer.note_sighting(walk.sightings(walk.results.saved_corrections()))
-      }
+    :count(_, _) => {}
+    :answer(_, photo, words, answering) => walk.answer(photo, words.join(" "), answering.expert)
+    :split(_, photo) => walk.split(photo)
+    :join(_, photo, other) => walk.join(photo, other)
+    :undo(_) => walk.results.undo_correction()
+  }
 
-      walk.results.add_answer(answer)
-      walk.count_again()
+  walk.count(bedtime) catch e {
+    // Without this, the user would try again, and take back another correction.
+    if chosen.command is :undo(_) {
+      warn("the latest correction was taken back, so run count next, and not undo")
     }
-    :split(folder, photo) => {
-      walk = Walk.open(folder.path(), chosen.setup_folder())
-      sightings = walk.sightings(walk.results.saved_corrections())
-      walk.results.add_correction(corrections.parse_split(photo, walk.album.files, sightings))
-      walk.count_again()
-    }
-    :join(folder, photo, other) => {
-      walk = Walk.open(folder.path(), chosen.setup_folder())
-      walk.results.add_correction(
-        corrections.parse_join(
-          photo,
-          other,
-          walk.album.files,
-          walk.sightings(walk.results.saved_corrections()),
-          walk.results.saved_answers(),
-          walk.setup.checklist,
-        )
-      )
-      walk.count_again()
-    }
-    :undo(folder) => {
-      walk = Walk.open(folder.path(), chosen.setup_folder())
-      walk.results.undo_correction()
-      walk.count_again() catch e {
-        // Without this, the user would try again, and take back another correction.
-        warn("the latest correction was taken back, so run count next, and not undo")
-        fail e
-      }
-    }
+
+    fail e
   }
 }
 

@@ -33,3 +33,15 @@ pub Count is cli.Cli { within as "--within TIME" }
 pub Options is cli.Cli { setup as "--setup FOLDER", command as "COMMAND" }
 
 pub fn Options.setup_folder(self) -> Path { @setup?.path() else "setup" }
+
+pub fn Command.walk_folder(self) -> Path {
+  match self {
+    :count(walk, _) | :answer(walk, _, _, _) | :split(walk, _) | :join(walk, _, _) | :undo(walk) =>
+      walk.path()
+  }
+}
+
+// Only `count` asks the identifiers. The other commands make do with the saved replies.
+pub fn Command.time_for_asking(self) -> Duration {
+  if self is :count(_, counting) { counting.within } else { 0s }
+}
