@@ -76,7 +76,7 @@ pub spec fn Answer.has_its_sighting_from(self, sightings: [Sighting]) -> Bool {
 pub fn Answers.ruling_on(self, seen: Sighting, checklist: Checklist) -> Ruling? {
   // It's been seen by an expert just if one has answered about one of its own pictures.
   claim if succeeds {
-    (result is not (none | some(:by_walker(_, false))))
+    (result is not (none | some(:by_walker(_, :no_expert_has_looked))))
       == any answer in @all { answer.is_about(seen) and answer.expert is not none }
   }
 
@@ -133,13 +133,15 @@ pub fn Answers.ruling_on(self, seen: Sighting, checklist: Checklist) -> Ruling? 
     return :by_expert(expert, taxon)
   }
 
-  is_expert_unsure = not from_experts.is_empty()
   if about_it.last_where(answer => answer.expert is none) is some(own)
       and own.taxon(checklist) is some(taxon) {
-    return :by_walker(taxon, is_expert_unsure)
+    return :by_walker(
+      taxon,
+      if from_experts.is_empty() { :no_expert_has_looked } else { :expert_is_unsure },
+    )
   }
 
-  if is_expert_unsure { :unsure } else { none }
+  if from_experts.is_empty() { none } else { :unsure }
 }
 
 // Whatever the walker answers, and whether before the experts or after, an expert's name stands.

@@ -31,7 +31,10 @@ fn expected_ruling(words: [Word]) -> Ruling? {
   }
 
   if walkers_words.first() is some(word) and word.says != :unsure {
-    return :by_walker(word.name(), not heard.is_empty())
+    return :by_walker(
+      word.name(),
+      if heard.is_empty() { :no_expert_has_looked } else { :expert_is_unsure },
+    )
   }
 
   if heard.is_empty() { none } else { :unsure }

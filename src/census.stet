@@ -130,10 +130,12 @@ fn Record.key(self) -> (Place, Taxon) { (@place, @verdict.name) }
 // looked.
 pub fn Record.is_hard(self) -> Bool {
   claim result
-    == (@ruling is not (some(:by_expert(_, _)) | some(:unsure) | some(:by_walker(_, true)))
+    == (@ruling is not (some(:by_expert(_, _))
+        | some(:unsure)
+        | some(:by_walker(_, :expert_is_unsure)))
       and @verdict.basis is not (:confirmed(_) | :own_answer | :agreed | :waiting | :unheard))
 
-  @ruling is (none | some(:by_walker(_, false)))
+  @ruling is (none | some(:by_walker(_, :no_expert_has_looked)))
     and @verdict.basis is :out_of_season(_) | :unsettled
 }
 
@@ -148,7 +150,7 @@ pub fn questions(records: [Record], max_questions: Size) -> List<Record> {
   // Experts are asked only about hard sightings, and never about one that an expert has seen.
   claim every asked in result {
     records.has(asked)
-      and asked.ruling is (none | some(:by_walker(_, false)))
+      and asked.ruling is (none | some(:by_walker(_, :no_expert_has_looked)))
       and asked.verdict.basis is :out_of_season(_) | :unsettled
   }
 

@@ -1,4 +1,5 @@
 import ./samples { named, record_of }
+import ./verdict { SecondOpinion }
 
 const peacock = "Peacock 1|Peacock 1"
 const some_white = "Small White 1|Green-veined White 1"
@@ -45,12 +46,12 @@ test asked {
   9 => "early puzzle genus"
 }
 
-fn is_hard_after_own(name: Str, is_expert_unsure: Bool) -> Bool {
-  record_of("a", :unknown, puzzle, :by_walker(named(name), is_expert_unsure)).is_hard()
+fn is_hard_after_own(name: Str, second_opinion: SecondOpinion) -> Bool {
+  record_of("a", :unknown, puzzle, :by_walker(named(name), second_opinion)).is_hard()
 }
 
 test "the walker's name leaves a question only if it's out of season, and no expert has looked" {
-  expect not is_hard_after_own(each("Peacock", "Thecla", "Pieridae"), each(false, true))
-  expect is_hard_after_own("Brown Hairstreak", false)
-  expect not is_hard_after_own("Brown Hairstreak", true)
+  expect not is_hard_after_own(each("Peacock", "Thecla", "Pieridae"), each(SecondOpinion.all))
+  expect is_hard_after_own("Brown Hairstreak", :no_expert_has_looked)
+  expect not is_hard_after_own("Brown Hairstreak", :expert_is_unsure)
 }

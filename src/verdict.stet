@@ -8,8 +8,11 @@ import ./taxon { Taxon }
 // What the answers about a sighting come to.
 pub type Ruling =
   | by_expert(expert: Text, name: Taxon)
-  | by_walker(name: Taxon, is_expert_unsure: Bool)
+  | by_walker(name: Taxon, SecondOpinion)
   | unsure  // An expert looked and couldn't tell.
+
+// What the experts have made of a sighting where the walker's name stands.
+pub type SecondOpinion = no_expert_has_looked | expert_is_unsure
 
 pub fn Ruling.name(self) -> Taxon? {
   match self {

@@ -25,16 +25,16 @@ test "out of season it stays at its genus, unless an expert names the species" {
 test "the walker's name takes the identifiers' place, however much support theirs has" {
   name = each(named("Orange-tip"), named("Anthocharis"), named("Pieridae"), :not_butterfly)
   rounds = each("Peacock 1|Peacock 1", "Thecla betulae 1|Thecla betulae 1", "down|down")
-  expect verdict_on("2027-06-15", rounds, :by_walker(name, each(false, true)))
+  expect verdict_on("2027-06-15", rounds, :by_walker(name, each(SecondOpinion.all)))
     == Verdict { name, basis: :own_answer }
 }
 
 test "the walker can't confirm a species out of season, but may name its genus" {
   rounds = each(orange_tip, "Peacock 1|Peacock 1", "down|down")
   (species, genus) = (named("Orange-tip"), named("Anthocharis"))
-  expect verdict_on("2027-06-16", rounds, :by_walker(species, each(false, true)))
+  expect verdict_on("2027-06-16", rounds, :by_walker(species, each(SecondOpinion.all)))
     == Verdict { name: genus, basis: :out_of_season(species) }
-  expect verdict_on("2027-06-16", rounds, :by_walker(genus, false))
+  expect verdict_on("2027-06-16", rounds, :by_walker(genus, :no_expert_has_looked))
     == Verdict { name: genus, basis: :own_answer }
 }
 
