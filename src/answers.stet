@@ -27,8 +27,16 @@ pub data Answers { all: List<Answer> = [] }
 pub Answers is Json { is_saved = true }
 
 // `file` is any photograph of the sighting, and `reply` is a listed name, "not a butterfly" or
-// "unsure".
-pub fn parse(file: Str, reply: Str, expert: Str?, photos: [Photo], checklist: Checklist) -> Answer {
+// "unsure". Only an expert's doubt calls for the `sightings`, so any other answer can be given
+// while the corrections are damaged.
+pub fn parse<E>(
+  file: Str,
+  reply: Str,
+  expert: Str?,
+  photos: [Photo],
+  checklist: Checklist,
+  sightings: fn() -> List<Sighting> fails E,
+) -> Answer {
   // The answer is tied to the picture in that file.
   claim if succeeds {
     result.expert == expert
@@ -47,23 +55,19 @@ pub fn parse(file: Str, reply: Str, expert: Str?, photos: [Photo], checklist: Ch
   photo = photos.first_where(photo => photo.name == file)
     else fail Mistake { message: "{file} isn't one of the photographs in this walk's sightings" }
   if reply.equals_no_case_ascii("unsure") {
-    return Answer { file, digest: photo.digest, expert, name: none }
+    sighting = if expert is none { none } else { pictures_with(photo, sightings()) }
+    return Answer { file, digest: photo.digest, expert, name: none, sighting }
   }
 
   taxon = checklist.find_answer(reply) else fail Mistake { message: "{reply} isn't in species.csv" }
   Answer { file, digest: photo.digest, expert, name: taxon.name() }
 }
 
-pub fn Answer.is_an_experts_doubt(self) -> Bool { @expert is not none and @name is none }
-
-// Notes which pictures share this answer's sighting, since others may join them later.
-pub fn Answer.note_sighting(edit self, sightings: [Sighting]) {
-  claim @has_its_sighting_from(sightings)
-  claim self == Answer { ..old self, sighting: @sighting }
-
-  seen = sightings.first_where(seen => @is_about_one_of(seen.photos))
+// Returns the digests of the pictures in this one's sighting.
+fn pictures_with(picture: Photo, sightings: [Sighting]) -> List<Text> {
+  seen = sightings.first_where(seen => seen.photos.any(photo => photo.digest == picture.digest))
     else panic("every picture is in a sighting")
-  @sighting = seen.photos.map(photo => photo.digest)
+  seen.photos.map(photo => photo.digest)
 }
 
 pub spec fn Answer.has_its_sighting_from(self, sightings: [Sighting]) -> Bool {

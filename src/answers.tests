@@ -45,6 +45,7 @@ test "the latest expert's name stands, or else the walker's, unless its author h
 ) {
   listed = sample_checklist()
   photos = Picture.all.map(picture => photo_at(0, picture.name))
+  sightings = [Sighting { photos: photos[..2] }, Sighting { photos: photos[2..] }]
   all = words.map(
     word => parse(
       word.picture.name,
@@ -52,12 +53,13 @@ test "the latest expert's name stands, or else the walker's, unless its author h
       expert_of(word.author),
       photos,
       listed,
+      () => sightings,
     )
   )
 
   // It's checked after each word, since a long history nearly always ends with an expert's name.
   for given in 0..=words.size {
-    ruling = Answers { all: all[..given] }.ruling_on(Sighting { photos: photos[..2] }, listed)
+    ruling = Answers { all: all[..given] }.ruling_on(sightings[0], listed)
     about_it = words[..given].filter(word => word.picture != :of_another_sighting)
     expect ruling == expected_ruling(about_it)
   }

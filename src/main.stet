@@ -242,8 +242,14 @@ fn Walk.exit_code(self, page: questions.Page, findings: Findings) -> u8 {
 // ## The commands
 
 fn Walk.answer(self, photo: Str, reply: Str, expert: Str?) {
-  var answer = answers.parse(photo, reply, expert, @album.files, @setup.checklist)
-  if answer.is_an_experts_doubt() { answer.note_sighting(@corrected_sightings()) }
+  answer = answers.parse(
+    photo,
+    reply,
+    expert,
+    @album.files,
+    @setup.checklist,
+    () => @corrected_sightings(),
+  )
   @results.add_answer(answer)
 }
 
