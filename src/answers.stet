@@ -1,5 +1,4 @@
 // The experts' answers and the walker's own, and the sightings that they apply to.
-import json { Json }
 import unicode
 import ./checklist { Checklist }
 import ./photo { Photo }
@@ -9,22 +8,36 @@ import ./taxon { Taxon }
 import ./verdict { Ruling }
 
 // An answer is tied to a picture's digest, so it survives renaming, and can't pass to another
-// picture that takes the same file name. `expert` is none if the answer is the walker's own, and
-// `name` is none if it's unsure.
-pub data Answer {
-  file: Text,
-  digest: Text,
-  expert: Text?,
-  name: Text?,
-  // If an expert is unsure, the digests of the pictures that the sighting had then. An older
-  // results folder doesn't have them.
-  sighting: List<Text>? = none,
+// picture that takes the same file name.
+pub data Answer { file: Text, digest: Text, opinion: Opinion }
+
+// An expert's doubt has the digests of the pictures that its sighting had then, since others may
+// join them later.
+pub type Opinion =
+  | experts_name(expert: Text, name: Text)
+  | experts_doubt(expert: Text, sighting: List<Text>)
+  | older_doubt(expert: Text)  // Only an older results folder has these, which lack the sighting.
+  | walkers_name(name: Text)
+  | walkers_doubt
+
+// The oldest is first.
+pub data Answers { all: List<Answer> }
+
+// It's none if the answer is the walker's own.
+pub fn Answer.expert(self) -> Str? {
+  match @opinion {
+    :experts_name(expert, _) | :experts_doubt(expert, _) | :older_doubt(expert) => expert
+    :walkers_name(_) | :walkers_doubt => none
+  }
 }
 
-// The oldest is first, and none is ever removed.
-pub data Answers { all: List<Answer> = [] }
-
-pub Answers is Json { is_saved = true }
+// It's none if the answer is a doubt.
+pub fn Answer.name(self) -> Str? {
+  match @opinion {
+    :experts_name(_, name) | :walkers_name(name) => name
+    :experts_doubt(_, _) | :older_doubt(_) | :walkers_doubt => none
+  }
+}
 
 // `file` is any photograph of the sighting, and `reply` is a listed name, "not a butterfly" or
 // "unsure". Only an expert's doubt calls for the `sightings`, so any other answer can be given
@@ -39,28 +52,34 @@ pub fn parse<E>(
 ) -> Answer {
   // The answer is tied to the picture in that file.
   claim if succeeds {
-    result.expert == expert
+    result.expert() == expert
       and any photo in photos { photo.name == file and photo.digest == result.digest }
   }
 
   // It has the name that was given, and an expert who is unsure confirms nothing.
   claim if succeeds {
     if reply.equals_no_case_ascii("unsure") {
-      result.name is none
+      result.name() is none
     } else {
-      checklist.find_answer(reply) is some(given) and result.name == given.name()
+      checklist.find_answer(reply) is some(given) and result.name() == given.name()
     }
   }
 
   photo = photos.first_where(photo => photo.name == file)
     else fail Mistake { message: "{file} isn't one of the photographs in this walk's sightings" }
-  if reply.equals_no_case_ascii("unsure") {
-    sighting = if expert is none { none } else { pictures_with(photo, sightings()) }
-    return Answer { file, digest: photo.digest, expert, name: none, sighting }
+  opinion: Opinion = if reply.equals_no_case_ascii("unsure") {
+    if expert is some(who) {
+      :experts_doubt(who, pictures_with(photo, sightings()))
+    } else {
+      :walkers_doubt
+    }
+  } else {
+    taxon = checklist.find_answer(reply)
+      else fail Mistake { message: "{reply} isn't in species.csv" }
+    if expert is some(who) { :experts_name(who, taxon.name()) } else { :walkers_name(taxon.name()) }
   }
 
-  taxon = checklist.find_answer(reply) else fail Mistake { message: "{reply} isn't in species.csv" }
-  Answer { file, digest: photo.digest, expert, name: taxon.name() }
+  Answer { file, digest: photo.digest, opinion }
 }
 
 // Returns the digests of the pictures in this one's sighting.
@@ -71,7 +90,7 @@ fn pictures_with(picture: Photo, sightings: [Sighting]) -> List<Text> {
 }
 
 pub spec fn Answer.has_its_sighting_from(self, sightings: [Sighting]) -> Bool {
-  @sighting is some(digests) and any seen in sightings {
+  @opinion is :experts_doubt(_, digests) and any seen in sightings {
     @is_about(seen) and digests == seen.photos.map(photo => photo.digest)
   }
 }
@@ -81,24 +100,24 @@ pub fn Answers.ruling_on(self, seen: Sighting, checklist: Checklist) -> Ruling? 
   // It's been seen by an expert just if one has answered about one of its own pictures.
   claim if succeeds {
     (result is not (none | some(:by_walker(_, :no_expert_has_looked))))
-      == any answer in @all { answer.is_about(seen) and answer.expert is not none }
+      == any answer in @all { answer.is_about(seen) and answer.expert() is not none }
   }
 
   // An expert's name comes from such an answer, and not from one about another sighting.
   claim if succeeds and result is some(:by_expert(expert, taxon)) {
     any answer in @all {
       answer.is_about(seen)
-        and answer.expert == expert
-        and answer.name is some(name)
+        and answer.expert() == expert
+        and answer.name() is some(name)
         and checklist.find_answer(name) == taxon
     }
   }
 
   // If the experts' last word on it is a name, that's the one.
   claim if succeeds
-      and @all.last_where(answer => answer.is_about(seen) and answer.expert is not none)
+      and @all.last_where(answer => answer.is_about(seen) and answer.expert() is not none)
         is some(last)
-      and last.name is some(name) {
+      and last.name() is some(name) {
     result is some(:by_expert(_, taxon)) and checklist.find_answer(name) == taxon
   }
 
@@ -108,8 +127,8 @@ pub fn Answers.ruling_on(self, seen: Sighting, checklist: Checklist) -> Ruling? 
     standing_name(from_experts) returns _
       and if standing_name(from_experts) is some(answer) {
         result is some(:by_expert(expert, taxon))
-          and answer.expert == expert
-          and answer.name is some(name)
+          and answer.expert() == expert
+          and answer.name() is some(name)
           and checklist.find_answer(name) == taxon
       } else {
         result is not some(:by_expert(_, _))
@@ -118,8 +137,8 @@ pub fn Answers.ruling_on(self, seen: Sighting, checklist: Checklist) -> Ruling? 
 
   // Otherwise it has the walker's name just if the walker's last word on it is a name.
   claim if succeeds and result is not some(:by_expert(_, _)) {
-    if @all.last_where(answer => answer.is_about(seen) and answer.expert is none) is some(last)
-        and last.name is some(name) {
+    if @all.last_where(answer => answer.is_about(seen) and answer.expert() is none) is some(last)
+        and last.name() is some(name) {
       result is some(:by_walker(taxon, _)) and checklist.find_answer(name) == taxon
     } else {
       result is (none | some(:unsure))
@@ -127,17 +146,17 @@ pub fn Answers.ruling_on(self, seen: Sighting, checklist: Checklist) -> Ruling? 
   }
 
   about_it = @all.filter(answer => answer.is_about_one_of(seen.photos))
-  from_experts = about_it.filter(answer => answer.expert is not none)
+  from_experts = about_it.filter(answer => answer.expert() is not none)
   prove identical(from_experts[..], from_experts_about(@all, seen))
   prove from_experts.last()
-    == @all.last_where(answer => answer.is_about(seen) and answer.expert is not none)
+    == @all.last_where(answer => answer.is_about(seen) and answer.expert() is not none)
   if standing_name(from_experts) is some(answer)
-      and answer.expert is some(expert)
+      and answer.expert() is some(expert)
       and answer.taxon(checklist) is some(taxon) {
     return :by_expert(expert, taxon)
   }
 
-  if about_it.last_where(answer => answer.expert is none) is some(own)
+  if about_it.last_where(answer => answer.expert() is none) is some(own)
       and own.taxon(checklist) is some(taxon) {
     return :by_walker(
       taxon,
@@ -155,7 +174,7 @@ pub proof fn the_walker_overrules_no_expert(
   seen: Sighting,
   checklist: Checklist,
 ) {
-  require identical(experts_alone.all, answers.all.filter(answer => answer.expert is not none))
+  require identical(experts_alone.all, answers.all.filter(answer => answer.expert() is not none))
   claim if experts_alone.ruling_on(seen, checklist) returns theirs
       and theirs is some(:by_expert(_, _))
       and answers.ruling_on(seen, checklist) returns ruling {
@@ -167,7 +186,7 @@ pub proof fn the_walker_overrules_no_expert(
 
 proof fn the_walker_adds_nothing_from_experts(all: [Answer], seen: Sighting) {
   claim identical(
-    from_experts_about(all.filter(answer => answer.expert is not none), seen),
+    from_experts_about(all.filter(answer => answer.expert() is not none), seen),
     from_experts_about(all, seen),
   )
 
@@ -177,7 +196,7 @@ proof fn the_walker_adds_nothing_from_experts(all: [Answer], seen: Sighting) {
 }
 
 spec fn from_experts_about(all: [Answer], seen: Sighting) -> [Answer] {
-  all.filter(answer => answer.is_about(seen)).filter(answer => answer.expert is not none)
+  all.filter(answer => answer.is_about(seen)).filter(answer => answer.expert() is not none)
 }
 
 // An answer changes the ruling on no sighting but the one that its picture is in.
@@ -197,22 +216,20 @@ pub proof fn an_answer_leaves_other_sightings_alone(
 
 // The latest name that hasn't been taken back stands, which is how a wrong one is corrected.
 fn standing_name(from_experts: [Answer]) -> Answer? {
-  claim if result is some(answer) { from_experts.has(answer) and answer.name is not none }
-  claim if from_experts.last() is some(last) and last.name is not none { result == last }
+  claim if result is some(answer) { from_experts.has(answer) and answer.name() is not none }
+  claim if from_experts.last() is some(last) and last.name() is not none { result == last }
 
   // Doubts about other sightings never cancel a name, however many follow it.
   claim every at, named in from_experts {
-    if named.name is not none and every since in at + 1..from_experts.size {
-      from_experts[since].name is none
-        and from_experts[since].sighting is some(digests)
-        and not digests.has(named.digest)
+    if named.name() is not none and every since in at + 1..from_experts.size {
+      from_experts[since].opinion is :experts_doubt(_, digests) and not digests.has(named.digest)
     } {
       result == named
     }
   }
 
   for at, answer in reverse from_experts {
-    if answer.name is not none
+    if answer.name() is not none
         and not from_experts[at + 1..].any(later => later.takes_back(answer)) {
       return answer
     }
@@ -223,15 +240,20 @@ fn standing_name(from_experts: [Answer]) -> Answer? {
 
 // An expert who is unsure takes back their own earlier names for that sighting, but nobody else's.
 fn Answer.takes_back(self, earlier: Answer) -> Bool {
-  was_in_its_sighting = @sighting?.has(earlier.digest) else true
-  @name is none and was_in_its_sighting and @expert_key() == earlier.expert_key()
+  match @opinion {
+    :experts_doubt(expert, sighting) => sighting.has(earlier.digest) and earlier.is_by(expert)
+    :older_doubt(expert) => earlier.is_by(expert)
+    :experts_name(_, _) | :walkers_name(_) | :walkers_doubt => false
+  }
 }
 
-fn Answer.expert_key(self) -> Text? { @expert.map(expert => unicode.name_key(expert)) }
+fn Answer.is_by(self, expert: Str) -> Bool {
+  @expert() is some(author) and unicode.name_key(author) == unicode.name_key(expert)
+}
 
 // It's none if the answer is unsure.
 fn Answer.taxon(self, checklist: Checklist) -> Taxon? {
-  name = try @name
+  name = try @name()
   taxon = checklist.find_answer(name) else fail Mistake {
     message: "{@author()} named {@file} as {name}, which is no longer in species.csv",
   }
@@ -248,7 +270,7 @@ pub fn Answers.warnings(self, photos: [Photo]) -> List<Text> {
   })
 }
 
-fn Answer.author(self) -> Str { @expert else "the walker" }
+fn Answer.author(self) -> Str { @expert() else "the walker" }
 
 fn Answer.is_about_one_of(self, photos: [Photo]) -> Bool {
   photos.any(photo => photo.digest == @digest)

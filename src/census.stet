@@ -37,8 +37,8 @@ pub spec fn Record.respects_the_season(self, answers: Answers, checklist: Checkl
     or flies_on(time.date(@sighting.photos[0].taken), @verdict.name, checklist)
     or any answer in answers.all {
       answer.is_about(@sighting)
-        and answer.expert is not none
-        and answer.name is some(name)
+        and answer.expert() is not none
+        and answer.name() is some(name)
         and (if checklist.find_answer(name) returns named { named == @verdict.name })
     }
 }
@@ -47,7 +47,7 @@ pub spec fn Record.respects_the_season(self, answers: Answers, checklist: Checkl
 pub spec fn Record.is_struck_out_only_if_answered(self, answers: Answers) -> Bool {
   @verdict.name != :not_butterfly or any answer in answers.all {
     answer.is_about(@sighting)
-      and answer.name is some(name)
+      and answer.name() is some(name)
       and (if checklist.says_not_a_butterfly(name) returns says { says })
   }
 }

@@ -273,8 +273,8 @@ fn run(chosen: Options) -> u8 {
 
   // An expert's doubt is saved with the pictures of its own sighting, as the walk then has it.
   claim before Results.add_answer(_, answer) {
-    answer.expert is none
-      or answer.name is not none
+    answer.expert() is none
+      or answer.name() is not none
       or any Walk.sightings returned sightings { answer.has_its_sighting_from(sightings) }
   }
 

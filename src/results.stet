@@ -1,6 +1,7 @@
 // The results folder inside a walk's folder, which is the only place where the program writes.
 import io
 import json { Json }
+import ./answer_file { AnswerFile }
 import ./answers { Answer, Answers }
 import ./corrections { Correction, Corrections }
 import ./inquiry { Reply }
@@ -63,27 +64,32 @@ pub fn Results.failed_runs(self, photo: Photo, identifier: Str) -> Size {
 
 fn Results.answers_file(self) -> Path { "{@folder}/answers.json" }
 
-pub fn Results.saved_answers(self) -> Answers {
+fn Results.read_answer_file(self) -> AnswerFile {
   file = @answers_file()
-  saved = io.read(file) catch io.Error { reason: :missing, .. } { return Answers {} }
-  json.decode<Answers>(saved) catch e { fail Mistake { message: "{file} is damaged: {e}" } }
+  saved = io.read(file) catch io.Error { reason: :missing, .. } { return AnswerFile {} }
+  json.decode<AnswerFile>(saved) catch e { fail Mistake { message: "{file} is damaged: {e}" } }
 }
 
-pub fn Results.add_answer(self, take answer: Answer) {
+pub fn Results.saved_answers(self) -> Answers { @read_answer_file().answers() }
+
+pub fn Results.add_answer(self, answer: Answer) {
   // Every answer that was in the file is kept, and the new one is saved after them.
   claim before Results.save_answers(_, now) {
-    last Results.saved_answers returned was and now.all == was.all + [answer]
+    last Results.read_answer_file returned was
+      and now.all.last() is some(added)
+      and now.all == was.all + [added]
+      and added.answer() == answer
   }
 
   claim if succeeds { Results.save_answers returned _ }
   claim never uses files except [files.read, Results.save_answers]
 
-  var answers = @saved_answers()
-  answers.all.push(answer)
+  var answers = @read_answer_file()
+  answers.all.push(answer_file.saved_form(answer))
   @save_answers(answers)
 }
 
-fn Results.save_answers(self, answers: Answers) {
+fn Results.save_answers(self, answers: AnswerFile) {
   io.save(@answers_file(), json.pretty(json.encode(answers)))
 }
 
