@@ -30,27 +30,21 @@ pub fn Findings.sightings_lacking_replies(self) -> Int {
   @records.count(record => record.inquiry.missing_replies() > 0)
 }
 
+// The record keeps every rule about names, and has the identifiers' own replies.
+pub spec fn Panel.stands_behind(self, record: Record) -> Bool {
+  record.is_sound(@answers, @setup)
+    and record.respects_the_season(@answers, @setup.checklist)
+    and record.is_struck_out_only_if_answered(@answers)
+    and every round in record.inquiry.rounds { @is_what_they_said(round) }
+}
+
 // The saved replies are looked through first, to find every call that's due. Those all join the
 // queues before any is sent.
 pub fn Panel.survey(self, sightings: [Sighting]) -> Findings {
   // There's one record for each sighting.
   claim if succeeds { result.records.map(record => record.sighting) == sightings }
   claim if succeeds {
-    every record in result.records { record.is_sound(@answers, @setup) }
-  }
-
-  claim if succeeds {
-    every record in result.records {
-      every round in record.inquiry.rounds { @is_what_they_said(round) }
-    }
-  }
-
-  claim if succeeds {
-    every record in result.records { record.respects_the_season(@answers, @setup.checklist) }
-  }
-
-  claim if succeeds {
-    every record in result.records { record.is_struck_out_only_if_answered(@answers) }
+    every record in result.records { @stands_behind(record) }
   }
 
   with Desks = DeskList.new(@setup.identifiers) {
@@ -101,13 +95,6 @@ fn Panel.recall(self, sightings: [Sighting]) -> List<Record> {
   tasks.map(sightings, seen => without_asking.examine(seen))
 }
 
-spec fn Panel.stands_behind(self, record: Record) -> Bool {
-  record.is_sound(@answers, @setup)
-    and record.respects_the_season(@answers, @setup.checklist)
-    and record.is_struck_out_only_if_answered(@answers)
-    and every round in record.inquiry.rounds { @is_what_they_said(round) }
-}
-
 // Tells the desks what's coming.
 fn Panel.announce(self, so_far: [Record]) {
   for record in so_far {
@@ -145,16 +132,7 @@ fn Panel.may_go_further(self, so_far: Record) -> Bool {
 }
 
 fn Panel.examine(self, seen: Sighting) -> Record {
-  claim if succeeds {
-    result.sighting == seen and result.is_sound(@answers, @setup)
-  }
-
-  claim if succeeds {
-    every round in result.inquiry.rounds { @is_what_they_said(round) }
-  }
-
-  claim if succeeds { result.respects_the_season(@answers, @setup.checklist) }
-  claim if succeeds { result.is_struck_out_only_if_answered(@answers) }
+  claim if succeeds { result.sighting == seen and @stands_behind(result) }
 
   // The identifiers are asked unless an answer has named it.
   claim if succeeds {
