@@ -1,6 +1,7 @@
 // Each identifier has a desk with its own queue, so a slow one doesn't keep pictures from the
 // others.
 import tasks { Notify }
+import ./census { Record }
 import ./identifier { Identifier, Trouble }
 import ./inquiry { Call }
 import ./photo { Photo }
@@ -8,8 +9,6 @@ import ./photo { Photo }
 // After this many outages in a row, an identifier is left alone for the rest of the run. Otherwise
 // one that hangs would use up the evening, and no sighting would get to its second angle.
 const max_outages = 5
-
-const max_pictures_named = 5
 
 // Pictures that failed in an earlier run may well be the trouble themselves. So their outages are
 // counted apart from the others', and each kind is given up on by itself.
@@ -138,17 +137,45 @@ fn DeskList.note_failed_again(edit self, call: Call) {
   @desks[call.desk].failed_again.push(call.photo)
 }
 
-// Returns what to tell the user about this identifier.
-fn DeskList.troubles(self, desk: Int) -> List<Text> {
+// ## What to tell the user about an identifier
+
+fn DeskList.troubles(self, desk: Int, records: [Record]) -> List<Text> {
   var lines = List<Text>()
   if @desks[desk].last_trouble is some(reason) { lines.push(reason) }
+  if failed_again_warning(@desks[desk].failed_again) is some(line) { lines.push(line) }
+  if named_nothing_warning(desk, records) is some(line) { lines.push(line) }
+  lines
+}
 
-  names = @desks[desk].failed_again.sorted_by(photo => photo.taken).map(photo => photo.name)
-  if not names.is_empty() {
-    unnamed = names.size - max_pictures_named
-    rest = if unnamed > 0 { " and {unnamed} more" } else { "" }
-    lines.push("failed again on {names.first_items(max_pictures_named).join(", ")}{rest}")
+const max_pictures_named = 5
+
+fn failed_again_warning(photos: [Photo]) -> Text? {
+  if photos.is_empty() { return none }
+
+  names = photos.sorted_by(photo => photo.taken).map(photo => photo.name)
+  unnamed = names.size - max_pictures_named
+  rest = if unnamed > 0 { " and {unnamed} more" } else { "" }
+  "failed again on {names.first_items(max_pictures_named).join(", ")}{rest}"
+}
+
+// With fewer than this, it may be the pictures that are at fault.
+const min_blank_replies = 5
+
+// Returns a warning if the identifier has no candidate in any reply that the records use.
+fn named_nothing_warning(desk: Int, records: [Record]) -> Text? {
+  var blanks = 0
+  for record in records {
+    for round in record.inquiry.rounds {
+      match round.replies[desk] {
+        some(:declined | :candidates([])) => blanks += 1
+        some(:candidates(_)) => return none
+        none => {}
+      }
+    }
   }
 
-  lines
+  if blanks < min_blank_replies { return none }
+
+  advice = "Once it's put right, it needs a new name in settings.json to be asked again"
+  "named nothing in {blanks} pictures. {advice}"
 }

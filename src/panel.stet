@@ -51,37 +51,17 @@ pub fn Panel.survey(self, sightings: [Sighting]) -> Findings {
     so_far = @recall(sightings)
     @announce(so_far)
     records = tasks.map(so_far, record => @follow_up(record))
-
-    var troubles = List<Text>()
-    for desk, service in @setup.identifiers {
-      for trouble in Desks.troubles(desk) { troubles.push("{service.name}: {trouble}") }
-      if uselessness(records, desk) is some(trouble) { troubles.push("{service.name}: {trouble}") }
-    }
-
-    Findings { records, troubles }
+    Findings { records, troubles: @troubles(records) }
   }
 }
 
-// With fewer than this, it may be the pictures that are at fault.
-const min_blank_replies = 5
-
-// Returns a warning if the identifier has no candidate in any reply that the records use.
-fn uselessness(records: [Record], desk: Int) -> Text? {
-  var blanks = 0
-  for record in records {
-    for round in record.inquiry.rounds {
-      match round.replies[desk] {
-        some(:declined | :candidates([])) => blanks += 1
-        some(:candidates(_)) => return none
-        none => {}
-      }
-    }
+fn Panel.troubles(self, records: [Record]) -> List<Text> {
+  var lines = List<Text>()
+  for desk, service in @setup.identifiers {
+    for trouble in Desks.troubles(desk, records) { lines.push("{service.name}: {trouble}") }
   }
 
-  if blanks < min_blank_replies { return none }
-
-  advice = "Once it's put right, it needs a new name in settings.json to be asked again"
-  "named nothing in {blanks} pictures. {advice}"
+  lines
 }
 
 // Returns the records as the saved replies leave them.
