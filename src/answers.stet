@@ -1,8 +1,8 @@
 // The experts' answers and the walker's own, and the sightings that they apply to.
 import unicode
 import ./checklist { Checklist }
+import ./mistake { Mistake }
 import ./photo { Photo }
-import ./setup { Mistake }
 import ./sighting { Sighting }
 import ./taxon { Taxon }
 import ./verdict { Ruling }

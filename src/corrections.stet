@@ -2,8 +2,8 @@
 import json { Json }
 import ./answers { Answers }
 import ./checklist { Checklist }
+import ./mistake { Mistake }
 import ./photo { Photo }
-import ./setup { Mistake }
 import ./sighting { Sighting, are_each_in_time_order, photos_in }
 
 // Like an answer, a correction is tied to a picture's digest. `file` is only for warnings.

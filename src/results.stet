@@ -5,8 +5,8 @@ import ./answer_file { AnswerFile }
 import ./answers { Answer, Answers }
 import ./corrections { Correction, Corrections }
 import ./inquiry { Reply }
+import ./mistake { Mistake }
 import ./photo { Photo }
-import ./setup { Mistake }
 
 pub const folder_name = "results"
 

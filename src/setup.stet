@@ -10,6 +10,7 @@ import client/credential_file
 import ./checklist { Checklist }
 import ./consensus { Threshold, min_voters }
 import ./identifier { Identifier }
+import ./mistake { Mistake }
 import ./options { Options }
 import ./route { Route }
 
@@ -43,13 +44,6 @@ pub data Setup {
   identifiers: List<Identifier>,
   checklist: Checklist,
   route: Route,
-}
-
-// A mistake in what the user supplied, in words for them.
-pub data Mistake { message: Text }
-
-pub Mistake is Shown {
-  fn text(self) -> Text { @message }
 }
 
 pub fn load(folder: Path, walk_folder: Path) -> Setup {
