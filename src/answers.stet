@@ -65,11 +65,10 @@ pub fn parse<E>(
     }
   }
 
-  photo = photos.first_where(photo => photo.name == file)
-    else fail Mistake { message: "{file} isn't one of the photographs in this walk's sightings" }
+  digest = photo.find(file, photos).digest
   opinion: Opinion = if reply.equals_no_case_ascii("unsure") {
     if expert is some(who) {
-      :experts_doubt(who, pictures_with(photo, sightings()))
+      :experts_doubt(who, pictures_with(digest, sightings()))
     } else {
       :walkers_doubt
     }
@@ -79,12 +78,12 @@ pub fn parse<E>(
     if expert is some(who) { :experts_name(who, taxon.name()) } else { :walkers_name(taxon.name()) }
   }
 
-  Answer { file, digest: photo.digest, opinion }
+  Answer { file, digest, opinion }
 }
 
-// Returns the digests of the pictures in this one's sighting.
-fn pictures_with(picture: Photo, sightings: [Sighting]) -> List<Text> {
-  seen = sightings.first_where(seen => seen.photos.any(photo => photo.digest == picture.digest))
+// Returns the digests of all the pictures in the sighting that has this one.
+fn pictures_with(digest: Str, sightings: [Sighting]) -> List<Text> {
+  seen = sightings.first_where(seen => seen.photos.any(photo => photo.digest == digest))
     else panic("every picture is in a sighting")
   seen.photos.map(photo => photo.digest)
 }

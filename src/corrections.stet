@@ -330,8 +330,6 @@ pub fn parse_join(
 }
 
 fn find(file: Str, files: [Photo], sightings: [Sighting]) -> (Picture, Spot) {
-  photo = files.first_where(photo => photo.name == file)
-    else fail Mistake { message: "{file} isn't one of the photographs in this walk's sightings" }
-  picture = Picture { file, digest: photo.digest }
+  picture = Picture { file, digest: photo.find(file, files).digest }
   (picture, picture.locate(sightings) else panic("every picture is in a sighting"))
 }

@@ -3,6 +3,7 @@ import codec
 import sha256
 import time
 import ./exif { Exif }
+import ./mistake { Mistake }
 import ./position { Position }
 
 pub data Photo {
@@ -32,6 +33,12 @@ pub fn read(name: Str, file: [u8]) -> Photo {
     position: metadata.position(),
     detail: parts.picture.size,
   }
+}
+
+// Finds the file that the user named, among all those that were read.
+pub fn find(file: Str, files: [Photo]) -> Photo {
+  files.first_where(photo => photo.name == file)
+    else fail Mistake { message: "{file} isn't one of the photographs in this walk's sightings" }
 }
 
 pub fn Photo.date(self) -> time.Date { time.date(@taken) }

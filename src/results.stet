@@ -24,6 +24,15 @@ pub fn open(walk: Path) -> Results {
   Results { folder, _lock: lock }
 }
 
+// Returns none if the file is missing. `advice` says what to do if it's damaged.
+fn read_saved<T: Json + Owned>(file: Path, advice: Str? = none) -> T? {
+  saved = io.read(file) catch io.Error { reason: :missing, .. } { return none }
+  json.decode<T>(saved) catch e {
+    remedy = if advice is some(words) { ", so {words}" } else { "" }
+    fail Mistake { message: "{file} is damaged{remedy}: {e}" }
+  }
+}
+
 // Each reply has a file of its own, so it's saved whole or not at all, as soon as it arrives.
 fn Results.reply_file(self, photo: Photo, identifier: Str) -> Path {
   "{@folder}/replies/{identifier}-{photo.digest}.json"
@@ -34,11 +43,7 @@ pub fn Results.save_reply(self, photo: Photo, identifier: Str, reply: Reply) {
 }
 
 pub fn Results.saved_reply(self, photo: Photo, identifier: Str) -> Reply? {
-  file = @reply_file(photo, identifier)
-  saved = io.read(file) catch io.Error { reason: :missing, .. } { return none }
-  json.decode<Reply>(saved) catch e {
-    fail Mistake { message: "{file} is damaged, so delete it to ask again: {e}" }
-  }
+  read_saved<Reply>(@reply_file(photo, identifier), advice: "delete it to ask again")
 }
 
 // How many runs one picture has failed in at one identifier.
@@ -55,19 +60,13 @@ pub fn Results.save_failed_runs(self, photo: Photo, identifier: Str, runs: Size)
 }
 
 pub fn Results.failed_runs(self, photo: Photo, identifier: Str) -> Size {
-  file = @failures_file(photo, identifier)
-  saved = io.read(file) catch io.Error { reason: :missing, .. } { return 0 }
-  json.decode<Failures>(saved).runs catch e {
-    fail Mistake { message: "{file} is damaged, so delete it: {e}" }
-  }
+  read_saved<Failures>(@failures_file(photo, identifier), advice: "delete it")?.runs else 0
 }
 
 fn Results.answers_file(self) -> Path { "{@folder}/answers.json" }
 
 fn Results.read_answer_file(self) -> AnswerFile {
-  file = @answers_file()
-  saved = io.read(file) catch io.Error { reason: :missing, .. } { return AnswerFile {} }
-  json.decode<AnswerFile>(saved) catch e { fail Mistake { message: "{file} is damaged: {e}" } }
+  read_saved<AnswerFile>(@answers_file()) else AnswerFile {}
 }
 
 pub fn Results.saved_answers(self) -> Answers { @read_answer_file().answers() }
@@ -96,9 +95,7 @@ fn Results.save_answers(self, answers: AnswerFile) {
 fn Results.corrections_file(self) -> Path { "{@folder}/corrections.json" }
 
 pub fn Results.saved_corrections(self) -> Corrections {
-  file = @corrections_file()
-  saved = io.read(file) catch io.Error { reason: :missing, .. } { return Corrections { all: [] } }
-  json.decode<Corrections>(saved) catch e { fail Mistake { message: "{file} is damaged: {e}" } }
+  read_saved<Corrections>(@corrections_file()) else Corrections { all: [] }
 }
 
 pub fn Results.add_correction(self, take correction: Correction) {
