@@ -82,7 +82,7 @@ fn add_guess(edit totals: Map<Taxon, Int>, guess: Guess) {
 
 // There's one vote for each identifier that answered.
 pub fn settle(votes: [Vote], threshold: Threshold) -> Taxon {
-  claim result == :butterfly or has_enough_support(result, votes, threshold)
+  claim result == :unidentified or has_enough_support(result, votes, threshold)
 
   // Any other name with enough support is a group that the result belongs to.
   claim every other: Taxon {
@@ -93,14 +93,14 @@ pub fn settle(votes: [Vote], threshold: Threshold) -> Taxon {
   claim result != :not_butterfly
 
   // However sure it is, one identifier can't name a butterfly by itself.
-  claim result == :butterfly or votes.count(vote => support_of(vote, result) > 0) >= 2
+  claim result == :unidentified or votes.count(vote => support_of(vote, result) > 0) >= 2
 
-  if votes.size < min_voters { return :butterfly }
+  if votes.size < min_voters { return :unidentified }
 
   needed = (threshold * (whole_vote / 100) - rounding_allowance) * votes.size
   totals = total_support(votes)
   supported = totals.keys().filter(taxon => totals[taxon] >= needed)
-  best = supported.max_by(taxon => taxon.depth()) else :butterfly
+  best = supported.max_by(taxon => taxon.depth()) else :unidentified
 
   prove every other: Taxon {
     if has_enough_support(other, votes, threshold) { other.includes(best) }

@@ -29,7 +29,7 @@ test settled {
   "Peacock 100|"                                        => "Unidentified"
 }
 
-expect settle([], 51) == :butterfly
+expect settle([], 51) == :unidentified
 
 test "votes that score a whole large checklist are settled quickly" {
   species = 10_000

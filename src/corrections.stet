@@ -131,7 +131,7 @@ fn Correction.apply(self, edit sightings: List<Sighting>) {
     :split_by_sides(given) => given.apply(edit sightings)
     :split_by_order(picture) => {
       spot = picture.locate(sightings) else return
-      if spot.photo > 0 { split_at(edit sightings, spot) }
+      if spot.photo > 0 { apply_older_split(edit sightings, spot) }
     }
     :join(one, other) => {
       a = one.locate(sightings)?.sighting else return
@@ -160,7 +160,7 @@ fn Split.apply(self, edit sightings: List<Sighting>) {
     invariant are_parts_of(sightings, old sightings)
     invariant @is_kept_in(sightings)
 
-    if seen.photos.any(photo => @names(photo.digest)) {
+    if seen.photos.any(photo => @has_side_for(photo.digest)) {
       sightings.append(@divide(seen, start))
     } else {
       sightings.push(seen)
@@ -182,14 +182,15 @@ fn Split.divide(self, seen: Sighting, start: Moment) -> List<Sighting> {
   [Sighting { photos: earlier }, Sighting { photos: later }]
 }
 
-fn Split.names(self, digest: Str) -> Bool { @earlier.has(digest) or @later.has(digest) }
+fn Split.has_side_for(self, digest: Str) -> Bool { @earlier.has(digest) or @later.has(digest) }
 
 // A picture that has come since goes by `start`, which is when the split's own was taken.
 fn Split.puts_earlier(self, photo: Photo, start: Moment) -> Bool {
-  if @names(photo.digest) { @earlier.has(photo.digest) } else { photo.taken < start }
+  if @has_side_for(photo.digest) { @earlier.has(photo.digest) } else { photo.taken < start }
 }
 
-fn split_at(edit sightings: List<Sighting>, spot: Spot) {
+// A split from an older results folder has no sides, so it goes by the order of the photographs.
+fn apply_older_split(edit sightings: List<Sighting>, spot: Spot) {
   require spot.sighting < sightings.size, 0 < spot.photo < sightings[spot.sighting].photos.size
   claim is_permutation(photos_in(sightings), photos_in(old sightings))
   claim if are_each_in_time_order(old sightings) { are_each_in_time_order(sightings) }

@@ -5,9 +5,9 @@ fn settled(rounds: [Str]) -> Text {
 }
 
 test "another angle can settle a disagreement" {
-  split = "Small White 0.9|Small White 0.9|Green-veined White 0.9"
-  expect settled([split]) == "Pieris"
-  expect settled([split, "Small White 0.9|Small White 0.9|Small White 0.9"]) == "Pieris rapae"
+  disputed = "Small White 0.9|Small White 0.9|Green-veined White 0.9"
+  expect settled([disputed]) == "Pieris"
+  expect settled([disputed, "Small White 0.9|Small White 0.9|Small White 0.9"]) == "Pieris rapae"
 }
 
 test "an identifier has the same say however many pictures it saw" {
@@ -62,7 +62,7 @@ test "a name is given at just the thresholds that its exact support reaches" (
   lines = rounds.map(replies => replies.join("|"))
   votes = inquiry_of(lines.map(line => line[..])).votes(sample_checklist())
   for threshold in 51..=100 {
-    is_named = consensus.settle(votes, threshold) != :butterfly
+    is_named = consensus.settle(votes, threshold) != :unidentified
     expect is_named == (support * 100 >= threshold * denominator * voters.size)
   }
 }

@@ -62,7 +62,7 @@ fn question(record: Record, given: Setup) -> Html {
       {who_says} {report.describe(species, given.checklist)}, but its listed season is
       {season}. Can you confirm it?
       """
-  } else if record.verdict.name == :butterfly {
+  } else if record.verdict.name == :unidentified {
     "The identifiers couldn't settle on a family. What is it?"
   } else {
     """

@@ -1,10 +1,10 @@
 // The names in the tree of families, genera and species.
 
 // A place in the tree. Each holds its whole lineage, so two can be compared without a checklist.
-// `butterfly` is the root, which says nothing about the kind. `not_butterfly` stands beside the
+// `unidentified` is the root, so it includes every butterfly. `not_butterfly` stands beside the
 // tree, and only an answer can give it.
 pub type Taxon =
-  | butterfly
+  | unidentified
   | family(family: Text)
   | genus(family: Text, genus: Text)
   | species(family: Text, genus: Text, species: Text)
@@ -17,7 +17,7 @@ pub type Rank = unidentified | family | genus | species
 
 pub fn Taxon.rank(self) -> Rank {
   match self {
-    :butterfly | :not_butterfly => :unidentified
+    :unidentified | :not_butterfly => :unidentified
     :family(_) => :family
     :genus(_, _) => :genus
     :species(_, _, _) => :species
@@ -32,14 +32,14 @@ pub fn Taxon.includes(self, other: Taxon) -> Bool {
   claim result == other.lineage().has(self)
 
   match self {
-    :butterfly => other != :not_butterfly
+    :unidentified => other != :not_butterfly
     :family(family) => match other {
-      :butterfly | :not_butterfly => false
+      :unidentified | :not_butterfly => false
       :family(its_family) | :genus(its_family, _) | :species(its_family, _, _) =>
         its_family == family
     }
     :genus(family, genus) => match other {
-      :butterfly | :not_butterfly | :family(_) => false
+      :unidentified | :not_butterfly | :family(_) => false
       :genus(its_family, its_genus) | :species(its_family, its_genus, _) =>
         its_family == family and its_genus == genus
     }
@@ -50,17 +50,17 @@ pub fn Taxon.includes(self, other: Taxon) -> Bool {
 // Returns the taxa from the root down to this one.
 pub fn Taxon.lineage(self) -> List<Taxon> {
   match self {
-    :butterfly | :not_butterfly => [self]
-    :family(_) => [:butterfly, self]
-    :genus(family, _) => [:butterfly, :family(family), self]
-    :species(family, genus, _) => [:butterfly, :family(family), :genus(family, genus), self]
+    :unidentified | :not_butterfly => [self]
+    :family(_) => [:unidentified, self]
+    :genus(family, _) => [:unidentified, :family(family), self]
+    :species(family, genus, _) => [:unidentified, :family(family), :genus(family, genus), self]
   }
 }
 
 // The scientific name, such as "Pieridae", "Pieris" or "Pieris rapae".
 pub fn Taxon.name(self) -> Text {
   match self {
-    :butterfly => "Unidentified"
+    :unidentified => "Unidentified"
     :family(family) => family
     :genus(_, genus) => genus
     :species(_, genus, species) => "{genus} {species}"
@@ -70,5 +70,5 @@ pub fn Taxon.name(self) -> Text {
 
 // Sorts each group just before its members, and the unidentified last.
 pub fn Taxon.sort_key(self) -> (Bool, List<Text>) {
-  (self == :butterfly, @lineage().map(group => group.name()))
+  (self == :unidentified, @lineage().map(group => group.name()))
 }

@@ -57,7 +57,7 @@ pub fn decide(
       result == Verdict { name, basis: :own_answer }
     }
     some(:unsure) | none =>
-      result.name == :butterfly or inquiry.supports(result.name, checklist, threshold)
+      result.name == :unidentified or inquiry.supports(result.name, checklist, threshold)
   }
 
   // Only the season keeps a sighting from the most specific name that has enough support.
@@ -74,7 +74,7 @@ pub fn decide(
   }
 
   // One identifier can't name a butterfly by itself.
-  claim if ruling?.name() is none and result.name != :butterfly {
+  claim if ruling?.name() is none and result.name != :unidentified {
     inquiry.backers(result.name, checklist) >= 2
   }
 

@@ -48,11 +48,11 @@ test basis_of {
   "down 2|down 2|down 2"                => :unheard
 }
 
-fn basis_after_a_split(next: Str) -> Basis {
+fn basis_after_a_dispute(next: Str) -> Basis {
   basis_of("Small White 0.9|Pieris napi 0.9|down;{next}")
 }
 
-test basis_after_a_split {
+test basis_after_a_dispute {
   "down|down|down"           => :waiting
   "Pieris 0.9|down 1|down 1" => :waiting
   "down 9|down 1|down"       => :waiting
