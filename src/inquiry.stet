@@ -1,9 +1,7 @@
 // What the identifiers have said about one sighting, and whether to show them another angle.
 import json { Json }
 import ./checklist { Checklist }
-import ./consensus {
-  Guess, Threshold, Vote, has_enough_support, min_voters, support_of, whole_vote,
-}
+import ./consensus { Guess, Threshold, Vote, min_voters, support_of, whole_vote }
 import ./photo { Photo }
 import ./taxon { Taxon }
 
@@ -272,9 +270,11 @@ pub fn Inquiry.awaits_an_angle(self) -> Bool {
   heard < min_voters
 }
 
-// The missing replies to ask for at the start of a run. Every picture that has failed is among
-// them, or it could come after its identifier had given up on those, run after run. Of the rest,
-// a later angle is left until the earlier one's replies have come, since they may settle it.
+// Returns the calls to queue at the start of a run. A missing reply is due in either of two cases:
+// - Its picture has failed at that identifier before. If the call were queued later, the identifier
+//   might by then have been given up on for such pictures, and the same could happen in every run.
+// - Its picture is the first that lacks a reply where it hasn't failed. The angles after that one
+//   can wait, since its replies may settle the sighting.
 pub fn Inquiry.calls_due(self) -> List<Call> {
   claim result.is_empty() == every round in @rounds {
     every reply in round.replies { reply is not none }

@@ -38,7 +38,9 @@ pub fn Season.includes(self, date: time.Date) -> Bool {
   })
 }
 
-// The date is no further round the year from the period's start than the period's end is.
+// The date is no further round the year from the period's start than the period's end is. Days are
+// numbered from 101 to 1231, so a circle of 1300 holds them all in order, with January after
+// December. Any larger circle would do as well.
 pub spec fn Period.covers(self, date: time.Date) -> Bool {
   (date.month * 100 + date.day - @first).floor_mod(1300) <= (@last - @first).floor_mod(1300)
 }
